@@ -1,0 +1,62 @@
+// Points and lines on the whole-number grid, and the eight ways to lay a square down.
+// x grows to the right and y grows downward, as on a page.
+
+pub data Point { x: Int, y: Int }
+
+pub Point is Ordered
+
+pub const origin = Point { x: 0, y: 0 }
+
+pub fn Point.plus(self, other: Point) -> Point { Point { x: @x + other.x, y: @y + other.y } }
+
+pub fn Point.minus(self, other: Point) -> Point { Point { x: @x - other.x, y: @y - other.y } }
+
+pub fn Point.times(self, factor: Int) -> Point { Point { x: @x * factor, y: @y * factor } }
+
+pub data Line { from: Point, to: Point } where from != to
+
+pub fn Line.shifted(self, shift: Point) -> Line {
+  Line { from: @from.plus(shift), to: @to.plus(shift) }
+}
+
+// The number of steps in the line. A step goes from one grid point on the line to the next.
+pub fn Line.step_count(self) -> Int { (@to.x - @from.x).gcd(@to.y - @from.y) }
+
+pub fn Line.step(self) -> Point {
+  count = @step_count()
+  Point { x: (@to.x - @from.x) / count, y: (@to.y - @from.y) / count }
+}
+
+// Clockwise quarter turns.
+pub type Turns = Int where 0 <= it <= 3
+
+// A way to lay something down: flip it from left to right if `is_flipped`, and then turn it.
+pub data Pose { turns: Turns = 0, is_flipped: Bool = false }
+
+pub const upright = Pose {}
+
+// Moves a point about the origin.
+pub fn Pose.apply(self, point: Point) -> Point {
+  x = if @is_flipped { -point.x } else { point.x }
+  match @turns {
+    0 => Point { x, y: point.y }
+    1 => Point { x: -point.y, y: x }
+    2 => Point { x: -x, y: -point.y }
+    else => Point { x: point.y, y: -x }
+  }
+}
+
+// A pose about the origin, followed by a shift.
+pub data Motion { pose: Pose = upright, shift: Point = origin }
+
+pub fn Motion.apply(self, point: Point) -> Point { @pose.apply(point).plus(@shift) }
+
+pub fn Motion.apply_to_line(self, line: Line) -> Line {
+  Line { from: @apply(line.from), to: @apply(line.to) }
+}
+
+// Poses the frame that reaches from the origin to `size`, and puts its new top left corner at `at`.
+pub fn pose_frame(size: Point, pose: Pose, at: Point) -> Motion {
+  far = pose.apply(size)
+  Motion { pose, shift: at.minus(Point { x: min(far.x, 0), y: min(far.y, 0) }) }
+}
