@@ -1,0 +1,110 @@
+// Cuts the lines of a wall into the outlines of its tiles.
+import ./geometry { Line, Point }
+import ./outline { Outline }
+
+// No coordinate is farther from 0 than this, so that the exact arithmetic fits in an Int.
+pub const max_coordinate = 1_000_000_000
+
+pub type Positive = Int where 1 <= it <= max_coordinate
+
+// Each tile is `side` grid units square.
+pub data Wall { side: Positive, columns: Positive, rows: Positive }
+
+// The bottom right corner. The top left one is the origin.
+pub fn Wall.size(self) -> Point { Point { x: @columns * @side, y: @rows * @side } }
+
+pub fn Wall.holds(self, line: Line) -> Bool {
+  size = @size()
+  [line.from, line.to].all(end => 0 <= end.x <= size.x and 0 <= end.y <= size.y)
+}
+
+// A tile is one-way if any part of a one-way motif is on it.
+pub data Tile { outline: Outline, is_one_way: Bool = false }
+
+// Collects the pieces of lines that fall on each tile.
+pub type Cutter { wall: Wall, pieces: List<List<Line>>, is_one_way: List<Bool> }
+
+pub fn Cutter.new(wall: Wall) -> Cutter {
+  count = wall.columns * wall.rows
+  Cutter { wall, pieces: List.filled(count, List<Line>()), is_one_way: List.filled(count, false) }
+}
+
+// A line along a joint goes on the tiles at both sides. Any part that's off the wall is left out.
+pub fn Cutter.cut(edit self, line: Line, is_one_way: Bool) {
+  side = @wall.side
+  (left, right) = (min(line.from.x, line.to.x), max(line.from.x, line.to.x))
+  (first_column, end_column) = tiles_touching(left, right, side, @wall.columns)
+  for column in first_column..end_column {
+    (top, bottom) = heights(line, max(left, column * side), min(right, (column + 1) * side))
+    (first_row, end_row) = tiles_touching(top, bottom, side, @wall.rows)
+    for row in first_row..end_row {
+      to_tile = Point { x: -column * side, y: -row * side }
+      piece = piece_on_tile(line.shifted(to_tile), side) else continue
+      at = row * @wall.columns + column
+      @pieces[at].push(piece)
+      if is_one_way { @is_one_way[at] = true }
+    }
+  }
+}
+
+// The tiles in reading order.
+pub fn Cutter.tiles(take self) -> List<Tile> {
+  var tiles = List<Tile>()
+  for at, pieces in take @pieces {
+    tiles.push(Tile { outline: Outline.of(pieces), is_one_way: @is_one_way[at] })
+  }
+
+  tiles
+}
+
+// The first tile of `count` in a row or column that touches low..=high, and the one after the last.
+fn tiles_touching(low: Int, high: Int, side: Positive, count: Positive) -> (Int, Int) {
+  (max(low.ceil_div(side) - 1, 0), min(high.floor_div(side) + 1, count))
+}
+
+// Whole numbers that enclose the y of every point on the line whose x is in left..=right.
+fn heights(line: Line, left: Int, right: Int) -> (Int, Int) {
+  run = line.to.x - line.from.x
+  if run == 0 {
+    return (min(line.from.y, line.to.y), max(line.from.y, line.to.y))
+  }
+
+  rise = line.to.y - line.from.y
+  at_left = line.from.y + (rise * (left - line.from.x)).floor_div(run)
+  at_right = line.from.y + (rise * (right - line.from.x)).floor_div(run)
+  (min(at_left, at_right), max(at_left, at_right) + 1)
+}
+
+// The steps of a line that have some length on the tile whose top left corner is the origin.
+fn piece_on_tile(line: Line, side: Positive) -> Line? {
+  step = line.step()
+  (first, end) = try steps_on_tile(line.from, step, line.step_count(), side)
+  Line { from: line.from.plus(step.times(first)), to: line.from.plus(step.times(end)) }
+}
+
+// Of `count` steps from `start`, returns the first that's on the tile, and the one after the last.
+fn steps_on_tile(start: Point, step: Point, count: Int, side: Positive) -> (Int, Int)? {
+  // Flipping the tile changes nothing here, so make the line run to the right and down.
+  x = if step.x < 0 { side - start.x } else { start.x }
+  y = if step.y < 0 { side - start.y } else { start.y }
+  (run, fall) = (step.x.abs(), step.y.abs())
+
+  // A slanted line misses the tile if it leaves the tile's row before it reaches the tile's column,
+  // or the other way around. One that only touches a corner misses it too.
+  is_slanted = run > 0 and fall > 0
+  if is_slanted and (-x * fall >= (side - y) * run or -y * run >= (side - x) * fall) { return none }
+
+  (first_x, end_x) = try steps_in_band(x, run, count, side)
+  (first_y, end_y) = try steps_in_band(y, fall, count, side)
+  (first, end) = (max(first_x, first_y), min(end_x, end_y))
+  if first < end { (first, end) } else { none }
+}
+
+// The same along one axis, for steps that each advance by `stride`.
+fn steps_in_band(start: Int, stride: Int, count: Int, side: Positive) -> (Int, Int)? {
+  if stride == 0 {
+    return if 0 <= start <= side { (0, count) } else { none }
+  }
+
+  (max((-start).floor_div(stride), 0), min((side - start).ceil_div(stride), count))
+}
