@@ -1,0 +1,50 @@
+import ./helpers { line }
+
+const side = 6
+
+// A flag on a pole, which no turn makes into its mirror image.
+fn flag(pose: Pose = geometry.upright) -> Outline {
+  Outline.of([line(1, 1, 1, 5), line(1, 1, 3, 2)]).posed(pose, side)
+}
+
+fn mirrored_flag() -> Outline { flag(Pose { is_flipped: true }) }
+
+fn set(stencil: Size, turns: Turns, is_flipped: Bool = false) -> Setting? {
+  Setting { stencil, pose: Pose { turns, is_flipped } }
+}
+
+test "a tile shares a stencil with itself in any pose" (pose: Pose) {
+  plan = make_plan([Tile { outline: flag() }, Tile { outline: flag(pose) }], side)
+  expect plan == Plan { stencils: [flag()], settings: [set(0, 0), Setting { stencil: 0, pose }] }
+}
+
+test "a blank tile needs no stencil" {
+  expect make_plan([Tile { outline: Outline.of([]) }], side)
+    == Plan { stencils: [], settings: [none] }
+}
+
+test "a stencil is turned rather than flipped, and turned as little as it can be" {
+  falling = Tile { outline: Outline.of([line(0, 0, 6, 6)]) }
+  rising = Tile { outline: Outline.of([line(0, 6, 6, 0)]), is_one_way: each(false, true) }
+  expect make_plan([rising, falling, rising], side).settings == [set(0, 0), set(0, 1), set(0, 0)]
+}
+
+test "one-way tiles that mirror each other get a stencil each" {
+  tiles = [flag(), mirrored_flag(), flag(Pose { turns: 2 })].map(outline => Tile {
+    outline,
+    is_one_way: true,
+  })
+
+  expect make_plan(tiles, side).settings == [set(0, 0), set(1, 0), set(0, 2)]
+}
+
+test "a one-way tile decides which face is up, even if it comes last" {
+  tiles = [
+    Tile { outline: mirrored_flag() },
+    Tile { outline: flag() },
+    Tile { outline: flag(), is_one_way: true },
+  ]
+  plan = make_plan(tiles, side)
+  expect plan == Plan { stencils: [flag()], settings: [set(0, 0, true), set(0, 0), set(0, 0)] }
+  expect plan.batches() == [Batch { face_up: 2, face_down: 1 }]
+}
