@@ -1,6 +1,6 @@
 // Parses the text of a design. README.md describes the language.
 import ./figure { Figure }
-import ./geometry { Line }
+import ./geometry { Line, Point, Pose }
 import ./wall { Wall, max_coordinate }
 import ./words { Mistake, Words }
 
@@ -14,7 +14,7 @@ pub data Design {
 }
 
 pub fn parse(text: Str) -> Design {
-  lines = text.trim_prefix("\u{feff}").lines()
+  lines = text.lines()
   var statements = Deque<Words>()
   for at, line in lines {
     statement = Words(line, at + 1)
@@ -26,7 +26,7 @@ pub fn parse(text: Str) -> Design {
   wall_statement = statements.pop_front() else ending
   var parser = Parser { design: parse_heading(tile_statement, wall_statement) }
   while statements.pop_front() is some(statement) { parser.parse_statement(statement) }
-  take parser.design
+  parser.finish()
 }
 
 fn parse_heading(take first: Words, take second: Words) -> Design {
@@ -53,32 +53,121 @@ fn parse_heading(take first: Words, take second: Words) -> Design {
   Design { wall: Wall { side, columns, rows }, is_trimmed }
 }
 
-type Parser { design: Design }
+// `size` is the frame that the motif is turned and flipped in.
+data Motif { figure: Figure, size: Point }
+
+// What the statement that opens a block asks for.
+type Opening = motif(name: Text, size: Point)
+
+// A block whose "end" hasn't been read yet.
+data Block { line_number: Int, opening: Opening, parts: List<Figure> = [] }
+
+type Parser { design: Design, motifs: Map<Text, Motif> = Map(), blocks: List<Block> = [] }
 
 fn Parser.parse_statement(edit self, take statement: Words) {
   if statement.eat("line") {
     @add(parse_line(edit statement), statement.line_number)
+  } else if statement.eat("place") {
+    @add(@parse_place(edit statement), statement.line_number)
+  } else if statement.eat("motif") {
+    @open(@parse_motif(edit statement), statement.line_number)
+  } else if statement.eat("end") {
+    block = @blocks.pop() else fail statement.mistake("this \"end\" has nothing to end")
+    @close(block)
   } else {
-    fail statement.expected("line")
+    fail statement.expected("line, motif, place or end")
   }
 
   statement.finish()
 }
 
-fn Parser.add(edit self, take figure: Figure, line_number: Int) {
-  @design.drawings.push(Drawing { line_number, figure })
+fn Parser.finish(take self) -> Design {
+  if @blocks.last() is some(block) {
+    fail Mistake { line_number: block.line_number, message: "this block has no \"end\"" }
+  }
+
+  take @design
+}
+
+// Adds a figure to the innermost open block, or else to the wall.
+fn Parser.add(edit self, take part: Figure, line_number: Int) {
+  if part.problem() is some(message) { fail Mistake { line_number, message } }
+  if edit @blocks.last() is some(block) {
+    block.parts.push(part)
+  } else {
+    @design.drawings.push(Drawing { line_number, figure: part })
+  }
+}
+
+fn Parser.open(edit self, take opening: Opening, line_number: Int) {
+  @blocks.push(Block { line_number, opening })
+}
+
+fn Parser.close(edit self, take block: Block) {
+  Block { line_number, opening, parts } = take block
+  if parts.is_empty() {
+    fail Mistake { line_number, message: "this block draws nothing" }
+  }
+
+  body = figure.group(parts)
+  match opening {
+    :motif(name, size) => @motifs[name] = Motif { figure: body, size }
+  }
+}
+
+fn Parser.one_tile(self) -> Point { Point { x: @design.wall.side, y: @design.wall.side } }
+
+fn Parser.parse_motif(self, edit statement: Words) -> Opening {
+  if not @blocks.is_empty() {
+    fail statement.mistake("a motif can't start inside a block. Is an \"end\" missing?")
+  }
+
+  name = statement.name()
+  if @motifs.has(name) {
+    fail statement.mistake("there's already a motif called \"{name}\"")
+  }
+
+  var size = @one_tile()
+  if statement.eat("size") {
+    size.x = statement.positive("the motif's width")
+    statement.skip("by")
+    size.y = statement.positive("the motif's height")
+  }
+
+  :motif(name, size)
+}
+
+// A motif can only be used after its "end", so none can contain itself.
+fn Parser.named_motif(self, edit statement: Words) -> Motif {
+  name = statement.name()
+  @motifs.get(name) else fail statement.mistake("no motif called \"{name}\" ends above this line")
+}
+
+fn Parser.parse_place(self, edit statement: Words) -> Figure {
+  motif = @named_motif(edit statement)
+  at = if statement.eat("at") { statement.point() } else { geometry.origin }
+  var pose = Pose { is_flipped: statement.eat("flip") }
+  if statement.eat("turn") {
+    pose.turns = statement.read("0, 90, 180 or 270", word => ["0", "90", "180", "270"].find(word))
+  }
+
+  if not statement.is_at_end() {
+    fail statement.expected("\"at\", \"flip\" and \"turn\" in that order, and nothing else")
+  }
+
+  motif.figure.moved(geometry.pose_frame(motif.size, pose, at))
 }
 
 fn parse_line(edit statement: Words) -> Figure {
-  var lines = List<Line>(), from = statement.point()
+  var lines = List<Figure>(), from = statement.point()
   loop {
     to = statement.point()
     if to == from {
       fail statement.mistake("the line goes from {to.x},{to.y} to the same point")
     }
 
-    lines.push(Line { from, to })
-    if statement.is_at_end() { return figure.of_lines(lines) }
+    lines.push(figure.of_line(Line { from, to }))
+    if statement.is_at_end() { return figure.group(lines) }
     from = to
   }
 }

@@ -19,7 +19,7 @@ fn mistake_in(text: Str) -> Text {
 fn mistake_among(statements: Str) -> Text { mistake_in("tile 10\nwall 4 by 3\n{statements}") }
 
 test "the heading gives the tile and the wall" {
-  design = parse("\u{feff}# Kitchen\r\n\r\ntile 12\r\n\twall 8 by 6 trim # north\r\n")
+  design = parse("# Kitchen\r\n\r\ntile 12\r\n\twall 8 by 6 trim # north\r\n")
   expect design.wall == Wall { side: 12, columns: 8, rows: 6 }
   expect design.is_trimmed
 }
@@ -45,4 +45,50 @@ test "mistakes in a line" {
   expect mistake_among("line 1,1 2,1000000001").ends_with(`but found "1000000001"`)
   expect mistake_among("line 1 1 2 2") == `3: expected ",", but found "1"`
   expect mistake_among("circle 1,1").ends_with(`but found "circle"`)
+}
+
+const tick = "motif tick\nline 1,2 3,2\nend\n"
+
+test "a motif is only drawn where it's placed" {
+  expect drawn(tick) == []
+  expect drawn("{tick}place tick\nplace tick at 10,5") == [line(1, 2, 3, 2), line(11, 7, 13, 7)]
+}
+
+test "a motif is flipped and turned inside its frame, which is one tile unless it has a size" {
+  expect drawn("{tick}place tick at 10,0 turn 90") == [line(18, 1, 18, 3)]
+  expect drawn("{tick}place tick flip") == [line(9, 2, 7, 2)]
+  expect drawn("{tick}place tick flip turn 90") == [line(8, 9, 8, 7)]
+  expect drawn("motif long size 20 by 4\nline 1,1 3,1\nend\nplace long at 5,5 turn 270")
+    == [line(6, 24, 6, 22)]
+}
+
+test "a motif can place another" {
+  expect drawn("{tick}motif één\nplace tick turn 90\nend\nplace één at 10,0 flip")
+    == [line(12, 1, 12, 3)]
+}
+
+test "mistakes in motifs" {
+  expect mistake_among("motif a\nplace a\nend") == `4: no motif called "a" ends above this line`
+  expect mistake_among("{tick}{tick}") == `6: there's already a motif called "tick"`
+  expect mistake_among("motif a\nline 0,0 1,1") == `3: this block has no "end"`
+  expect mistake_among("motif a\nend") == "3: this block draws nothing"
+  expect mistake_among("end") == `3: this "end" has nothing to end`
+  expect mistake_among("motif a\nmotif b").starts_with("4: a motif can't start inside a block")
+  expect mistake_among("motif 3") == `3: expected a motif's name, but found "3"`
+  expect mistake_among("{tick}place tick turn 45")
+    == `6: expected 0, 90, 180 or 270, but found "45"`
+  expect mistake_among("{tick}place tick turn 90 flip").starts_with(`6: expected "at", "flip" and`)
+  expect mistake_among("{tick}place tick at 999999998,0")
+    == "6: this reaches more than 1000000000 units from 0,0"
+}
+
+fn chain_of_motifs(length: Int) -> Text {
+  var text = "motif m0\nline 1,2 3,2\nend\n"
+  for at in 0..length { text.add("motif m{at + 1}\nplace m{at}\nend\n") }
+  "{text}place m{length}"
+}
+
+test "deep nesting works, and is refused before it could overflow the stack" {
+  expect drawn(chain_of_motifs(1498)) == [line(1, 2, 3, 2)]
+  expect mistake_among(chain_of_motifs(1499)).ends_with("nested too deeply here")
 }

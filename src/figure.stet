@@ -1,11 +1,57 @@
 // The parts that a design is built from, and how they expand into lines.
-import ./geometry { Line }
+import ./geometry { Bounds, Line, Motion }
+import ./wall { max_coordinate }
 
-pub type Figure { lines: List<Line> }
+// Expanding a figure recurses once for each level, so this protects the stack.
+const max_levels = 3000
 
-pub fn of_lines(take lines: List<Line>) -> Figure { Figure { lines } }
+// A figure shares its parts, so it's cheap to copy, and a motif is stored once however often it's
+// placed. `bounds` is the smallest rectangle around its lines.
+pub type Figure { shape: Frozen<Shape>, bounds: Bounds, levels: Int }
+
+type Shape = line(Line) | group(List<Figure>) | moved(Figure, Motion)
+
+pub fn of_line(line: Line) -> Figure {
+  Figure { shape: Frozen.of(:line(line)), bounds: Bounds.between(line.from, line.to), levels: 1 }
+}
+
+pub fn group(take parts: List<Figure>) -> Figure {
+  require not parts.is_empty()
+
+  var bounds = parts[0].bounds, levels = 0
+  for part in parts {
+    bounds = bounds.union(part.bounds)
+    levels = max(levels, part.levels + 1)
+  }
+
+  Figure { shape: Frozen.of(:group(parts)), bounds, levels }
+}
+
+pub fn Figure.moved(self, motion: Motion) -> Figure {
+  @wrapped(:moved(self, motion), motion.apply_to_bounds(@bounds))
+}
+
+fn Figure.wrapped(self, take shape: Shape, bounds: Bounds) -> Figure {
+  Figure { shape: Frozen.of(shape), bounds, levels: @levels + 1 }
+}
+
+// Says why the figure is too big to expand, or to build on, if it is.
+pub fn Figure.problem(self) -> Text? {
+  reach = [-@bounds.low.x, -@bounds.low.y, @bounds.high.x, @bounds.high.y]
+  if reach.any(distance => distance > max_coordinate) {
+    return "this reaches more than {max_coordinate} units from 0,0"
+  }
+
+  if @levels > max_levels { "motifs and blocks are nested too deeply here" } else { none }
+}
 
 // Passes each of the figure's lines to `draw`.
-pub fn Figure.expand<E>(self, draw: fn(Line) fails E) {
-  for line in @lines { draw(line) }
+pub fn Figure.expand<E>(self, draw: fn(Line) fails E) { @expand_at(Motion {}, draw) }
+
+fn Figure.expand_at<E>(self, motion: Motion, draw: fn(Line) fails E) {
+  match @shape {
+    :line(line) => draw(motion.apply_to_line(line))
+    :group(parts) => for part in parts { part.expand_at(motion, draw) }
+    :moved(part, inner) => part.expand_at(motion.after(inner), draw)
+  }
 }

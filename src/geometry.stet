@@ -55,8 +55,37 @@ pub fn Motion.apply_to_line(self, line: Line) -> Line {
   Line { from: @apply(line.from), to: @apply(line.to) }
 }
 
+// The motion that has the effect of `first` and then this one.
+pub fn Motion.after(self, first: Motion) -> Motion {
+  // A flip makes the turns before it go the other way.
+  earlier_turns = if @pose.is_flipped { 4 - first.pose.turns } else { first.pose.turns }
+  pose = Pose {
+    turns: (@pose.turns + earlier_turns) % 4,
+    is_flipped: @pose.is_flipped != first.pose.is_flipped,
+  }
+
+  Motion { pose, shift: @apply(first.shift) }
+}
+
+// An upright rectangle, by its top left and bottom right corners.
+pub data Bounds { low: Point, high: Point }
+
+pub fn Bounds.between(a: Point, b: Point) -> Bounds {
+  Bounds {
+    low: Point { x: min(a.x, b.x), y: min(a.y, b.y) },
+    high: Point { x: max(a.x, b.x), y: max(a.y, b.y) },
+  }
+}
+
+pub fn Bounds.union(self, other: Bounds) -> Bounds {
+  Bounds { low: Bounds.between(@low, other.low).low, high: Bounds.between(@high, other.high).high }
+}
+
+pub fn Motion.apply_to_bounds(self, bounds: Bounds) -> Bounds {
+  Bounds.between(@apply(bounds.low), @apply(bounds.high))
+}
+
 // Poses the frame that reaches from the origin to `size`, and puts its new top left corner at `at`.
 pub fn pose_frame(size: Point, pose: Pose, at: Point) -> Motion {
-  far = pose.apply(size)
-  Motion { pose, shift: at.minus(Point { x: min(far.x, 0), y: min(far.y, 0) }) }
+  Motion { pose, shift: at.minus(Bounds.between(origin, pose.apply(size)).low) }
 }

@@ -24,3 +24,9 @@ test "a posed frame starts where it's put" (pose: Pose) {
   expect corners.map(corner => corner.x).min() == 100
   expect corners.map(corner => corner.y).min() == 50
 }
+
+test "two motions combine into one" (outer: Pose, inner: Pose) {
+  first = Motion { pose: inner, shift: point(3, 40) }
+  second = Motion { pose: outer, shift: point(500, -6000) }
+  expect second.after(first).apply(point(1, 2)) == second.apply(first.apply(point(1, 2)))
+}

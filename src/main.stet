@@ -2,6 +2,7 @@
 //
 // Exits with 1 for a mistake in the design, with 2 for a wrong command line or a design that can't
 // be read, and with 3 if output was lost.
+import charset
 import cli
 import io
 import system
@@ -22,14 +23,13 @@ Options is cli.Cli { design as "DESIGN" }
 type Failure = read_failed(Text) | write_failed(Text)
 
 fn read_design(file: cli.File?) -> Text {
-  reader = io.reader_or_stdin(file?.path())
-
-  // Only comments have any use for letters outside ASCII, so their encoding doesn't matter.
-  reader.read_all().utf8_lossy()
+  bytes = io.reader_or_stdin(file?.path()).read_all() catch e { fail Failure.read_failed("{e}") }
+  (text, _) = charset.decode_text_file(bytes) else fail Failure.read_failed("the design isn't text")
+  text
 }
 
 fn run(options: Options) {
-  text = read_design(options.design) catch e { fail Failure.read_failed("{e}") }
+  text = read_design(options.design)
   parsed = design.parse(text)
   plan = compiler.compile(parsed)
   io.with_stdout(print => print(report.text(parsed.wall, plan))) catch e {

@@ -24,6 +24,7 @@ test "a design is read from a file or from standard input" with scenarios {
   with_tool(() => {
     expect run_command("roof.wall") == CommandResult { stdout }
     expect run_command("", input: roof) == CommandResult { stdout }
+    expect run_command("", input: "\u{feff}{roof}") == CommandResult { stdout }
   })
 }
 

@@ -50,6 +50,15 @@ pub fn Words.finish(self) {
   if not @is_at_end() { fail @expected("the end of the line") }
 }
 
+// Any word that starts with a letter can name a motif.
+pub fn Words.name(edit self) -> Text {
+  @read("a motif's name", word => if word[0].is_letter() or word[0] >= 0x80 {
+    "{word}"
+  } else {
+    none
+  })
+}
+
 // Reads a whole number that's at least `low`.
 pub fn Words.number(edit self, what: Str, low: Int) -> Int {
   wanted = "{what} (a whole number from {low} to {max_coordinate})"
