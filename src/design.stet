@@ -1,7 +1,7 @@
 // Parses the text of a design. README.md describes the language.
 import ./figure { Figure }
-import ./geometry { Line, Point, Pose }
-import ./wall { Wall, max_coordinate }
+import ./geometry { Line, Motion, Point, Pose }
+import ./wall { Positive, Wall, max_coordinate }
 import ./words { Mistake, Words }
 
 // Something that's drawn on the wall, and the line of the design where it starts.
@@ -57,7 +57,9 @@ fn parse_heading(take first: Words, take second: Words) -> Design {
 data Motif { figure: Figure, size: Point }
 
 // What the statement that opens a block asks for.
-type Opening = motif(name: Text, size: Point)
+type Opening = motif(name: Text, size: Point) | repeat(List<Repeat>) | mirror(List<Motion>)
+
+data Repeat { count: Positive, step: Point }
 
 // A block whose "end" hasn't been read yet.
 data Block { line_number: Int, opening: Opening, parts: List<Figure> = [] }
@@ -71,11 +73,15 @@ fn Parser.parse_statement(edit self, take statement: Words) {
     @add(@parse_place(edit statement), statement.line_number)
   } else if statement.eat("motif") {
     @open(@parse_motif(edit statement), statement.line_number)
+  } else if statement.eat("repeat") {
+    @open(@parse_repeat(edit statement), statement.line_number)
+  } else if statement.eat("mirror") {
+    @open(parse_mirror(edit statement), statement.line_number)
   } else if statement.eat("end") {
     block = @blocks.pop() else fail statement.mistake("this \"end\" has nothing to end")
     @close(block)
   } else {
-    fail statement.expected("line, motif, place or end")
+    fail statement.expected("line, motif, place, repeat, mirror or end")
   }
 
   statement.finish()
@@ -109,9 +115,17 @@ fn Parser.close(edit self, take block: Block) {
     fail Mistake { line_number, message: "this block draws nothing" }
   }
 
-  body = figure.group(parts)
+  var body = figure.group(parts)
   match opening {
     :motif(name, size) => @motifs[name] = Motif { figure: body, size }
+    :repeat(repeats) => {
+      for each in repeats { body = body.repeated(each.count, each.step) }
+      @add(body, line_number)
+    }
+    :mirror(reflections) => {
+      for reflection in reflections { body = body.mirrored(reflection) }
+      @add(body, line_number)
+    }
   }
 }
 
@@ -156,6 +170,43 @@ fn Parser.parse_place(self, edit statement: Words) -> Figure {
   }
 
   motif.figure.moved(geometry.pose_frame(motif.size, pose, at))
+}
+
+// A row of copies, or with "by" a grid of them.
+fn Parser.parse_repeat(self, edit statement: Words) -> Opening {
+  count = statement.positive("the number of copies")
+  rows = if statement.eat("by") { statement.positive("the number of rows") } else { none }
+  given_step = if statement.eat("step") { statement.point() } else { none }
+  side = @design.wall.side
+  repeats: List<Repeat> = if rows is some(row_count) {
+    step = given_step else @one_tile()
+    [
+      Repeat { count, step: Point { x: step.x, y: 0 } },
+      Repeat { count: row_count, step: Point { x: 0, y: step.y } },
+    ]
+  } else {
+    [Repeat { count, step: given_step else Point { x: side, y: 0 } }]
+  }
+
+  if repeats.any(each => each.count > 1 and each.step == geometry.origin) {
+    fail statement.mistake("this step puts the copies on top of each other")
+  }
+
+  :repeat(repeats)
+}
+
+fn parse_mirror(edit statement: Words) -> Opening {
+  var reflections = List<Motion>()
+  if statement.eat("x") {
+    reflections.push(geometry.mirror_x(statement.halves("the mirror's x")))
+  }
+
+  if statement.eat("y") {
+    reflections.push(geometry.mirror_y(statement.halves("the mirror's y")))
+  }
+
+  if reflections.is_empty() { fail statement.expected("\"x\" or \"y\"") }
+  :mirror(reflections)
 }
 
 fn parse_line(edit statement: Words) -> Figure {

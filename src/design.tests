@@ -92,3 +92,38 @@ test "deep nesting works, and is refused before it could overflow the stack" {
   expect drawn(chain_of_motifs(1498)) == [line(1, 2, 3, 2)]
   expect mistake_among(chain_of_motifs(1499)).ends_with("nested too deeply here")
 }
+
+test "a repeat makes a row or a grid, a tile apart unless it has a step" {
+  expect drawn("repeat 2\nline 1,2 3,2\nend") == [line(1, 2, 3, 2), line(11, 2, 13, 2)]
+  expect drawn("repeat 3 step -1,4\nline 5,0 6,0\nend")
+    == [line(5, 0, 6, 0), line(4, 4, 5, 4), line(3, 8, 4, 8)]
+  expect drawn("repeat 1 by 2\nline 1,2 3,2\nend") == [line(1, 2, 3, 2), line(1, 12, 3, 12)]
+  expect drawn("repeat 2 by 2 step 5,7\nline 0,0 1,0\nend")
+    == [line(0, 0, 1, 0), line(5, 0, 6, 0), line(0, 7, 1, 7), line(5, 7, 6, 7)]
+}
+
+test "a mirror keeps what's in it, and adds its reflection" {
+  expect drawn("mirror x 10\nline 1,2 3,4\nend") == [line(1, 2, 3, 4), line(19, 2, 17, 4)]
+  expect drawn("mirror y 4.5\nline 1,2 3,4\nend") == [line(1, 2, 3, 4), line(1, 7, 3, 5)]
+  expect drawn("mirror x -0.5\nline 1,2 3,4\nend") == [line(1, 2, 3, 4), line(-2, 2, -4, 4)]
+  expect drawn("mirror x 5 y 10\nline 1,2 3,4\nend")
+    == [line(1, 2, 3, 4), line(9, 2, 7, 4), line(1, 18, 3, 16), line(9, 18, 7, 16)]
+}
+
+test "a repeat or a mirror in a motif turns with it" {
+  expect drawn("motif a\nrepeat 2 step 4,0\nline 0,0 1,0\nend\nend\nplace a turn 90")
+    == [line(10, 0, 10, 1), line(10, 4, 10, 5)]
+  expect drawn("motif a\nmirror x 3\nline 0,0 1,0\nend\nend\nplace a turn 90")
+    == [line(10, 0, 10, 1), line(10, 6, 10, 5)]
+}
+
+test "mistakes in repeats and mirrors" {
+  expect mistake_among("repeat 0").starts_with("3: expected the number of copies")
+  expect mistake_among("repeat 2 by 2 step 5,0")
+    == "3: this step puts the copies on top of each other"
+  expect mistake_among("repeat 1000000000 step 1000000000,0\nline 0,0 1,1\nend")
+    == "3: this reaches more than 1000000000 units from 0,0"
+  expect mistake_among("mirror 5") == `3: expected "x" or "y", but found "5"`
+  expect mistake_among("mirror x 5.25").ends_with(`but found "5.25"`)
+  expect mistake_among("mirror x 5\nend") == "3: this block draws nothing"
+}

@@ -1,6 +1,6 @@
 // The parts that a design is built from, and how they expand into lines.
-import ./geometry { Bounds, Line, Motion }
-import ./wall { max_coordinate }
+import ./geometry { Bounds, Line, Motion, Point }
+import ./wall { Positive, max_coordinate }
 
 // Expanding a figure recurses once for each level, so this protects the stack.
 const max_levels = 3000
@@ -9,7 +9,12 @@ const max_levels = 3000
 // placed. `bounds` is the smallest rectangle around its lines.
 pub type Figure { shape: Frozen<Shape>, bounds: Bounds, levels: Int }
 
-type Shape = line(Line) | group(List<Figure>) | moved(Figure, Motion)
+type Shape =
+  | line(Line)
+  | group(List<Figure>)
+  | moved(Figure, Motion)
+  | repeated(Figure, count: Positive, step: Point)
+  | mirrored(Figure, Motion)  // Both the figure and its reflection.
 
 pub fn of_line(line: Line) -> Figure {
   Figure { shape: Frozen.of(:line(line)), bounds: Bounds.between(line.from, line.to), levels: 1 }
@@ -29,6 +34,15 @@ pub fn group(take parts: List<Figure>) -> Figure {
 
 pub fn Figure.moved(self, motion: Motion) -> Figure {
   @wrapped(:moved(self, motion), motion.apply_to_bounds(@bounds))
+}
+
+pub fn Figure.repeated(self, count: Positive, step: Point) -> Figure {
+  last = Motion { shift: step.times(count - 1) }.apply_to_bounds(@bounds)
+  @wrapped(:repeated(self, count, step), @bounds.union(last))
+}
+
+pub fn Figure.mirrored(self, reflection: Motion) -> Figure {
+  @wrapped(:mirrored(self, reflection), @bounds.union(reflection.apply_to_bounds(@bounds)))
 }
 
 fn Figure.wrapped(self, take shape: Shape, bounds: Bounds) -> Figure {
@@ -53,5 +67,12 @@ fn Figure.expand_at<E>(self, motion: Motion, draw: fn(Line) fails E) {
     :line(line) => draw(motion.apply_to_line(line))
     :group(parts) => for part in parts { part.expand_at(motion, draw) }
     :moved(part, inner) => part.expand_at(motion.after(inner), draw)
+    :repeated(part, count, step) => for at in 0..count {
+      part.expand_at(motion.after(Motion { shift: step.times(at) }), draw)
+    }
+    :mirrored(part, reflection) => {
+      part.expand_at(motion, draw)
+      part.expand_at(motion.after(reflection), draw)
+    }
   }
 }

@@ -89,3 +89,13 @@ pub fn Motion.apply_to_bounds(self, bounds: Bounds) -> Bounds {
 pub fn pose_frame(size: Point, pose: Pose, at: Point) -> Motion {
   Motion { pose, shift: at.minus(Bounds.between(origin, pose.apply(size)).low) }
 }
+
+// Reflects in the upright line at half of `twice_x`. It may be midway between two grid lines.
+pub fn mirror_x(twice_x: Int) -> Motion {
+  Motion { pose: Pose { is_flipped: true }, shift: Point { x: twice_x, y: 0 } }
+}
+
+// The same for a level line.
+pub fn mirror_y(twice_y: Int) -> Motion {
+  Motion { pose: Pose { turns: 2, is_flipped: true }, shift: Point { x: 0, y: twice_y } }
+}

@@ -76,3 +76,13 @@ pub fn Words.point(edit self) -> Point {
   @skip(",")
   Point { x, y: @number("the y of a point such as 3,4", -max_coordinate) }
 }
+
+// Reads a number such as 6 or 6.5, and returns twice its value.
+pub fn Words.halves(edit self, what: Str) -> Int {
+  @read("{what} (a number such as 6 or 6.5)", word => {
+    whole = try word.trim_suffix(".5").to_int()
+    if not -max_coordinate <= whole <= max_coordinate { return none }
+    half = if word.starts_with("-") { -1 } else { 1 }
+    2 * whole + if word.ends_with(".5") { half } else { 0 }
+  })
+}
