@@ -8,12 +8,12 @@ import ./words { Mistake }
 pub fn compile(design: Design) -> Plan {
   var cutter = Cutter.new(design.wall)
   for drawing in design.drawings {
-    drawing.figure.expand(line => {
+    drawing.figure.expand((line, is_one_way) => {
       if not design.is_trimmed and not design.wall.holds(line) {
         fail Mistake { line_number: drawing.line_number, message: off_wall(line, design.wall) }
       }
 
-      cutter.cut(line, false)
+      cutter.cut(line, is_one_way)
     })
   }
 

@@ -54,10 +54,13 @@ fn parse_heading(take first: Words, take second: Words) -> Design {
 }
 
 // `size` is the frame that the motif is turned and flipped in.
-data Motif { figure: Figure, size: Point }
+data Motif { figure: Figure, size: Point, is_one_way: Bool }
 
 // What the statement that opens a block asks for.
-type Opening = motif(name: Text, size: Point) | repeat(List<Repeat>) | mirror(List<Motion>)
+type Opening =
+  | motif(name: Text, size: Point, is_one_way: Bool)
+  | repeat(List<Repeat>)
+  | mirror(List<Motion>)
 
 data Repeat { count: Positive, step: Point }
 
@@ -117,7 +120,10 @@ fn Parser.close(edit self, take block: Block) {
 
   var body = figure.group(parts)
   match opening {
-    :motif(name, size) => @motifs[name] = Motif { figure: body, size }
+    :motif(name, size, is_one_way) => {
+      if is_one_way { body = body.one_way() }
+      @motifs[name] = Motif { figure: body, size, is_one_way }
+    }
     :repeat(repeats) => {
       for each in repeats { body = body.repeated(each.count, each.step) }
       @add(body, line_number)
@@ -148,7 +154,12 @@ fn Parser.parse_motif(self, edit statement: Words) -> Opening {
     size.y = statement.positive("the motif's height")
   }
 
-  :motif(name, size)
+  is_one_way = statement.eat("one-way")
+  if not statement.is_at_end() {
+    fail statement.expected("\"size\" and \"one-way\" in that order, and nothing else")
+  }
+
+  :motif(name, size, is_one_way)
 }
 
 // A motif can only be used after its "end", so none can contain itself.
@@ -161,6 +172,10 @@ fn Parser.parse_place(self, edit statement: Words) -> Figure {
   motif = @named_motif(edit statement)
   at = if statement.eat("at") { statement.point() } else { geometry.origin }
   var pose = Pose { is_flipped: statement.eat("flip") }
+  if pose.is_flipped and motif.is_one_way {
+    fail statement.mistake("this motif is one-way, so it can't be flipped")
+  }
+
   if statement.eat("turn") {
     pose.turns = statement.read("0, 90, 180 or 270", word => ["0", "90", "180", "270"].find(word))
   }

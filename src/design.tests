@@ -4,7 +4,7 @@ import ./helpers { line }
 fn drawn(statements: Str) -> List<Line> {
   var lines = List<Line>()
   for drawing in parse("tile 10\nwall 4 by 3\n{statements}").drawings {
-    drawing.figure.expand(each => lines.push(each))
+    drawing.figure.expand((each, _) => lines.push(each))
   }
 
   lines
@@ -126,4 +126,35 @@ test "mistakes in repeats and mirrors" {
   expect mistake_among("mirror 5") == `3: expected "x" or "y", but found "5"`
   expect mistake_among("mirror x 5.25").ends_with(`but found "5.25"`)
   expect mistake_among("mirror x 5\nend") == "3: this block draws nothing"
+}
+
+const letter = "motif L one-way\nline 1,1 1,4 3,4\nend\n"
+
+test "a mirror moves a one-way motif without flipping it" {
+  expect drawn("{letter}mirror x 10 y 5\nplace L\nend") == [
+    line(1, 1, 1, 4),
+    line(1, 4, 3, 4),
+    line(17, 1, 17, 4),
+    line(17, 4, 19, 4),
+    line(1, 6, 1, 9),
+    line(1, 9, 3, 9),
+    line(17, 6, 17, 9),
+    line(17, 9, 19, 9),
+  ]
+}
+
+test "a one-way motif can be turned, but not flipped" {
+  expect drawn("{letter}place L turn 90") == [line(9, 1, 6, 1), line(6, 1, 6, 3)]
+  expect mistake_among("{letter}place L flip") == "6: this motif is one-way, so it can't be flipped"
+}
+
+test "flipping a motif leaves the one-way motif inside it readable" {
+  expect drawn("{letter}motif sign\nplace L\nline 0,0 2,1\nend\nplace sign flip")
+    == [line(7, 1, 7, 4), line(7, 4, 9, 4), line(10, 0, 8, 1)]
+}
+
+test "a one-way word keeps its letters in order" {
+  word = "motif word one-way\nplace L\nline 5,1 5,4\nend\n"
+  expect drawn("{letter}{word}mirror x 10\nplace word\nend")[3..]
+    == [line(15, 1, 15, 4), line(15, 4, 17, 4), line(19, 1, 19, 4)]
 }

@@ -1,5 +1,5 @@
 // The parts that a design is built from, and how they expand into lines.
-import ./geometry { Bounds, Line, Motion, Point }
+import ./geometry { Bounds, Line, Motion, Point, Pose, Turns }
 import ./wall { Positive, max_coordinate }
 
 // Expanding a figure recurses once for each level, so this protects the stack.
@@ -15,6 +15,7 @@ type Shape =
   | moved(Figure, Motion)
   | repeated(Figure, count: Positive, step: Point)
   | mirrored(Figure, Motion)  // Both the figure and its reflection.
+  | one_way(Figure)
 
 pub fn of_line(line: Line) -> Figure {
   Figure { shape: Frozen.of(:line(line)), bounds: Bounds.between(line.from, line.to), levels: 1 }
@@ -45,6 +46,8 @@ pub fn Figure.mirrored(self, reflection: Motion) -> Figure {
   @wrapped(:mirrored(self, reflection), @bounds.union(reflection.apply_to_bounds(@bounds)))
 }
 
+pub fn Figure.one_way(self) -> Figure { @wrapped(:one_way(self), @bounds) }
+
 fn Figure.wrapped(self, take shape: Shape, bounds: Bounds) -> Figure {
   Figure { shape: Frozen.of(shape), bounds, levels: @levels + 1 }
 }
@@ -59,20 +62,42 @@ pub fn Figure.problem(self) -> Text? {
   if @levels > max_levels { "motifs and blocks are nested too deeply here" } else { none }
 }
 
-// Passes each of the figure's lines to `draw`.
-pub fn Figure.expand<E>(self, draw: fn(Line) fails E) { @expand_at(Motion {}, draw) }
+// Passes each of the figure's lines to `draw`, and whether it's part of a one-way motif.
+pub fn Figure.expand<E>(self, draw: fn(Line, Bool) fails E) { @expand_in(Context {}, draw) }
 
-fn Figure.expand_at<E>(self, motion: Motion, draw: fn(Line) fails E) {
+// What the figures around a figure do to it.
+data Context {
+  motion: Motion = Motion {},
+  turns: Turns = 0,  // The turns that were asked for, leaving out all flips and mirrors.
+  is_one_way: Bool = false,
+}
+
+fn Context.within(self, motion: Motion, turns: Turns = 0) -> Context {
+  Context { ..self, motion: @motion.after(motion), turns: (@turns + turns) % 4 }
+}
+
+fn Figure.expand_in<E>(self, context: Context, draw: fn(Line, Bool) fails E) {
   match @shape {
-    :line(line) => draw(motion.apply_to_line(line))
-    :group(parts) => for part in parts { part.expand_at(motion, draw) }
-    :moved(part, inner) => part.expand_at(motion.after(inner), draw)
+    :line(line) => draw(context.motion.apply_to_line(line), context.is_one_way)
+    :group(parts) => for part in parts { part.expand_in(context, draw) }
+    :moved(part, motion) => part.expand_in(context.within(motion, motion.pose.turns), draw)
     :repeated(part, count, step) => for at in 0..count {
-      part.expand_at(motion.after(Motion { shift: step.times(at) }), draw)
+      part.expand_in(context.within(Motion { shift: step.times(at) }), draw)
     }
     :mirrored(part, reflection) => {
-      part.expand_at(motion, draw)
-      part.expand_at(motion.after(reflection), draw)
+      part.expand_in(context, draw)
+      part.expand_in(context.within(reflection), draw)
+    }
+    :one_way(part) => {
+      motion = readable(context.motion, context.turns, @bounds)
+      part.expand_in(Context { ..context, motion, is_one_way: true }, draw)
     }
   }
+}
+
+// Moves a figure to the same rectangle as `motion` does, but only by turning and sliding it.
+fn readable(motion: Motion, turns: Turns, bounds: Bounds) -> Motion {
+  turned = Motion { pose: Pose { turns } }
+  shift = motion.apply_to_bounds(bounds).low.minus(turned.apply_to_bounds(bounds).low)
+  Motion { ..turned, shift }
 }
