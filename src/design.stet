@@ -1,6 +1,8 @@
 // Parses the text of a design. README.md describes the language.
+import ./border
 import ./figure { Figure }
-import ./geometry { Line, Motion, Point, Pose }
+import ./geometry { Bounds, Line, Motion, Point, Pose }
+import ./motif { Motif }
 import ./wall { Positive, Wall, max_coordinate }
 import ./words { Mistake, Words }
 
@@ -53,9 +55,6 @@ fn parse_heading(take first: Words, take second: Words) -> Design {
   Design { wall: Wall { side, columns, rows }, is_trimmed }
 }
 
-// `size` is the frame that the motif is turned and flipped in.
-data Motif { figure: Figure, size: Point, is_one_way: Bool }
-
 // What the statement that opens a block asks for.
 type Opening =
   | motif(name: Text, size: Point, is_one_way: Bool)
@@ -74,6 +73,8 @@ fn Parser.parse_statement(edit self, take statement: Words) {
     @add(parse_line(edit statement), statement.line_number)
   } else if statement.eat("place") {
     @add(@parse_place(edit statement), statement.line_number)
+  } else if statement.eat("border") {
+    @add(@parse_border(edit statement), statement.line_number)
   } else if statement.eat("motif") {
     @open(@parse_motif(edit statement), statement.line_number)
   } else if statement.eat("repeat") {
@@ -84,7 +85,7 @@ fn Parser.parse_statement(edit self, take statement: Words) {
     block = @blocks.pop() else fail statement.mistake("this \"end\" has nothing to end")
     @close(block)
   } else {
-    fail statement.expected("line, motif, place, repeat, mirror or end")
+    fail statement.expected("line, place, border, motif, repeat, mirror or end")
   }
 
   statement.finish()
@@ -184,7 +185,24 @@ fn Parser.parse_place(self, edit statement: Words) -> Figure {
     fail statement.expected("\"at\", \"flip\" and \"turn\" in that order, and nothing else")
   }
 
-  motif.figure.moved(geometry.pose_frame(motif.size, pose, at))
+  motif.placed(pose, at)
+}
+
+fn Parser.parse_border(self, edit statement: Words) -> Figure {
+  if not @blocks.is_empty() {
+    fail statement.mistake("a border goes around the wall, so it can't be inside a block")
+  }
+
+  side = @named_motif(edit statement)
+  corner = if statement.eat("corner") { @named_motif(edit statement) } else { none }
+  inset = if statement.eat("inset") { statement.number("the inset", 0) } else { 0 }
+  if not statement.is_at_end() {
+    fail statement.expected("\"corner\" and \"inset\" in that order, and nothing else")
+  }
+
+  margin = Point { x: inset, y: inset }
+  area = Bounds { low: margin, high: @design.wall.size().minus(margin) }
+  border.around(area, side, corner) catch misfit { fail statement.mistake(misfit.message) }
 }
 
 // A row of copies, or with "by" a grid of them.

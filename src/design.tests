@@ -1,4 +1,5 @@
 import ./helpers { line }
+import ./outline { Outline }
 
 // The lines that these statements draw, on a wall of 4 by 3 tiles that are 10 units square.
 fn drawn(statements: Str) -> List<Line> {
@@ -157,4 +158,37 @@ test "a one-way word keeps its letters in order" {
   word = "motif word one-way\nplace L\nline 5,1 5,4\nend\n"
   expect drawn("{letter}{word}mirror x 10\nplace word\nend")[3..]
     == [line(15, 1, 15, 4), line(15, 4, 17, 4), line(19, 1, 19, 4)]
+}
+
+test "a border goes around the wall, with its top facing out" {
+  expect drawn("{tick}border tick") == [
+    line(11, 2, 13, 2),
+    line(21, 2, 23, 2),
+    line(38, 11, 38, 13),
+    line(19, 28, 17, 28),
+    line(29, 28, 27, 28),
+    line(2, 19, 2, 17),
+  ]
+}
+
+test "a border's corner is turned for each corner" {
+  expect drawn("{tick}motif c\nline 0,0 1,4\nend\nborder tick corner c")[6..]
+    == [line(0, 0, 1, 4), line(40, 0, 36, 1), line(40, 30, 39, 26), line(0, 30, 4, 29)]
+}
+
+test "a narrow, inset border makes one closed ring" {
+  motifs = "motif s size 2 by 4\nline 0,1 2,1\nend\nmotif c size 4 by 4\nline 1,4 1,1 4,1\nend\n"
+  ring = [line(4, 4, 36, 4), line(36, 4, 36, 26), line(36, 26, 4, 26), line(4, 26, 4, 4)]
+  expect Outline.of(drawn("{motifs}border s corner c inset 3")) == Outline.of(ring)
+}
+
+test "mistakes in borders" {
+  short = "motif short size 3 by 10\nline 0,0 1,1\nend\n"
+  expect mistake_among("{short}border short")
+    == "6: the 20 units between the corners don't divide into motifs 3 wide"
+  expect mistake_among("{tick}border tick inset 10")
+    == "6: the border has no room between its corners"
+  expect mistake_among("{tick}{short}border tick corner short")
+    == "9: the border is 10 deep, so its corner needs size 10 by 10"
+  expect mistake_among("{tick}repeat 2\nborder tick").ends_with("can't be inside a block")
 }
