@@ -12,6 +12,8 @@ fn Fraction.new(numerator: Int, denominator: Int = 1) -> Fraction {
 
 fn Fraction.is_within(self, side: Int) -> Bool { 0 <= @numerator <= side * @denominator }
 
+pub fn Fraction.to_float(self) -> F64 { F64(@numerator) / F64(@denominator) }
+
 pub fn Fraction.text(self) -> Text {
   if @denominator == 1 { "{@numerator}" } else { "{@numerator}/{@denominator}" }
 }

@@ -1,4 +1,4 @@
-// stencils [DESIGN]
+// stencils [DESIGN] [--sheets FILE] [--tile-mm N]
 //
 // Exits with 1 for a mistake in the design, with 2 for a wrong command line or a design that can't
 // be read, and with 3 if output was lost.
@@ -9,29 +9,51 @@ import system
 import ./compiler
 import ./design
 import ./report
+import ./sheets
+import ./wall { Positive }
 import ./words { Mistake }
 
 // Expands a wall design into tiles, and prints the stencils to prick, the number of tiles to paint
 // with each, and a setting plan.
 data Options {
-  design: cli.File?,  // the design, which is read from standard input if it's left out
+  design: cli.File?,        // the design, which is read from standard input if it's left out
+  sheets: cli.File?,        // also save a web page to print, with the wall and true-size stencils
+  tile_mm: Positive = 130,  // the width of a real tile on those sheets, in millimetres
 }
 
-Options is cli.Cli { design as "DESIGN" }
+Options is cli.Cli { design as "DESIGN", sheets as "--sheets FILE" }
 
 // Each case holds the message for the user.
-type Failure = read_failed(Text) | write_failed(Text)
+type Failure = cannot_start(Text) | write_failed(Text)
 
 fn read_design(file: cli.File?) -> Text {
-  bytes = io.reader_or_stdin(file?.path()).read_all() catch e { fail Failure.read_failed("{e}") }
-  (text, _) = charset.decode_text_file(bytes) else fail Failure.read_failed("the design isn't text")
+  bytes = io.reader_or_stdin(file?.path()).read_all() catch e { fail Failure.cannot_start("{e}") }
+  (text, _) =
+    charset.decode_text_file(bytes) else fail Failure.cannot_start("the design isn't text")
   text
 }
 
+fn refuse_to_overwrite_design(options: Options) {
+  (some(input), some(output)) = (options.design, options.sheets) else return
+  is_same = io.is_same_file(input.path(), output.path()) catch e {
+    fail Failure.cannot_start("{e}")
+  }
+
+  if is_same {
+    fail Failure.cannot_start("--sheets would overwrite the design")
+  }
+}
+
 fn run(options: Options) {
+  refuse_to_overwrite_design(options)
   text = read_design(options.design)
   parsed = design.parse(text)
   plan = compiler.compile(parsed)
+  if options.sheets is some(file) {
+    page = sheets.page(parsed.wall, plan, options.tile_mm)
+    io.save(file.path(), page.text()) catch e { fail Failure.write_failed("{e}") }
+  }
+
   io.with_stdout(print => print(report.text(parsed.wall, plan))) catch e {
     fail Failure.write_failed("the output is incomplete: {e}")
   }
@@ -46,7 +68,7 @@ fn main() -> u8 {
   run(options) catch e {
     return match e {
       Mistake(mistake) => report_error(1, "line {mistake.line_number}: {mistake.message}")
-      Failure(:read_failed(message)) => report_error(2, message)
+      Failure(:cannot_start(message)) => report_error(2, message)
       Failure(:write_failed(message)) => report_error(3, message)
     }
   }

@@ -1,5 +1,7 @@
 // These tests run the real main on a simulated machine.
-import server/scenarios { CommandResult, run_command, start_command }
+import server/scenarios {
+  CommandResult, check_all_or_nothing, read_file, run_command, start_command, write_file,
+}
 
 const roof = "tile 4\nwall 3 by 1\nline 1,3 4,1 7,3\n"
 
@@ -53,5 +55,39 @@ test "a reader that goes away ends the tool with 141" with scenarios {
     process = start_command("roof.wall")
     process.close_output()
     expect process.wait_for_exit(1m) == 141
+  })
+}
+
+test "--sheets saves a page, and the report is still printed" with scenarios {
+  with_tool(() => {
+    expect run_command("roof.wall --sheets roof.html") == run_command("roof.wall")
+    expect read_file("roof.html") is some(page) and page.contains("the square is 130 mm")
+    expect run_command("roof.wall --sheets roof.html --tile-mm 150").exit_code == 0
+    expect read_file("roof.html") is some(larger) and larger.contains("the square is 150 mm")
+    expect run_command("roof.wall --sheets nowhere/roof.html").exit_code == 3
+    expect run_command("roof.wall --tile-mm 0").exit_code == 2
+  })
+}
+
+test "--sheets never overwrites the design" with scenarios {
+  with_tool(() => {
+    expect run_command("roof.wall --sheets ./roof.wall")
+      == CommandResult { exit_code: 2, stderr: "stencils: --sheets would overwrite the design\n" }
+    expect read_file("roof.wall") == roof
+  })
+}
+
+test "a design with a mistake leaves the old sheets alone" with scenarios {
+  with_tool(() => {
+    write_file("roof.html", "old")
+    expect run_command("--sheets roof.html", input: "{roof}line 0,0 99,0").exit_code == 1
+    expect read_file("roof.html") == "old"
+  })
+}
+
+test "whatever fails, the sheets are the old ones or the new ones" with scenarios {
+  with_tool(() => {
+    write_file("roof.html", "old")
+    check_all_or_nothing("roof.wall --sheets roof.html")
   })
 }
