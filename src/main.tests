@@ -91,3 +91,22 @@ test "whatever fails, the sheets are the old ones or the new ones" with scenario
     check_all_or_nothing("roof.wall --sheets roof.html")
   })
 }
+
+const kitchen: Str = embed "../examples/kitchen.wall"
+
+test "the kitchen panel takes seven stencils" with scenarios {
+  with_tool(() => {
+    printed = run_command("--sheets kitchen.html", input: kitchen).stdout
+    expect printed.starts_with("Wall of 10 by 7: 7 stencils, 70 tiles to paint, 0 left blank\n")
+    expect printed.contains("""
+      Setting plan, facing the wall
+         4^   5^   5^   5^   5^   5^   5^   5^   5^   4>
+         5<   6^   6>   6^   6>   6^   6>   6^   6>   5>
+         5<   6<   6v   6<   6v   6<   6v   6<   6v   5>
+         5<   7^   7^   1^   2^   3^   3^  7f^  7f^   5>
+         5<   6^   6>   6^   6>   6^   6>   6^   6>   5>
+         5<   6<   6v   6<   6v   6<   6v   6<   6v   5>
+         4<   5v   5v   5v   5v   5v   5v   5v   5v   4v
+      """)
+  })
+}
