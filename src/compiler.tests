@@ -134,3 +134,28 @@ test "b and d get a stencil each, and a plain shape that looks like them needs n
   expect text.starts_with("Wall of 4 by 1: 2 stencils,")
   expect text.contains("\n  2^  1^  2^  1v\n")
 }
+
+table Far      | value: Int {
+  least        | -1_000_000_000
+  nearly_least | -999_999_999
+  one          | 1
+  nearly_most  | 999_999_997
+  most         | 1_000_000_000
+}
+
+test "the largest coordinates don't overflow" {
+  ends = (each(Far.all).value, each(Far.all).value, each(Far.all).value, each(Far.all).value)
+  if (ends.0, ends.1) == (ends.2, ends.3) { return }
+  heading =
+    each("tile 1000000000\nwall 1 by 1", "tile 333333333\nwall 3 by 3", "tile 1\nwall 2 by 2")
+  backward = (ends.2, ends.3, ends.0, ends.1)
+  expect report_for("{heading} trim\n{line_statement(ends)}")
+    == report_for("{heading} trim\n{line_statement(backward)}")
+}
+
+test "the longest step is clipped exactly" {
+  text = report_for(
+    "tile 500000000\nwall 1 by 1 trim\nline -1000000000,-999999999 1000000000,1000000000"
+  )
+  expect text.contains("\n  0,1/2 to 999999999000000000/1999999999,500000000\n")
+}

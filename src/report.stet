@@ -22,13 +22,15 @@ pub fn summary(wall: Wall, plan: Plan) -> Text {
   blank = plan.settings.count(slot => slot is none)
   painted = (plan.settings.size - blank).with_noun("tile", "tiles")
   stencils = plan.stencils.size.with_noun("stencil", "stencils")
-  "Wall of {wall.columns} by {wall.rows}: {stencils}, {painted} to paint, {blank} left blank"
+  size = "{wall.columns} by {wall.rows}"
+  "Wall of {size}: {stencils}, {painted} to paint, {blank.with_commas()} left blank"
 }
 
 pub fn heading(stencil: Size, batch: Batch) -> Text {
   tiles = (batch.face_up + batch.face_down).with_noun("tile", "tiles")
   if batch.face_down == 0 { return "Stencil {stencil + 1}: paint {tiles}" }
-  "Stencil {stencil + 1}: paint {tiles}, {batch.face_up} face up and {batch.face_down} face down"
+  faces = "{batch.face_up.with_commas()} face up and {batch.face_down.with_commas()} face down"
+  "Stencil {stencil + 1}: paint {tiles}, {faces}"
 }
 
 pub fn text(wall: Wall, plan: Plan) -> Text {
