@@ -21,6 +21,30 @@ spec fn suits(stencils: [Outline], slot: Setting?, tile: Tile, side: Int) -> Boo
     and not (tile.is_one_way and setting.pose.is_flipped)
 }
 
+// Whether some turn of the stencil, with the given face up, makes this outline.
+spec fn can_paint(stencil: Outline, is_flipped: Bool, outline: Outline, side: Int) -> Bool {
+  any turns in 0..4 { stencil.posed(Pose { turns, is_flipped }, side) == outline }
+}
+
+spec fn is_one_way_outline(outline: Outline, tiles: [Tile]) -> Bool {
+  any tile in tiles { tile.is_one_way and tile.outline == outline }
+}
+
+// No stencil is an earlier one turned. Nor is it one flipped, unless both are for one-way tiles.
+spec fn has_no_spare(stencils: [Outline], tiles: [Tile], side: Int) -> Bool {
+  every later in 0..stencils.size {
+    every earlier in 0..later {
+      not can_paint(stencils[earlier], false, stencils[later], side)
+        and if can_paint(stencils[earlier], true, stencils[later], side) {
+          is_one_way_outline(stencils[earlier], tiles)
+            and is_one_way_outline(stencils[later], tiles)
+        } else {
+          true
+        }
+    }
+  }
+}
+
 // The stencils that have been pricked so far, and every outline that they can paint.
 type Rack {
   side: Int,
@@ -32,12 +56,24 @@ type Rack {
     paints(@stencils, setting, outline, @side) and not setting.pose.is_flipped
   }
   claim every outline, setting in @face_down { paints(@stencils, setting, outline, @side) }
+  claim every stencil in @stencils {
+    every turns in 0..4 {
+      @face_up.has(stencil.posed(Pose { turns }, @side))
+        and @face_down.has(stencil.posed(Pose { turns, is_flipped: true }, @side))
+    }
+  }
 
 // Returns a way to paint the tile, and adds a stencil only if none in the rack will do.
 fn Rack.setting_for(edit self, tile: Tile) -> Setting {
   claim suits(@stencils, result, tile, @side)
   claim @side == old @side
   claim @stencils == old @stencils or @stencils == old @stencils + [tile.outline]
+  claim if @stencils != old @stencils {
+    every stencil in old @stencils {
+      not can_paint(stencil, false, tile.outline, @side)
+        and (tile.is_one_way or not can_paint(stencil, true, tile.outline, @side))
+    }
+  }
 
   if @face_up.get(tile.outline) is some(setting) { return setting }
   if not tile.is_one_way and @face_down.get(tile.outline) is some(setting) { return setting }
@@ -47,6 +83,13 @@ fn Rack.setting_for(edit self, tile: Tile) -> Setting {
 
   // A symmetric outline fits in several ways. The smallest turn is stored last, so that it's kept.
   for turns in reverse 0..4 {
+    invariant every outline, _ in old @face_up { @face_up.has(outline) }
+    invariant every outline, _ in old @face_down { @face_down.has(outline) }
+    invariant every done in turns..4 {
+      @face_up.has(tile.outline.posed(Pose { turns: done }, @side))
+        and @face_down.has(tile.outline.posed(Pose { turns: done, is_flipped: true }, @side))
+    }
+
     turned = Pose { turns }
     flipped = Pose { turns, is_flipped: true }
     @face_up[tile.outline.posed(turned, @side)] = Setting { stencil, pose: turned }
@@ -59,6 +102,7 @@ fn Rack.setting_for(edit self, tile: Tile) -> Setting {
 pub fn make_plan(tiles: [Tile], side: Int) -> Plan {
   claim result.settings.size == tiles.size
   claim every at, tile in tiles { suits(result.stencils, result.settings[at], tile, side) }
+  claim has_no_spare(result.stencils, tiles, side)
 
   var rack = Rack { side }
   var settings: List<Setting?> = List.filled(tiles.size, none)
@@ -67,6 +111,8 @@ pub fn make_plan(tiles: [Tile], side: Int) -> Plan {
   // took the wrong face before them, they'd need a second stencil.
   for at, tile in tiles {
     invariant rack.side == side and settings.size == tiles.size
+    invariant has_no_spare(rack.stencils, tiles, side)
+    invariant every stencil in rack.stencils { is_one_way_outline(stencil, tiles) }
     invariant every i in 0..tiles.size {
       if i < at and tiles[i].is_one_way {
         suits(rack.stencils, settings[i], tiles[i], side)
@@ -80,6 +126,7 @@ pub fn make_plan(tiles: [Tile], side: Int) -> Plan {
 
   for at, tile in tiles {
     invariant rack.side == side and settings.size == tiles.size
+    invariant has_no_spare(rack.stencils, tiles, side)
     invariant every i in 0..tiles.size {
       if i < at or tiles[i].is_one_way {
         suits(rack.stencils, settings[i], tiles[i], side)
