@@ -97,6 +97,10 @@ fn Figure.expand_in<E>(self, context: Context, draw: fn(Line, Bool) fails E) {
 
 // Moves a figure to the same rectangle as `motion` does, but only by turning and sliding it.
 fn readable(motion: Motion, turns: Turns, bounds: Bounds) -> Motion {
+  require motion.pose.turns % 2 == turns % 2
+  claim not result.pose.is_flipped
+  claim result.apply_to_bounds(bounds) == motion.apply_to_bounds(bounds)
+
   turned = Motion { pose: Pose { turns } }
   shift = motion.apply_to_bounds(bounds).low.minus(turned.apply_to_bounds(bounds).low)
   Motion { ..turned, shift }

@@ -82,8 +82,27 @@ fn piece_on_tile(line: Line, side: Positive) -> Line? {
   Line { from: line.from.plus(step.times(first)), to: line.from.plus(step.times(end)) }
 }
 
+// Whether a point is inside the tile, or on an edge that the line runs along.
+spec fn is_on_tile(start: Point, step: Point, along: Int, parts: Int, side: Int) -> Bool {
+  is_in_band(start.x, step.x, along, parts, side)
+    and is_in_band(start.y, step.y, along, parts, side)
+}
+
+spec fn is_in_band(start: Int, stride: Int, along: Int, parts: Int, side: Int) -> Bool {
+  if stride == 0 { 0 <= start <= side } else { 0 < start * parts + stride * along < side * parts }
+}
+
 // Of `count` steps from `start`, returns the first that's on the tile, and the one after the last.
 fn steps_on_tile(start: Point, step: Point, count: Int, side: Positive) -> (Int, Int)? {
+  claim if result is some((first, end)) { 0 <= first < end <= count }
+
+  // Every point of the line that's on the tile is kept. The point is `along / parts` steps along.
+  claim every along: Int, parts: Int {
+    if parts > 0 and 0 < along < count * parts and is_on_tile(start, step, along, parts, side) {
+      result is some((first, end)) and first * parts <= along <= end * parts
+    }
+  }
+
   // Flipping the tile changes nothing here, so make the line run to the right and down.
   x = if step.x < 0 { side - start.x } else { start.x }
   y = if step.y < 0 { side - start.y } else { start.y }
@@ -102,9 +121,46 @@ fn steps_on_tile(start: Point, step: Point, count: Int, side: Positive) -> (Int,
 
 // The same along one axis, for steps that each advance by `stride`.
 fn steps_in_band(start: Int, stride: Int, count: Int, side: Positive) -> (Int, Int)? {
+  require stride >= 0
+  claim every along: Int, parts: Int {
+    if parts > 0 and 0 < along < count * parts and is_in_band(start, stride, along, parts, side) {
+      result is some((first, end)) and first * parts < along < end * parts
+    }
+  }
+
   if stride == 0 {
     return if 0 <= start <= side { (0, count) } else { none }
   }
 
-  (max((-start).floor_div(stride), 0), min((side - start).ceil_div(stride), count))
+  first = (-start).floor_div(stride)
+  end = (side - start).ceil_div(stride)
+  prove every along: Int, parts: Int {
+    if parts > 0 and is_in_band(start, stride, along, parts, side) {
+      first * parts < along < end * parts
+    }
+  } by {
+    stays_between(start, stride, side, first, end, along, parts)
+  }
+
+  (max(first, 0), min(end, count))
+}
+
+proof fn stays_between(
+  start: Int,
+  stride: Int,
+  side: Int,
+  first: Int,
+  end: Int,
+  along: Int,
+  parts: Int,
+) {
+  require stride > 0, start + first * stride <= 0, start + end * stride >= side
+  claim if parts > 0 and is_in_band(start, stride, along, parts, side) {
+    first * parts < along < end * parts
+  }
+
+  if parts > 0 {
+    prove (start + first * stride) * parts <= 0
+    prove (start + end * stride) * parts >= side * parts
+  }
 }
