@@ -79,6 +79,8 @@ proof fn tidy_lists_match(a: [Stroke], b: [Stroke]) {
   claim a == b
 
   prove every stroke in a { b.has(stroke) } by { is_in_both(stroke, a, b) }
+
+  // The same reasoning holds the other way around.
   prove every stroke in b { a.has(stroke) } by { is_in_both(stroke, b, a) }
 
   same_members_sorted(a, b, (first, second) => is_before(first, second))
@@ -95,9 +97,6 @@ proof fn is_in_both(stroke: Stroke, a: [Stroke], b: [Stroke]) {
   other = b.first_where(each => each.track == stroke.track and each.from <= stroke.from < each.to)
     else return
   prove covers(b, stroke.track, other.from)
-  prove not covers(b, stroke.track, other.to)
-  prove not covers(a, stroke.track, other.to)
-  prove not covers(b, stroke.track, stroke.to)
   prove other.to == stroke.to
   prove other.from == stroke.from
 }

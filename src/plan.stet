@@ -110,7 +110,6 @@ pub fn make_plan(tiles: [Tile], side: Int) -> Plan {
   // One-way tiles go first, so that they decide which face of a stencil is up. If another tile
   // took the wrong face before them, they'd need a second stencil.
   for at, tile in tiles {
-    invariant rack.side == side and settings.size == tiles.size
     invariant has_no_spare(rack.stencils, tiles, side)
     invariant every stencil in rack.stencils { is_one_way_outline(stencil, tiles) }
     invariant every i in 0..tiles.size {
@@ -125,7 +124,7 @@ pub fn make_plan(tiles: [Tile], side: Int) -> Plan {
   }
 
   for at, tile in tiles {
-    invariant rack.side == side and settings.size == tiles.size
+    // From here on, a stencil is only added if no face of an earlier one will do.
     invariant has_no_spare(rack.stencils, tiles, side)
     invariant every i in 0..tiles.size {
       if i < at or tiles[i].is_one_way {

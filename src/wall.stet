@@ -158,9 +158,4 @@ proof fn stays_between(
   claim if parts > 0 and is_in_band(start, stride, along, parts, side) {
     first * parts < along < end * parts
   }
-
-  if parts > 0 {
-    prove (start + first * stride) * parts <= 0
-    prove (start + end * stride) * parts >= side * parts
-  }
 }
