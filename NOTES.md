@@ -13,3 +13,14 @@
 4. I never prick a stencil that I could have done without.
 5. The numbers of tiles to paint are the numbers that the plan uses.
 6. If my design has a mistake, I'm told on which line, and I get no plan.
+
+## Other rules
+- Stencils are numbered in reading order of their first tile, with those for one-way tiles first. A stencil is drawn as that tile appears on the wall.
+- A stencil is laid face up whenever that will do, with the smallest turn.
+- One-way tiles that mirror each other, such as b and d, get a stencil each. A tile with no one-way motif may use a lettering stencil face down, if that's what its outline is.
+- A line that only touches a tile at one point leaves nothing on it.
+- A mirror moves a one-way motif by the rectangle around its lines, and not by its frame. Inside a one-way motif, `mirror` and `flip` still reflect its own plain lines, since that's how it's drawn.
+- A border with no `corner` leaves its corners empty.
+- These are refused as likely slips: an empty block, a line from a point to itself, a repeat whose copies coincide, and two motifs with one name.
+- Only the first mistake is reported. A line that leaves the wall is blamed on the outermost statement that draws it.
+- Numbers and coordinates stay within 1,000,000,000 of 0, so that the arithmetic is exact, and motifs nest up to about 1,500 deep. Only memory limits the number of tiles: a million, with twelve lines each, take about 1 GB. Running out ends the program with exit code 102.
