@@ -2,7 +2,6 @@
 //
 // Exits with 1 for a mistake in the design, with 2 for a wrong command line or a design that can't
 // be read, and with 3 if output was lost.
-import charset
 import cli
 import io
 import system
@@ -28,9 +27,8 @@ type Failure = cannot_start(Text) | write_failed(Text)
 
 fn read_design(file: cli.File?) -> Text {
   bytes = io.reader_or_stdin(file?.path()).read_all() catch e { fail Failure.cannot_start("{e}") }
-  (text, _) =
-    charset.decode_text_file(bytes) else fail Failure.cannot_start("the design isn't text")
-  text
+  text = bytes.utf8() else fail Failure.cannot_start("the design has to be saved as UTF-8 text")
+  text.trim_prefix("\u{feff}")  // Some editors start a file with this mark.
 }
 
 fn refuse_to_overwrite_design(options: Options) {

@@ -110,3 +110,13 @@ test "the kitchen panel takes seven stencils" with scenarios {
       """)
   })
 }
+
+test "a design that isn't UTF-8 is refused" with scenarios {
+  with_tool(() => {
+    write_file("latin.wall", concat([roof, "# caf", [u8(0xe9)]]))
+    expect run_command("latin.wall") == CommandResult {
+      exit_code: 2,
+      stderr: "stencils: the design has to be saved as UTF-8 text\n",
+    }
+  })
+}
