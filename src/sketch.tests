@@ -1,0 +1,168 @@
+// Builds a design step by step, both as text and as the lines that it should draw. It expands from
+// the inside out, and shares no code with the program.
+import ./model { Drawn, Ends }
+
+pub type Side = Int where 1 <= it <= 4
+pub type Small = Int where 0 <= it <= 6
+pub type Shift = Int where -4 <= it <= 6
+pub type Count = Int where 1 <= it <= 3
+pub type Length = Int where 1 <= it <= 7
+pub type Quarters = Int where 0 <= it <= 3
+pub type Axis = Int where -3 <= it <= 16  // In half units.
+
+// Each step adds to the drawing so far, or wraps all of it.
+pub type Step =
+  | line(Small, Small, Small, Small)
+  | place(
+    size: (Length, Length)?,
+    is_one_way: Bool,
+    is_flipped: Bool,
+    turns: Quarters,
+    at: (Shift, Shift),
+  )
+  | repeat(Count, step: (Shift, Shift)?)
+  | grid(Count, rows: Count, step: (Shift, Shift)?)
+  | mirror(x: Axis?, y: Axis?)
+
+// A mirror treats each piece as a whole. A one-way motif is one piece.
+data Piece { lines: List<Ends>, is_one_way: Bool = false }
+
+// A statement that's outside any block, with all that's inside it.
+data Statement { text: Text, pieces: List<Piece> }
+
+data Motif { name: Text, width: Int, height: Int, pieces: List<Piece> }
+
+pub type Sketch { side: Int, motifs: Text = "", statements: List<Statement> = [] }
+
+pub fn line_statement(ends: Ends) -> Text { "line {ends.0},{ends.1} {ends.2},{ends.3}\n" }
+
+fn mapped(piece: Piece, move: fn(Int, Int) -> (Int, Int)) -> Piece {
+  lines = piece.lines.map(((x1, y1, x2, y2)) => {
+    (from, to) = (move(x1, y1), move(x2, y2))
+    (from.0, from.1, to.0, to.1)
+  })
+
+  Piece { ..piece, lines }
+}
+
+fn slid(pieces: [Piece], right: Int, down: Int) -> List<Piece> {
+  pieces.map(piece => mapped(piece, (x, y) => (x + right, y + down)))
+}
+
+fn repeated(pieces: [Piece], count: Int, right: Int, down: Int) -> List<Piece> {
+  List.filled_by(count, n => n).flat_map(n => slid(pieces, n * right, n * down))
+}
+
+// Turns a frame clockwise, and keeps its top left corner at the origin.
+fn turned(pieces: [Piece], turns: Int, width: Int, height: Int) -> List<Piece> {
+  if turns == 0 { return copy pieces }
+  turned(pieces.map(piece => mapped(piece, (x, y) => (height - y, x))), turns - 1, height, width)
+}
+
+fn reflected_in_x(piece: Piece, twice: Int) -> Piece {
+  if not piece.is_one_way { return mapped(piece, (x, y) => (twice - x, y)) }
+  xs = piece.lines.flat_map(ends => [ends.0, ends.2]).sorted()
+  mapped(piece, (x, y) => (x + twice - xs[0] - xs[xs.size - 1], y))
+}
+
+fn reflected_in_y(piece: Piece, twice: Int) -> Piece {
+  mapped(reflected_in_x(mapped(piece, (x, y) => (y, x)), twice), (x, y) => (y, x))
+}
+
+fn halves(twice: Int) -> Text {
+  "{if twice < 0 { "-" } else { "" }}{twice.abs() / 2}{if twice % 2 == 0 { "" } else { ".5" }}"
+}
+
+fn step_words(step: (Shift, Shift)?) -> Text {
+  if step is some((right, down)) { " step {right},{down}" } else { "" }
+}
+
+pub fn Sketch.new(side: Int) -> Sketch { Sketch { side } }
+
+fn Sketch.body(self) -> Text { @statements.map(statement => statement.text).join("") }
+
+fn Sketch.pieces(self) -> List<Piece> { @statements.flat_map(statement => statement.pieces) }
+
+// Makes the drawing so far into a motif, and leaves the wall empty.
+fn Sketch.end_motif(edit self, size: (Length, Length)?, is_one_way: Bool) -> Motif {
+  name = "m{@motifs.size}"
+  (width, height) = if size is some((w, h)) { (Int(w), Int(h)) } else { (@side, @side) }
+  size_words = if size is none { "" } else { " size {width} by {height}" }
+  @motifs.add("motif {name}{size_words}{if is_one_way { " one-way" } else { "" }}\n{@body()}end\n")
+
+  var pieces = @pieces()
+  if is_one_way {
+    pieces = [Piece { lines: pieces.flat_map(each => each.lines), is_one_way }]
+  }
+
+  @statements.clear()
+  Motif { name, width, height, pieces }
+}
+
+fn Sketch.wrap(edit self, opening: Str, take pieces: List<Piece>) {
+  @statements = [Statement { text: "{opening}\n{@body()}end\n", pieces }]
+}
+
+// Leaves out a step that the language refuses, such as a repeat whose copies coincide.
+pub fn Sketch.apply(edit self, step: Step) {
+  match step {
+    :line(x1, y1, x2, y2) => if (x1, y1) != (x2, y2) {
+      pieces: List<Piece> = [Piece { lines: [(x1, y1, x2, y2)] }]
+      @statements.push(Statement { text: line_statement((x1, y1, x2, y2)), pieces })
+    }
+    :place(size, is_one_way, is_flipped, turns, (left, top)) => {
+      var motif = @end_motif(size, is_one_way), text = "place {motif.name} at {left},{top}"
+      if is_flipped and not is_one_way {
+        text.add(" flip")
+        motif.pieces = motif.pieces.map(piece => reflected_in_x(piece, motif.width))
+      }
+
+      pieces = slid(turned(motif.pieces, turns, motif.width, motif.height), left, top)
+      @statements.push(Statement { text: "{text} turn {turns * 90}\n", pieces })
+    }
+    :repeat(count, given) => {
+      (right, down) = if given is some((x, y)) { (Int(x), Int(y)) } else { (@side, 0) }
+      if count > 1 and (right, down) == (0, 0) { return }
+      @wrap("repeat {count}{step_words(given)}", repeated(@pieces(), count, right, down))
+    }
+    :grid(count, rows, given) => {
+      (right, down) = if given is some((x, y)) { (Int(x), Int(y)) } else { (@side, @side) }
+      if (count > 1 and right == 0) or (rows > 1 and down == 0) { return }
+      pieces = repeated(repeated(@pieces(), count, right, 0), rows, 0, down)
+      @wrap("repeat {count} by {rows}{step_words(given)}", pieces)
+    }
+    :mirror(x, y) => {
+      if x is none and y is none { return }
+      var opening = "mirror", pieces = @pieces()
+      if x is some(twice) {
+        opening.add(" x {halves(twice)}")
+        pieces = pieces + pieces.map(piece => reflected_in_x(piece, twice))
+      }
+
+      if y is some(twice) {
+        opening.add(" y {halves(twice)}")
+        pieces = pieces + pieces.map(piece => reflected_in_y(piece, twice))
+      }
+
+      @wrap(opening, pieces)
+    }
+  }
+}
+
+// Starts with a line from x,y, so that no block is empty.
+pub fn Sketch.draw(edit self, x: Small, y: Small, steps: [Step]) {
+  @statements.push(Statement {
+    text: line_statement((x, y, 7, 1)),
+    pieces: [Piece { lines: [(x, y, 7, 1)] }],
+  })
+
+  for step in steps { @apply(step) }
+}
+
+pub fn Sketch.text(self, columns: Int, rows: Int) -> Text {
+  "tile {@side}\nwall {columns} by {rows} trim\n{@motifs}{@body()}"
+}
+
+pub fn Sketch.lines(self) -> List<Drawn> {
+  @pieces().flat_map(piece => piece.lines.map(ends => Drawn { ends, is_one_way: piece.is_one_way }))
+}
