@@ -1,7 +1,7 @@
 // Compares whole reports with the model.
 import ./model { Drawn, Ends, check_report }
 import ./report
-import ./sketch { Side, Sketch, Small, Step, line_statement }
+import ./sketch { Count, Motif, Side, Sketch, Small, Step, line_statement }
 
 fn report_for(text: Str) -> Text {
   parsed = design.parse(text)
@@ -29,13 +29,108 @@ test "any lines agree with the model" (lines: Lines, side: Side) {
   check_lines(lines.map(((x1, y1, x2, y2)) => (Int(x1), Int(y1), Int(x2), Int(y2))), side, 3)
 }
 
+// Without "trim", a design gives the same report, unless a line leaves the wall.
+fn check_sketch(drawing: Sketch, columns: Int, rows: Int) {
+  text = report_for(drawing.text(columns, rows, true))
+  check_report(text, drawing.lines(), drawing.side, columns, rows)
+
+  untrimmed = drawing.text(columns, rows, false)
+  (line_number, strays) = drawing.first_stray(columns, rows) else {
+    expect report_for(untrimmed) == text
+    return
+  }
+
+  mistake = mistake_in(untrimmed)
+  expect mistake.line_number == line_number
+  expect strays.any(((x1, y1, x2, y2)) => {
+    mistake.message.starts_with("this draws from {x1},{y1} to {x2},{y2}, but")
+  })
+}
+
+fn mistake_in(text: Str) -> Mistake {
+  _ = report_for(text) catch mistake { return mistake }
+  panic("this design wasn't refused:\n{text}")
+}
+
 type Steps = List<Step> where it.size <= 7
 
 test "any design agrees with the model" (x: Small, y: Small, steps: Steps, side: Side) {
   set_time_limit(120s)
   var drawing = Sketch(side)
   drawing.draw(x, y, steps)
-  check_report(report_for(drawing.text(4, 4)), drawing.lines(), side, 4, 4)
+  check_sketch(drawing, 4, 4)
+}
+
+type FewSteps = List<Step> where it.size <= 3
+type Edge = left | top | right | bottom
+
+test "a design may touch the wall's edges, but not cross one" (steps: FewSteps, edge: Edge?) {
+  set_time_limit(120s)
+  var drawing = Sketch(1)
+  drawing.draw(2, 3, steps)
+  over = Edge.all.map(each => if edge == each { 1 } else { 0 })
+  (right, bottom) = drawing.align(-over[0], -over[1])
+  (columns, rows) = (right - over[2], bottom - over[3])
+  expect (drawing.first_stray(columns, rows) is none) == (edge is none)
+  check_sketch(drawing, columns, rows)
+}
+
+// What's in one of a border's motifs.
+data Ornament { x: Small, y: Small, steps: FewSteps, is_one_way: Bool }
+
+type Inset = Int where 0 <= it <= 2
+
+test "any border agrees with the model" (
+  edging: Ornament,
+  corner: Ornament?,
+  size: (Count, Count),
+  copies: (Count, Count),
+  inset: Inset,
+  side: Side,
+) {
+  set_time_limit(120s)
+  (length, depth) = size
+  var drawing = Sketch(side)
+  drawing.draw(edging.x, edging.y, edging.steps)
+  motif = drawing.end_motif((length, depth), edging.is_one_way)
+  var corner_motif: Motif? = none
+  if corner is some(ornament) {
+    drawing.draw(ornament.x, ornament.y, ornament.steps)
+    corner_motif = drawing.end_motif((depth, depth), ornament.is_one_way)
+  }
+
+  // The wall is rounded up to whole tiles, so the border doesn't always fit.
+  columns = (copies.0 * length + 2 * (depth + inset)).ceil_div(side)
+  rows = (copies.1 * length + 2 * (depth + inset)).ceil_div(side)
+  if drawing.border(motif, corner_motif, inset, (columns * side, rows * side)) {
+    check_sketch(drawing, columns, rows)
+  } else {
+    text = drawing.text(columns, rows, true)
+    expect mistake_in(text).line_number == text.count("\n")
+  }
+}
+
+test "a border of mirrored lettering agrees with the model, on every small wall" {
+  set_time_limit(120s)
+  var drawing = Sketch(4)
+  drawing.apply(:line(1, 1, 1, 3))
+  drawing.apply(:line(1, 3, 2, 3))
+  drawing.apply(:place(none, true, false, 0, (0, 0)))
+  drawing.apply(:mirror(8, none))
+  motif = drawing.end_motif((8, 4), each(false, true))
+  drawing.apply(:line(0, 1, 3, 2))
+  corner = drawing.end_motif((4, 4), each(false, true))
+
+  (columns, rows) = (each(2..7), each(2..7))
+  does_fit = drawing.border(motif, corner, 0, (columns * 4, rows * 4))
+  expect does_fit == (columns is 4 | 6 and rows is 4 | 6)
+  if does_fit {
+    expect drawing.first_stray(columns, rows) is none
+    check_sketch(drawing, columns, rows)
+  } else {
+    text = drawing.text(columns, rows, false)
+    expect mistake_in(text).line_number == text.count("\n")
+  }
 }
 
 test "b and d get a stencil each, and a plain shape that looks like them needs no third" {

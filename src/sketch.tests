@@ -6,7 +6,7 @@ pub type Side = Int where 1 <= it <= 4
 pub type Small = Int where 0 <= it <= 6
 pub type Shift = Int where -4 <= it <= 6
 pub type Count = Int where 1 <= it <= 3
-pub type Length = Int where 1 <= it <= 7
+pub type Length = Int where 1 <= it <= 8
 pub type Quarters = Int where 0 <= it <= 3
 pub type Axis = Int where -3 <= it <= 16  // In half units.
 
@@ -25,14 +25,14 @@ pub type Step =
   | mirror(x: Axis?, y: Axis?)
 
 // A mirror treats each piece as a whole. A one-way motif is one piece.
-data Piece { lines: List<Ends>, is_one_way: Bool = false }
+pub data Piece { lines: List<Ends>, is_one_way: Bool = false }
 
 // A statement that's outside any block, with all that's inside it.
 data Statement { text: Text, pieces: List<Piece> }
 
-data Motif { name: Text, width: Int, height: Int, pieces: List<Piece> }
+pub data Motif { name: Text, width: Int, height: Int, pieces: List<Piece> }
 
-pub type Sketch { side: Int, motifs: Text = "", statements: List<Statement> = [] }
+pub type Sketch { pub readonly side: Int, motifs: Text = "", statements: List<Statement> = [] }
 
 pub fn line_statement(ends: Ends) -> Text { "line {ends.0},{ends.1} {ends.2},{ends.3}\n" }
 
@@ -84,7 +84,7 @@ fn Sketch.body(self) -> Text { @statements.map(statement => statement.text).join
 fn Sketch.pieces(self) -> List<Piece> { @statements.flat_map(statement => statement.pieces) }
 
 // Makes the drawing so far into a motif, and leaves the wall empty.
-fn Sketch.end_motif(edit self, size: (Length, Length)?, is_one_way: Bool) -> Motif {
+pub fn Sketch.end_motif(edit self, size: (Length, Length)?, is_one_way: Bool) -> Motif {
   name = "m{@motifs.size}"
   (width, height) = if size is some((w, h)) { (Int(w), Int(h)) } else { (@side, @side) }
   size_words = if size is none { "" } else { " size {width} by {height}" }
@@ -159,10 +159,72 @@ pub fn Sketch.draw(edit self, x: Small, y: Small, steps: [Step]) {
   for step in steps { @apply(step) }
 }
 
-pub fn Sketch.text(self, columns: Int, rows: Int) -> Text {
-  "tile {@side}\nwall {columns} by {rows} trim\n{@motifs}{@body()}"
+// Lays the top of the border and its left corner, on the wall turned each way. Returns false if
+// the motif doesn't fill some side exactly, and then the design has a mistake on its last line.
+pub fn Sketch.border(
+  edit self,
+  motif: Motif,
+  corner: Motif?,
+  inset: Int,
+  wall: (Int, Int),
+) -> Bool {
+  var pieces = List<Piece>(), does_fit = true
+  for turns in 0..4 {
+    (width, height) = if turns % 2 == 0 { wall } else { (wall.1, wall.0) }
+    var top = slid(corner?.pieces else [], inset, inset), x = inset + motif.height
+    loop {
+      top.append(slid(motif.pieces, x, inset))
+      x += motif.width
+      if x >= width - inset - motif.height { break }
+    }
+
+    if x != width - inset - motif.height { does_fit = false }
+    pieces.append(turned(top, turns, width, height))
+  }
+
+  corner_words = if corner is some(each) { " corner {each.name}" } else { "" }
+  @statements.push(Statement { text: "border {motif.name}{corner_words} inset {inset}\n", pieces })
+  does_fit
+}
+
+pub fn Sketch.text(self, columns: Int, rows: Int, is_trimmed: Bool) -> Text {
+  "tile {@side}\nwall {columns} by {rows}{if is_trimmed { " trim" } else { "" }}\n{@motifs}{@body()}"
 }
 
 pub fn Sketch.lines(self) -> List<Drawn> {
   @pieces().flat_map(piece => piece.lines.map(ends => Drawn { ends, is_one_way: piece.is_one_way }))
+}
+
+// The first statement that draws off the wall, by its line number, and the lines that stick out.
+pub fn Sketch.first_stray(self, columns: Int, rows: Int) -> (Int, List<Ends>)? {
+  var line_number = 3 + @motifs.count("\n")
+  for statement in @statements {
+    strays = statement.pieces.flat_map(piece => piece.lines).filter(((x1, y1, x2, y2)) => {
+      min(x1, x2) < 0
+        or min(y1, y2) < 0
+        or max(x1, x2) > columns * @side
+        or max(y1, y2) > rows * @side
+    })
+
+    if not strays.is_empty() { return (line_number, strays) }
+    line_number += statement.text.count("\n")
+  }
+
+  none
+}
+
+// Places the drawing so that it's `left` and `top` units in from those edges. Returns how far it
+// then reaches to the right and down.
+pub fn Sketch.align(edit self, left: Int, top: Int) -> (Int, Int) {
+  motif = @end_motif(none, false)
+  lines = motif.pieces.flat_map(piece => piece.lines)
+  xs = lines.flat_map(ends => [ends.0, ends.2]).sorted()
+  ys = lines.flat_map(ends => [ends.1, ends.3]).sorted()
+  (x, y) = (left - xs[0], top - ys[0])
+  @statements.push(Statement {
+    text: "place {motif.name} at {x},{y}\n",
+    pieces: slid(motif.pieces, x, y),
+  })
+
+  (xs[xs.size - 1] + x, ys[ys.size - 1] + y)
 }
