@@ -1,6 +1,7 @@
-// Compares whole reports with the model.
-import ./model { Drawn, Ends, check_report }
+// Compares whole reports and sheets with the model.
+import ./model { Drawn, Ends, check_report, check_sheets }
 import ./report
+import ./sheets
 import ./sketch { Count, Motif, Side, Sketch, Small, Step, line_statement }
 
 fn report_for(text: Str) -> Text {
@@ -8,11 +9,28 @@ fn report_for(text: Str) -> Text {
   report.text(parsed.wall, compile(parsed))
 }
 
-fn check_lines(lines: [Ends], side: Int, across: Int) {
+// Returns the report.
+fn check_outputs(
+  text: Str,
+  lines: [Drawn],
+  side: Int,
+  columns: Int,
+  rows: Int,
+  tile_mm: Int = 130,
+) -> Text {
+  parsed = design.parse(text)
+  made = compile(parsed)
+  printed = report.text(parsed.wall, made)
+  check_report(printed, lines, side, columns, rows)
+  check_sheets(sheets.page(parsed.wall, made, tile_mm).text(), printed, lines, side, tile_mm)
+  printed
+}
+
+fn check_lines(lines: [Ends], side: Int, across: Int, tile_mm: Int = 130) {
   real_lines = lines.filter(((x1, y1, x2, y2)) => (x1, y1) != (x2, y2))
   statements = real_lines.map(ends => line_statement(ends)).join("")
-  text = report_for("tile {side}\nwall {across} by {across} trim\n{statements}")
-  check_report(text, real_lines.map(ends => Drawn { ends }), side, across, across)
+  text = "tile {side}\nwall {across} by {across} trim\n{statements}"
+  _ = check_outputs(text, real_lines.map(ends => Drawn { ends }), side, across, across, tile_mm)
 }
 
 test "every single line on a small wall" {
@@ -23,20 +41,26 @@ test "every single line on a small wall" {
 }
 
 type Near = Int where -2 <= it <= 10
+type Millimetres = Int where 1 <= it <= 1_000_000_000
 type Lines = List<(Near, Near, Near, Near)> where it.size <= 8
 
-test "any lines agree with the model" (lines: Lines, side: Side) {
-  check_lines(lines.map(((x1, y1, x2, y2)) => (Int(x1), Int(y1), Int(x2), Int(y2))), side, 3)
+test "any lines agree with the model" (lines: Lines, side: Side, tile_mm: Millimetres) {
+  check_lines(
+    lines.map(((x1, y1, x2, y2)) => (Int(x1), Int(y1), Int(x2), Int(y2))),
+    side,
+    3,
+    tile_mm,
+  )
 }
 
 // Without "trim", a design gives the same report, unless a line leaves the wall.
 fn check_sketch(drawing: Sketch, columns: Int, rows: Int) {
-  text = report_for(drawing.text(columns, rows, true))
-  check_report(text, drawing.lines(), drawing.side, columns, rows)
+  trimmed = drawing.text(columns, rows, true)
+  printed = check_outputs(trimmed, drawing.lines(), drawing.side, columns, rows)
 
   untrimmed = drawing.text(columns, rows, false)
   (line_number, strays) = drawing.first_stray(columns, rows) else {
-    expect report_for(untrimmed) == text
+    expect report_for(untrimmed) == printed
     return
   }
 

@@ -1,5 +1,5 @@
 // A slow, plain model of the painter, which shares no code with the program. It reads the printed
-// report, lays the stencils down as told, and compares each tile with the design.
+// report and the sheets, lays the stencils down as told, and compares each tile with the design.
 
 // Every crossing is a multiple of 1/scale, as long as no line is more than 12 units wide or high.
 const scale = 27_720
@@ -87,11 +87,15 @@ fn read_stencils(paragraphs: [Str]) -> List<Stencil> {
   })
 }
 
+fn read_labels(paragraphs: [Str]) -> List<List<Str>> {
+  paragraphs[paragraphs.size - 2].lines()[1..].map(row => row.words().list())
+}
+
 // Checks every rule about a report, given the lines that its design should expand to.
 pub fn check_report(report: Str, design: [Drawn], side: Int, columns: Int, rows: Int) {
   paragraphs = report.split_text("\n\n")
   var stencils = read_stencils(paragraphs)
-  labels = paragraphs[paragraphs.size - 2].lines()[1..].map(row => row.words().list())
+  labels = read_labels(paragraphs)
   expect labels.size == rows and labels.all(row => row.size == columns)
 
   // A family is the pictures that match after turning or flipping. It has one hand or two.
@@ -130,4 +134,96 @@ pub fn check_report(report: Str, design: [Drawn], side: Int, columns: Int, rows:
     expect stencil.heading
       == "Stencil {at + 1}: paint {(up + down).with_noun("tile", "tiles")}{faces}"
   }
+}
+
+// The text from each `opening` up to the next `closing`.
+fn all_between(text: Str, opening: Str, closing: Str) -> List<Str> {
+  text.split_text(opening)[1..].map(rest => rest.cut_text(closing).0)
+}
+
+fn only_between(text: Str, opening: Str, closing: Str) -> Str {
+  found = all_between(text, opening, closing)
+  if found.size != 1 { panic("expected one {opening} in {text}") }
+  found[0]
+}
+
+// Checks that a sheet has the stencil's lines and no others, at true size, to the nearest 0.01 mm.
+fn check_sheet(sheet: Str, stencil: Stencil, id: Int, side: Int, tile_mm: Int) {
+  expect only_between(sheet, "<h2>", "</h2>") == stencil.heading
+  expect only_between(sheet, ">top of ", "<") == "{id}"
+
+  // One unit of the drawing is a millimetre, and the tile's whole square is on the paper.
+  paper = number(only_between(sheet, `<svg width="`, "mm"))
+  view =
+    only_between(sheet, "height=\"{paper}mm\" viewBox=\"", `"`).words().map(each => number(each))
+  expect view[2..] == [paper, paper]
+  expect view[..2].all(start => start < 0 and start + paper > tile_mm)
+  expect sheet.contains("<rect width=\"{tile_mm}\" height=\"{tile_mm}\"")
+  expect not sheet.contains("transform")
+
+  strokes = only_between(sheet, "<path id=\"s{id}\" d=\"M", `"`).split('M').list()
+  expect strokes.size == stencil.lines.size
+  for at, stroke in strokes {
+    (from, some(to)) = stroke.cut('L') else panic("{stroke} isn't a line")
+    drawn = "{from} {to}".words().map(each => hundredths(each))
+    (x1, y1, x2, y2) = stencil.lines[at]
+    expect drawn.size == 4
+    for i, exact in [x1, y1, x2, y2] {
+      expect 2 * (drawn[i] * side * scale - exact * tile_mm * 100).abs() <= side * scale
+    }
+  }
+}
+
+fn hundredths(text: Str) -> Int {
+  (whole, some(part)) = text.cut('.') else panic("{text} has no point")
+  expect part.size == 2
+  number("{whole}{part}")
+}
+
+// Checks the printable page against the design, and against a report that has passed its check.
+pub fn check_sheets(page: Str, report: Str, design: [Drawn], side: Int, tile_mm: Int) {
+  paragraphs = report.split_text("\n\n")
+  (stencils, labels) = (read_stencils(paragraphs), read_labels(paragraphs))
+  sheets = all_between(page, "<section>", "</section>")
+  expect page.contains("<p>{report.lines()[0]}.</p>")
+  expect sheets.size == stencils.size
+  for at, sheet in sheets { check_sheet(sheet, stencils[at], at + 1, side, tile_mm) }
+
+  wall = only_between(page, `<svg class="wall"`, "</svg>")
+  expect only_between(wall, `viewBox="`, `"`)
+    == "0 0 {labels[0].size * tile_mm} {labels.size * tile_mm}"
+  expect wall.count("<rect ") == labels.size * labels[0].size
+
+  var uses = all_between(wall, "<use ", "/>").reversed()
+  for row, labels_in_row in labels {
+    for column, label in labels_in_row {
+      corner = "x='{column * tile_mm}' y='{row * tile_mm}'"
+      expect wall.contains("<rect {corner} width='{tile_mm}' height='{tile_mm}'/>")
+      if label == "." { continue }
+
+      shown = only_between(wall, "<text {corner}", "</text>").cut('>').1 else panic("no label")
+      expect shown.replace("&lt;", "<").replace("&gt;", ">") == label
+
+      // Lay the stencil as a browser would, and measure from this tile's corner.
+      use = uses.pop() else panic("tile {column},{row} isn't drawn")
+      id = number(only_between(use, "href='#s", "'"))
+      m = only_between(use, "matrix(", ")").words().map(each => number(each))
+      right = exactly((m[4] - column * tile_mm) * side * scale, tile_mm)
+      down = exactly((m[5] - row * tile_mm) * side * scale, tile_mm)
+      laid = stencils[id - 1].lines.map(
+        ((x1, y1, x2, y2)) => (
+          m[0] * x1 + m[2] * y1 + right,
+          m[1] * x1 + m[3] * y1 + down,
+          m[0] * x2 + m[2] * y2 + right,
+          m[1] * x2 + m[3] * y2 + down,
+        )
+      )
+
+      expect picture(laid) == wanted(design, column, row, side)
+      expect (m[0] * m[3] < m[1] * m[2]) == label.contains("f")
+    }
+  }
+
+  expect uses.is_empty()
+  expect wall.count("<text ") == wall.count("<use ")
 }
