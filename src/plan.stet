@@ -14,10 +14,11 @@ spec fn paints(stencils: [Outline], setting: Setting, outline: Outline, side: In
   setting.stencil < stencils.size and stencils[setting.stencil].posed(setting.pose, side) == outline
 }
 
-// Whether a tile comes out right: blank if it should be, and never flipped if it's one-way.
+// Whether a tile comes out right: with no stencil if it's blank, and never flipped if it's one-way.
 spec fn suits(stencils: [Outline], slot: Setting?, tile: Tile, side: Int) -> Bool {
   setting = slot else return tile.outline.is_blank()
-  paints(stencils, setting, tile.outline, side)
+  not tile.outline.is_blank()
+    and paints(stencils, setting, tile.outline, side)
     and not (tile.is_one_way and setting.pose.is_flipped)
 }
 
@@ -45,6 +46,15 @@ spec fn has_no_spare(stencils: [Outline], tiles: [Tile], side: Int) -> Bool {
   }
 }
 
+// Whether each of the first `count` stencils is laid face up on some tile.
+spec fn are_all_used(count: Int, settings: [Setting?]) -> Bool {
+  every stencil in 0..count {
+    any at in 0..settings.size {
+      settings[at] is some(setting) and setting.stencil == stencil and not setting.pose.is_flipped
+    }
+  }
+}
+
 // The stencils that have been pricked so far, and every outline that they can paint.
 type Rack {
   side: Int,
@@ -65,9 +75,14 @@ type Rack {
 
 // Returns a way to paint the tile, and adds a stencil only if none in the rack will do.
 fn Rack.setting_for(edit self, tile: Tile) -> Setting {
+  proved require not tile.outline.is_blank()
   claim suits(@stencils, result, tile, @side)
   claim @side == old @side
   claim @stencils == old @stencils or @stencils == old @stencils + [tile.outline]
+  claim if @stencils != old @stencils {
+    result.stencil == old @stencils.size and not result.pose.is_flipped
+  }
+
   claim if @stencils != old @stencils {
     every stencil in old @stencils {
       not can_paint(stencil, false, tile.outline, @side)
@@ -103,6 +118,7 @@ pub fn make_plan(tiles: [Tile], side: Int) -> Plan {
   claim result.settings.size == tiles.size
   claim every at, tile in tiles { suits(result.stencils, result.settings[at], tile, side) }
   claim has_no_spare(result.stencils, tiles, side)
+  claim are_all_used(result.stencils.size, result.settings)
 
   var rack = Rack { side }
   var settings: List<Setting?> = List.filled(tiles.size, none)
@@ -111,6 +127,7 @@ pub fn make_plan(tiles: [Tile], side: Int) -> Plan {
   // took the wrong face before them, they'd need a second stencil.
   for at, tile in tiles {
     invariant has_no_spare(rack.stencils, tiles, side)
+    invariant are_all_used(rack.stencils.size, settings)
     invariant every stencil in rack.stencils { is_one_way_outline(stencil, tiles) }
     invariant every i in 0..tiles.size {
       if i < at and tiles[i].is_one_way {
@@ -126,6 +143,7 @@ pub fn make_plan(tiles: [Tile], side: Int) -> Plan {
   for at, tile in tiles {
     // From here on, a stencil is only added if no face of an earlier one will do.
     invariant has_no_spare(rack.stencils, tiles, side)
+    invariant are_all_used(rack.stencils.size, settings)
     invariant every i in 0..tiles.size {
       if i < at or tiles[i].is_one_way {
         suits(rack.stencils, settings[i], tiles[i], side)
