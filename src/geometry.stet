@@ -1,11 +1,14 @@
 // Points and lines on the whole-number grid, and the eight ways to lay a square down.
 // x grows to the right and y grows downward, as on a page.
+import ./picture { Dot, Span }
 
 pub data Point { x: Int, y: Int }
 
 pub Point is Ordered
 
 pub const origin = Point { x: 0, y: 0 }
+
+pub inline spec fn Point.dot(self) -> Dot { Dot { x: @x, y: @y } }
 
 pub fn Point.plus(self, other: Point) -> Point { Point { x: @x + other.x, y: @y + other.y } }
 
@@ -15,6 +18,8 @@ pub fn Point.times(self, factor: Int) -> Point { Point { x: @x * factor, y: @y *
 
 pub data Line { from: Point, to: Point } where from != to
 
+pub inline spec fn Line.span(self) -> Span { Span { from: @from.dot(), to: @to.dot() } }
+
 pub fn Line.shifted(self, shift: Point) -> Line {
   Line { from: @from.plus(shift), to: @to.plus(shift) }
 }
@@ -23,8 +28,13 @@ pub fn Line.shifted(self, shift: Point) -> Line {
 pub fn Line.step_count(self) -> Int { (@to.x - @from.x).gcd(@to.y - @from.y) }
 
 pub fn Line.step(self) -> Point {
+  claim result.dot().is_shortest()
+  claim @step_count() > 0, @to.dot() == @from.dot().along(result.dot(), @step_count())
+
   count = @step_count()
-  Point { x: (@to.x - @from.x) / count, y: (@to.y - @from.y) / count }
+  step = Point { x: (@to.x - @from.x) / count, y: (@to.y - @from.y) / count }
+  proof picture.reduced_is_shortest(@span().way(), step.dot(), count)
+  step
 }
 
 // Clockwise quarter turns.

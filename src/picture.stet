@@ -1,0 +1,51 @@
+// The words in which claims say what lines look like. None of this runs, and its numbers have no
+// limit.
+//
+// A step is a straight line from one grid point to another, with no grid point in between. Every
+// line is a chain of steps, and two different steps share one point at most. So two drawings look
+// alike exactly when they have the same steps.
+part proofs/picture
+
+// A grid point, or the move from one to another.
+pub spec data Dot { x: Int, y: Int }
+
+pub Dot is Ordered
+
+pub inline spec fn Dot.plus(self, other: Dot) -> Dot { Dot { x: @x + other.x, y: @y + other.y } }
+
+pub inline spec fn Dot.minus(self, other: Dot) -> Dot { Dot { x: @x - other.x, y: @y - other.y } }
+
+pub inline spec fn Dot.along(self, way: Dot, count: Int) -> Dot {
+  Dot { x: @x + way.x * count, y: @y + way.y * count }
+}
+
+// Whether the move can't be split into equal whole-number moves.
+pub spec fn Dot.is_shortest(self) -> Bool {
+  opaque
+  (@x != 0 or @y != 0)
+    and every parts in 2..=max(@x, -@x) + max(@y, -@y) { not @splits_into(parts) }
+}
+
+spec fn Dot.splits_into(self, parts: Int) -> Bool {
+  parts > 0 and @x % parts == 0 and @y % parts == 0
+}
+
+// A straight line between two grid points.
+pub spec data Span { from: Dot, to: Dot }
+
+pub inline spec fn Span.way(self) -> Dot { @to.minus(@from) }
+
+pub inline spec fn Span.reversed(self) -> Span { Span { from: @to, to: @from } }
+
+// Whether the dot is on the line, ends included.
+pub spec fn Span.holds(self, dot: Dot) -> Bool {
+  @way().x * (dot.y - @from.y) == @way().y * (dot.x - @from.x)
+    and min(@from.x, @to.x) <= dot.x <= max(@from.x, @to.x)
+    and min(@from.y, @to.y) <= dot.y <= max(@from.y, @to.y)
+}
+
+// Whether `step` is one of the line's steps, in either direction.
+pub spec fn Span.has(self, step: Span) -> Bool {
+  opaque
+  step.way().is_shortest() and @holds(step.from) and @holds(step.to)
+}

@@ -1,0 +1,157 @@
+// The number theory that counts a line's steps from one end.
+part of picture
+
+// A common divisor, and the factors that make it out of `a` and `b`.
+spec fn euclid(a: Int, b: Int) -> (Int, Int, Int) {
+  require a >= 0, b >= 0
+  decreases b
+  claim result.0 == result.1 * a + result.2 * b
+  claim if a > 0 or b > 0 { result.0 > 0 and a % result.0 == 0 and b % result.0 == 0 }
+
+  if b == 0 { return (a, 1, 0) }
+  (divisor, m, n) = euclid(b, a % b)
+  (divisor, n, m - a / b * n)
+}
+
+// Only 1 and -1 times a move can be a shortest one.
+proof fn multiple_splits(way: Dot, whole: Dot, count: Int) {
+  require whole.is_shortest(), whole.x == way.x * count, whole.y == way.y * count
+  claim count == 1 or count == -1
+
+  unfold whole.is_shortest()
+  parts = max(count, -count)
+  prove whole.splits_into(parts)
+  prove parts <= max(whole.x, -whole.x) + max(whole.y, -whole.y)
+}
+
+pub proof fn reverse_is_shortest(way: Dot) {
+  require way.is_shortest()
+  claim way.x != 0 or way.y != 0
+  claim Dot { x: -way.x, y: -way.y }.is_shortest()
+
+  unfold way.is_shortest()
+  unfold Dot { x: -way.x, y: -way.y }.is_shortest()
+}
+
+// Dividing a move by the greatest common divisor of its parts leaves a shortest one.
+pub proof fn reduced_is_shortest(whole: Dot, way: Dot, count: Int) {
+  require whole.x != 0 or whole.y != 0, count > 0
+  require whole.x == way.x * count, whole.y == way.y * count
+  require every parts in count + 1..=max(whole.x, -whole.x) + max(whole.y, -whole.y) {
+    whole.x % parts != 0 or whole.y % parts != 0
+  }
+
+  claim way.is_shortest()
+
+  unfold way.is_shortest()
+  prove every parts in 2..=max(way.x, -way.x) + max(way.y, -way.y) {
+    not way.splits_into(parts)
+  } by {
+    if way.splits_into(parts) {
+      prove whole.x == way.x / parts * (parts * count)
+      prove whole.y == way.y / parts * (parts * count)
+      prove whole.x % (parts * count) == 0 and whole.y % (parts * count) == 0
+      prove count < parts * count <= max(whole.x, -whole.x) + max(whole.y, -whole.y)
+    }
+  }
+}
+
+// How many times this move goes into a parallel one.
+pub spec fn Dot.times_in(self, whole: Dot) -> Int {
+  opaque
+  if @x != 0 { whole.x / @x } else if @y != 0 { whole.y / @y } else { 0 }
+}
+
+proof fn counts_multiple(way: Dot, whole: Dot, count: Int) {
+  require way.x != 0 or way.y != 0, whole.x == way.x * count, whole.y == way.y * count
+  claim way.times_in(whole) == count
+
+  unfold way.times_in(whole)
+}
+
+// A shortest move goes a whole number of times into any move that's parallel to it.
+pub proof fn parallel_is_multiple(way: Dot, whole: Dot) {
+  require way.is_shortest(), way.x * whole.y == way.y * whole.x
+  claim whole.x == way.x * way.times_in(whole), whole.y == way.y * way.times_in(whole)
+
+  reverse_is_shortest(way)
+  (divisor, m, n) = euclid(max(way.x, -way.x), max(way.y, -way.y))
+  prove way.x % divisor == 0 and way.y % divisor == 0
+  multiple_splits(Dot { x: way.x / divisor, y: way.y / divisor }, way, divisor)
+
+  a = if way.x < 0 { -m } else { m }
+  b = if way.y < 0 { -n } else { n }
+  prove a * way.x + b * way.y == 1
+  count = a * whole.x + b * whole.y
+  prove whole.x == way.x * count
+  prove whole.y == way.y * count
+  counts_multiple(way, whole, count)
+}
+
+// The stretch of a line from `first` steps after `start` to `end` steps after it.
+pub inline spec fn stretch(start: Dot, way: Dot, first: Int, end: Int) -> Span {
+  Span { from: start.along(way, first), to: start.along(way, end) }
+}
+
+proof fn holds_dots(start: Dot, way: Dot, first: Int, end: Int, dot: Dot) {
+  require way.is_shortest(), first < end
+
+  spec at = way.times_in(dot.minus(start))
+  claim stretch(start, way, first, end).holds(dot)
+    == (first <= at <= end and dot == start.along(way, at))
+
+  reverse_is_shortest(way)
+  line = stretch(start, way, first, end)
+  if line.holds(dot) {
+    prove (end - first) * (way.x * (dot.y - start.y) - way.y * (dot.x - start.x)) == 0
+    prove way.x * (dot.y - start.y) == way.y * (dot.x - start.x)
+    parallel_is_multiple(way, dot.minus(start))
+    prove first <= at <= end
+  } else if first <= at <= end and dot == start.along(way, at) {
+    prove min(way.x * first, way.x * end) <= way.x * at <= max(way.x * first, way.x * end)
+    prove min(way.y * first, way.y * end) <= way.y * at <= max(way.y * first, way.y * end)
+    prove line.holds(dot)
+  }
+}
+
+// How many steps come before this one, if it's on the line that leaves `start` by `way`.
+pub spec fn position(start: Dot, way: Dot, step: Span) -> Int {
+  min(way.times_in(step.from.minus(start)), way.times_in(step.to.minus(start)))
+}
+
+pub spec fn is_step_at(start: Dot, way: Dot, at: Int, step: Span) -> Bool {
+  step == stretch(start, way, at, at + 1) or step == stretch(start, way, at + 1, at)
+}
+
+// A stretch has the steps that are counted off along it, and no others.
+pub proof fn has_counted_steps(start: Dot, way: Dot, first: Int, end: Int, step: Span) {
+  require way.is_shortest(), first < end
+
+  spec at = position(start, way, step)
+  claim stretch(start, way, first, end).has(step)
+    == (first <= at < end and is_step_at(start, way, at, step))
+
+  line = stretch(start, way, first, end)
+  unfold line.has(step)
+  reverse_is_shortest(way)
+  holds_dots(start, way, first, end, step.from)
+  holds_dots(start, way, first, end, step.to)
+  (from, to) = (way.times_in(step.from.minus(start)), way.times_in(step.to.minus(start)))
+  if line.has(step) { multiple_splits(way, step.way(), to - from) }
+  if is_step_at(start, way, at, step) { finds_position(start, way, at, step) }
+}
+
+pub proof fn finds_position(start: Dot, way: Dot, at: Int, step: Span) {
+  require way.is_shortest(), is_step_at(start, way, at, step)
+
+  spec from = way.times_in(step.from.minus(start))
+  spec to = way.times_in(step.to.minus(start))
+  claim position(start, way, step) == at, max(from, to) == at + 1
+  claim step.from == start.along(way, from), step.to == start.along(way, to)
+  claim step.way().is_shortest()
+
+  reverse_is_shortest(way)
+  counts_multiple(way, start.along(way, at).minus(start), at)
+  counts_multiple(way, start.along(way, at + 1).minus(start), at + 1)
+  prove step.way() == way or step.way() == Dot { x: -way.x, y: -way.y }
+}
