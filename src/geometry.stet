@@ -20,6 +20,11 @@ pub data Line { from: Point, to: Point } where from != to
 
 pub inline spec fn Line.span(self) -> Span { Span { from: @from.dot(), to: @to.dot() } }
 
+// Whether any of the lines has this step.
+pub spec fn draws(lines: [Line], step: Span) -> Bool {
+  any line in lines { line.span().has(step) }
+}
+
 pub fn Line.shifted(self, shift: Point) -> Line {
   Line { from: @from.plus(shift), to: @to.plus(shift) }
 }

@@ -4,17 +4,33 @@
 // holds every step that has some length on the tile, including the part that overhangs the edge.
 // Any piece of a step determines the whole step, so two tiles look alike exactly when they have the
 // same steps. The overhang is only cut off for printing.
-import ./geometry { Line, Point, Pose }
+part proofs/outline
+
+import ./geometry { Line, Point, Pose, draws }
+import ./picture { Dot, Span }
 
 // An endless straight line. `offset` tells parallel ones apart.
 data Track { step: Point, offset: Int }
 
 Track is Ordered
 
+// Whether the dot is on the track. No dot is, unless `step` is a single step that runs forward.
+spec fn Track.holds(self, dot: Dot) -> Bool {
+  opaque
+  @step.dot().is_shortest()
+    and (@step.x, @step.y) > (0, 0)
+    and @step.x * dot.y - @step.y * dot.x == @offset
+}
+
 // A stretch of a track. `from` is the end that sorts first.
-data Stroke { track: Track, from: Point, to: Point } where from < to
+type Stroke { track: Track, from: Point, to: Point } where from < to
+  claim @track.holds(@from.dot()), @track.holds(@to.dot())
+
+inline spec fn Stroke.span(self) -> Span { Span { from: @from.dot(), to: @to.dot() } }
 
 fn Stroke.of(line: Line) -> Stroke {
+  claim result.span() == line.span() or result.span() == line.span().reversed()
+
   (from, to) = if line.from < line.to { (line.from, line.to) } else { (line.to, line.from) }
   step = Line { from, to }.step()
   Stroke { track: Track { step, offset: step.x * from.y - step.y * from.x }, from, to }
@@ -27,6 +43,7 @@ spec fn covers(strokes: [Stroke], track: Track, at: Point) -> Bool {
 
 // Whether the strokes are in order, with a gap between any two on the same track.
 spec fn is_tidy(strokes: [Stroke]) -> Bool {
+  opaque
   every later in 0..strokes.size {
     every earlier in 0..later { is_before(strokes[earlier], strokes[later]) }
   }
@@ -65,52 +82,74 @@ fn joined(strokes: [Stroke]) -> List<Stroke> {
   done
 }
 
-// The same steps always join into the same strokes, whatever order or pieces they came in.
-pub proof fn writing_is_ignored(a: [Stroke], b: [Stroke]) {
-  require every track: Track, at: Point { covers(a, track, at) == covers(b, track, at) }
-  claim joined(a) == joined(b)
-
-  tidy_lists_match(joined(a), joined(b))
-}
-
-proof fn tidy_lists_match(a: [Stroke], b: [Stroke]) {
-  require is_tidy(a), is_tidy(b)
-  require every track: Track, at: Point { covers(a, track, at) == covers(b, track, at) }
-  claim a == b
-
-  prove every stroke in a { b.has(stroke) } by { is_in_both(stroke, a, b) }
-
-  // The same reasoning holds the other way around.
-  prove every stroke in b { a.has(stroke) } by { is_in_both(stroke, b, a) }
-
-  same_members_sorted(a, b, (first, second) => is_before(first, second))
-}
-
-proof fn is_in_both(stroke: Stroke, a: [Stroke], b: [Stroke]) {
-  require is_tidy(a), is_tidy(b), a.has(stroke)
-  require every track: Track, at: Point { covers(a, track, at) == covers(b, track, at) }
-  claim b.has(stroke)
-
-  prove covers(a, stroke.track, stroke.from)
-  prove not covers(a, stroke.track, stroke.to)
-
-  other = b.first_where(each => each.track == stroke.track and each.from <= stroke.from < each.to)
-    else return
-  prove covers(b, stroke.track, other.from)
-  prove other.to == stroke.to
-  prove other.from == stroke.from
-}
-
 // Its coordinates are measured from the tile's top left corner.
 pub type Outline { strokes: List<Stroke> }
+  claim is_tidy(@strokes)
 
-pub fn Outline.of(lines: [Line]) -> Outline {
-  Outline { strokes: joined(lines.map(line => Stroke.of(line))) }
+pub spec fn Outline.has(self, step: Span) -> Bool {
+  opaque
+  has_step(@strokes, step)
 }
 
-pub fn Outline.is_blank(self) -> Bool { @strokes.is_empty() }
+spec fn has_step(strokes: [Stroke], step: Span) -> Bool {
+  any stroke in strokes { stroke.span().has(step) }
+}
+
+pub fn Outline.of(lines: [Line]) -> Outline {
+  claim every step: Span { result.has(step) == draws(lines, step) }
+
+  strokes = lines.map(line => Stroke.of(line))
+  tidy = joined(strokes)
+  prove every step: Span { has_step(tidy, step) == draws(lines, step) } by {
+    strokes_match_lines(strokes, lines, step)
+    keeps_step(strokes, tidy, step)
+    keeps_step(tidy, strokes, step)
+  }
+
+  Outline { strokes: tidy }
+}
+
+// Outlines that look alike are equal.
+pub proof fn alike_are_equal(a: Outline, b: Outline) {
+  require every step: Span { a.has(step) == b.has(step) }
+  claim a == b
+
+  prove every track: Track, at: Point {
+    if track.holds(at.dot()) { covers(a.strokes, track, at) == covers(b.strokes, track, at) }
+  } by {
+    step = step_from(track, at)
+    prove a.has(step) == b.has(step)
+    unfold a.has(step)
+    unfold b.has(step)
+    covers_its_step(a.strokes, track, at)
+    covers_its_step(b.strokes, track, at)
+  }
+
+  tidy_lists_match(a.strokes, b.strokes)
+}
+
+// Lines that look alike give one outline, in any order, from either end, in pieces or twice over.
+pub proof fn writing_is_ignored(a: [Line], b: [Line]) {
+  require every step: Span { draws(a, step) == draws(b, step) }
+  claim if Outline.of(a) returns first and Outline.of(b) returns second { first == second }
+
+  if Outline.of(a) returns first and Outline.of(b) returns second { alike_are_equal(first, second) }
+}
+
+pub fn Outline.is_blank(self) -> Bool {
+  claim result == every step: Span { not @has(step) }
+
+  proof if @strokes.first() is some(first) {
+    covers_its_step(@strokes, first.track, first.from)
+    prove @has(step_from(first.track, first.from))
+  }
+
+  @strokes.is_empty()
+}
 
 pub fn Outline.lines(self) -> List<Line> {
+  claim every step: Span { draws(result, step) == @has(step) }
+
   @strokes.map(stroke => Line { from: stroke.from, to: stroke.to })
 }
 

@@ -155,3 +155,14 @@ pub proof fn finds_position(start: Dot, way: Dot, at: Int, step: Span) {
   counts_multiple(way, start.along(way, at + 1).minus(start), at + 1)
   prove step.way() == way or step.way() == Dot { x: -way.x, y: -way.y }
 }
+
+// It doesn't matter from which end a line or a step is written.
+pub proof fn either_way(line: Span, step: Span) {
+  claim line.reversed().has(step) == line.has(step), line.has(step.reversed()) == line.has(step)
+
+  unfold line.has(step)
+  unfold line.reversed().has(step)
+  unfold line.has(step.reversed())
+  if step.way().is_shortest() { reverse_is_shortest(step.way()) }
+  if step.reversed().way().is_shortest() { reverse_is_shortest(step.reversed().way()) }
+}
