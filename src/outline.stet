@@ -153,9 +153,34 @@ pub fn Outline.lines(self) -> List<Line> {
   @strokes.map(stroke => Line { from: stroke.from, to: stroke.to })
 }
 
+// Whether this outline looks just like `other` when its tile is laid down in `pose`.
+pub spec fn Outline.lays_as(self, pose: Pose, side: Int, other: Outline) -> Bool {
+  opaque
+  every step: Span { other.has(step.laid(pose, side)) == @has(step) }
+}
+
 // What the outline looks like when its tile, `side` units square, is laid down in `pose`.
 pub fn Outline.posed(self, pose: Pose, side: Int) -> Outline {
-  if pose == geometry.upright { return self }
+  proved require side >= 0
+  claim @lays_as(pose, side, result)
+  claim every other: Outline {
+    if @lays_as(pose, side, other) { other == result }
+  } by {
+    lays_as_only_one(self, pose, side, other, result)
+  }
+
+  if pose == geometry.upright {
+    proof lays_as_itself(self, side)
+    return self
+  }
+
   motion = geometry.pose_frame(Point { x: side, y: side }, pose, geometry.origin)
-  Outline.of(@lines().map(line => motion.apply_to_line(line)))
+  lines = @lines()
+  moved = lines.map(line => motion.apply_to_line(line))
+  prove every at, line in lines { moved[at].span() == line.span().laid(pose, side) }
+  prove every step: Span { draws(moved, step.laid(pose, side)) == draws(lines, step) } by {
+    lines_are_laid(lines, moved, step, pose, side)
+  }
+
+  Outline.of(moved)
 }

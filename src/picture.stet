@@ -6,6 +6,8 @@
 // alike exactly when they have the same steps.
 part proofs/picture
 
+import ./geometry { Pose }
+
 // A grid point, or the move from one to another.
 pub spec data Dot { x: Int, y: Int }
 
@@ -48,4 +50,20 @@ pub spec fn Span.holds(self, dot: Dot) -> Bool {
 pub spec fn Span.has(self, step: Span) -> Bool {
   opaque
   step.way().is_shortest() and @holds(step.from) and @holds(step.to)
+}
+
+// Where a dot goes when its tile is flipped from left to right, if the pose says so, and then
+// turned clockwise.
+pub spec fn Dot.laid(self, pose: Pose, side: Int) -> Dot {
+  x = if pose.is_flipped { side - @x } else { @x }
+  match pose.turns {
+    0 => Dot { x, y: @y }
+    1 => Dot { x: side - @y, y: x }
+    2 => Dot { x: side - x, y: side - @y }
+    else => Dot { x: @y, y: side - x }
+  }
+}
+
+pub spec fn Span.laid(self, pose: Pose, side: Int) -> Span {
+  Span { from: @from.laid(pose, side), to: @to.laid(pose, side) }
 }

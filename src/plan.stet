@@ -1,7 +1,7 @@
 // Finds which tiles can share a stencil, and how each one is set.
 import ./geometry { Pose, Turns }
-import ./outline { Outline }
-import ./wall { Tile }
+import ./outline { Outline, lays_as_itself }
+import ./wall { Positive, Tile }
 
 // `stencil` is a position in the plan's list of stencils.
 pub data Setting { stencil: Size, pose: Pose }
@@ -11,7 +11,7 @@ pub data Plan { stencils: List<Outline>, settings: List<Setting?> }
 
 // Whether the setting makes exactly this outline.
 spec fn paints(stencils: [Outline], setting: Setting, outline: Outline, side: Int) -> Bool {
-  setting.stencil < stencils.size and stencils[setting.stencil].posed(setting.pose, side) == outline
+  setting.stencil < stencils.size and stencils[setting.stencil].lays_as(setting.pose, side, outline)
 }
 
 // Whether a tile comes out right: with no stencil if it's blank, and never flipped if it's one-way.
@@ -24,7 +24,7 @@ spec fn suits(stencils: [Outline], slot: Setting?, tile: Tile, side: Int) -> Boo
 
 // Whether some turn of the stencil, with the given face up, makes this outline.
 spec fn can_paint(stencil: Outline, is_flipped: Bool, outline: Outline, side: Int) -> Bool {
-  any turns in 0..4 { stencil.posed(Pose { turns, is_flipped }, side) == outline }
+  any turns in 0..4 { stencil.lays_as(Pose { turns, is_flipped }, side, outline) }
 }
 
 spec fn is_one_way_outline(outline: Outline, tiles: [Tile]) -> Bool {
@@ -57,7 +57,7 @@ spec fn are_all_used(count: Int, settings: [Setting?]) -> Bool {
 
 // The stencils that have been pricked so far, and every outline that they can paint.
 type Rack {
-  side: Int,
+  side: Positive,
   stencils: List<Outline> = [],
   face_up: Map<Outline, Setting> = Map(),
   face_down: Map<Outline, Setting> = Map(),
@@ -67,9 +67,13 @@ type Rack {
   }
   claim every outline, setting in @face_down { paints(@stencils, setting, outline, @side) }
   claim every stencil in @stencils {
-    every turns in 0..4 {
-      @face_up.has(stencil.posed(Pose { turns }, @side))
-        and @face_down.has(stencil.posed(Pose { turns, is_flipped: true }, @side))
+    every outline: Outline {
+      if can_paint(stencil, false, outline, @side) { @face_up.has(outline) }
+    }
+  }
+  claim every stencil in @stencils {
+    every outline: Outline {
+      if can_paint(stencil, true, outline, @side) { @face_down.has(outline) }
     }
   }
 
@@ -101,8 +105,17 @@ fn Rack.setting_for(edit self, tile: Tile) -> Setting {
     invariant every outline, _ in old @face_up { @face_up.has(outline) }
     invariant every outline, _ in old @face_down { @face_down.has(outline) }
     invariant every done in turns..4 {
-      @face_up.has(tile.outline.posed(Pose { turns: done }, @side))
-        and @face_down.has(tile.outline.posed(Pose { turns: done, is_flipped: true }, @side))
+      every outline: Outline {
+        if tile.outline.lays_as(Pose { turns: done }, @side, outline) { @face_up.has(outline) }
+      }
+    }
+
+    invariant every done in turns..4 {
+      every outline: Outline {
+        if tile.outline.lays_as(Pose { turns: done, is_flipped: true }, @side, outline) {
+          @face_down.has(outline)
+        }
+      }
     }
 
     turned = Pose { turns }
@@ -111,10 +124,11 @@ fn Rack.setting_for(edit self, tile: Tile) -> Setting {
     @face_down[tile.outline.posed(flipped, @side)] = Setting { stencil, pose: flipped }
   }
 
+  proof lays_as_itself(tile.outline, @side)
   Setting { stencil, pose: geometry.upright }
 }
 
-pub fn make_plan(tiles: [Tile], side: Int) -> Plan {
+pub fn make_plan(tiles: [Tile], side: Positive) -> Plan {
   claim result.settings.size == tiles.size
   claim every at, tile in tiles { suits(result.stencils, result.settings[at], tile, side) }
   claim has_no_spare(result.stencils, tiles, side)

@@ -136,3 +136,62 @@ proof fn is_in_both(stroke: Stroke, a: [Stroke], b: [Stroke]) {
   prove other.to == stroke.to
   prove other.from == stroke.from
 }
+
+proof fn lines_are_laid(lines: [Line], moved: [Line], step: Span, pose: Pose, side: Int) {
+  require moved.size == lines.size
+  require every at, line in lines { moved[at].span() == line.span().laid(pose, side) }
+  claim draws(moved, step.laid(pose, side)) == draws(lines, step)
+
+  prove every at, line in lines {
+    moved[at].span().has(step.laid(pose, side)) == line.span().has(step)
+  } by {
+    picture.steps_are_laid(line.span(), step, pose, side)
+  }
+}
+
+pub proof fn lays_as_itself(outline: Outline, side: Int) {
+  claim outline.lays_as(geometry.upright, side, outline)
+
+  unfold outline.lays_as(geometry.upright, side, outline)
+}
+
+pub proof fn lays_back(a: Outline, pose: Pose, side: Int, b: Outline) {
+  require a.lays_as(pose, side, b)
+  claim b.lays_as(picture.undoing(pose), side, a)
+
+  unfold a.lays_as(pose, side, b)
+  unfold b.lays_as(picture.undoing(pose), side, a)
+  prove every step: Span { a.has(step.laid(picture.undoing(pose), side)) == b.has(step) } by {
+    picture.is_undone(step, pose, side)
+  }
+}
+
+pub proof fn lays_twice(a: Outline, first: Pose, b: Outline, second: Pose, c: Outline, side: Int) {
+  require a.lays_as(first, side, b), b.lays_as(second, side, c)
+  claim a.lays_as(picture.combined(first, second), side, c)
+
+  both = picture.combined(first, second)
+  unfold a.lays_as(first, side, b)
+  unfold b.lays_as(second, side, c)
+  unfold a.lays_as(both, side, c)
+  prove every step: Span { c.has(step.laid(both, side)) == a.has(step) } by {
+    picture.are_combined(step, first, second, side)
+    prove b.has(step.laid(first, side)) == a.has(step)
+  }
+}
+
+pub proof fn lays_as_only_one(stencil: Outline, pose: Pose, side: Int, a: Outline, b: Outline) {
+  require stencil.lays_as(pose, side, a), stencil.lays_as(pose, side, b)
+  claim a == b
+
+  back = picture.undoing(pose)
+  lays_back(stencil, pose, side, a)
+  lays_back(stencil, pose, side, b)
+  unfold a.lays_as(back, side, stencil)
+  unfold b.lays_as(back, side, stencil)
+  prove every step: Span { a.has(step) == b.has(step) } by {
+    prove stencil.has(step.laid(back, side)) == a.has(step)
+  }
+
+  alike_are_equal(a, b)
+}

@@ -166,3 +166,59 @@ pub proof fn either_way(line: Span, step: Span) {
   if step.way().is_shortest() { reverse_is_shortest(step.way()) }
   if step.reversed().way().is_shortest() { reverse_is_shortest(step.reversed().way()) }
 }
+
+proof fn stays_shortest(a: Dot, b: Dot) {
+  spec (x, y) = (max(a.x, -a.x), max(a.y, -a.y))
+
+  require (max(b.x, -b.x), max(b.y, -b.y)) == (x, y) or (max(b.x, -b.x), max(b.y, -b.y)) == (y, x)
+
+  claim a.is_shortest() == b.is_shortest()
+
+  unfold a.is_shortest()
+  unfold b.is_shortest()
+  prove every parts in 2..=x + y { a.splits_into(parts) == b.splits_into(parts) }
+}
+
+// A line's steps go where the line does.
+pub proof fn steps_are_laid(line: Span, step: Span, pose: Pose, side: Int) {
+  claim line.laid(pose, side).has(step.laid(pose, side)) == line.has(step)
+
+  unfold line.has(step)
+  unfold line.laid(pose, side).has(step.laid(pose, side))
+  stays_shortest(step.way(), step.laid(pose, side).way())
+  dots_are_laid(line, step.from, pose, side)
+  dots_are_laid(line, step.to, pose, side)
+}
+
+proof fn dots_are_laid(line: Span, dot: Dot, pose: Pose, side: Int) {
+  claim line.laid(pose, side).holds(dot.laid(pose, side)) == line.holds(dot)
+
+  cases pose.turns, pose.is_flipped
+}
+
+// The pose that puts a tile back as it was.
+pub spec fn undoing(pose: Pose) -> Pose {
+  claim result.is_flipped == pose.is_flipped
+
+  if pose.is_flipped { pose } else { Pose { turns: (4 - pose.turns) % 4 } }
+}
+
+pub proof fn is_undone(step: Span, pose: Pose, side: Int) {
+  claim step.laid(pose, side).laid(undoing(pose), side) == step
+  claim step.laid(undoing(pose), side).laid(pose, side) == step
+
+  cases pose.turns, pose.is_flipped
+}
+
+pub spec fn combined(first: Pose, second: Pose) -> Pose {
+  claim result.is_flipped == (first.is_flipped != second.is_flipped)
+
+  earlier = if second.is_flipped { 4 - first.turns } else { first.turns }
+  Pose { turns: (second.turns + earlier) % 4, is_flipped: first.is_flipped != second.is_flipped }
+}
+
+pub proof fn are_combined(step: Span, first: Pose, second: Pose, side: Int) {
+  claim step.laid(first, side).laid(second, side) == step.laid(combined(first, second), side)
+
+  cases first.turns, first.is_flipped, second.turns, second.is_flipped
+}
