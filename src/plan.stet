@@ -1,6 +1,9 @@
 // Finds which tiles can share a stencil, and how each one is set.
+part proofs/plan
+
 import ./geometry { Pose, Turns }
 import ./outline { Outline, lays_as_itself }
+import ./picture
 import ./wall { Positive, Tile }
 
 // `stencil` is a position in the plan's list of stencils.
@@ -20,6 +23,12 @@ spec fn suits(stencils: [Outline], slot: Setting?, tile: Tile, side: Int) -> Boo
   not tile.outline.is_blank()
     and paints(stencils, setting, tile.outline, side)
     and not (tile.is_one_way and setting.pose.is_flipped)
+}
+
+// Whether every tile comes out right.
+pub spec fn Plan.is_right_for(self, tiles: [Tile], side: Int) -> Bool {
+  @settings.size == tiles.size
+    and every at, tile in tiles { suits(@stencils, @settings[at], tile, side) }
 }
 
 // Whether some turn of the stencil, with the given face up, makes this outline.
@@ -55,6 +64,45 @@ spec fn are_all_used(count: Int, settings: [Setting?]) -> Bool {
   }
 }
 
+// A stencil is only laid face down if none would do face up.
+spec fn flips_only_if_needed(
+  stencils: [Outline],
+  settings: [Setting?],
+  tiles: [Tile],
+  side: Int,
+) -> Bool {
+  settings.size == tiles.size and every at, tile in tiles {
+    if settings[at] is some(setting) and setting.pose.is_flipped {
+      every stencil in stencils { not can_paint(stencil, false, tile.outline, side) }
+    }
+  }
+}
+
+// Whether a tile looks like a one-way tile, after some turn.
+spec fn looks_one_way(outline: Outline, tiles: [Tile], side: Int) -> Bool {
+  any tile in tiles {
+    tile.is_one_way and can_paint(tile.outline, false, outline, side)
+  }
+}
+
+// Tiles that match after turning share a stencil. So do tiles that match after flipping, unless
+// both look like one-way tiles, as b and d do.
+pub spec fn Plan.shares_stencils(self, tiles: [Tile], side: Int) -> Bool {
+  @settings.size == tiles.size and every i, a in tiles {
+    every j, b in tiles {
+      if should_share(a.outline, b.outline, tiles, side) {
+        @settings[i]?.stencil == @settings[j]?.stencil
+      }
+    }
+  }
+}
+
+spec fn should_share(a: Outline, b: Outline, tiles: [Tile], side: Int) -> Bool {
+  can_paint(a, false, b, side)
+    or (can_paint(a, true, b, side)
+      and not (looks_one_way(a, tiles, side) and looks_one_way(b, tiles, side)))
+}
+
 // The stencils that have been pricked so far, and every outline that they can paint.
 type Rack {
   side: Positive,
@@ -82,6 +130,10 @@ fn Rack.setting_for(edit self, tile: Tile) -> Setting {
   proved require not tile.outline.is_blank()
   claim suits(@stencils, result, tile, @side)
   claim @side == old @side
+  claim if result.pose.is_flipped {
+    every stencil in @stencils { not can_paint(stencil, false, tile.outline, @side) }
+  }
+
   claim @stencils == old @stencils or @stencils == old @stencils + [tile.outline]
   claim if @stencils != old @stencils {
     result.stencil == old @stencils.size and not result.pose.is_flipped
@@ -129,10 +181,16 @@ fn Rack.setting_for(edit self, tile: Tile) -> Setting {
 }
 
 pub fn make_plan(tiles: [Tile], side: Positive) -> Plan {
-  claim result.settings.size == tiles.size
-  claim every at, tile in tiles { suits(result.stencils, result.settings[at], tile, side) }
+  claim result.is_right_for(tiles, side)
   claim has_no_spare(result.stencils, tiles, side)
   claim are_all_used(result.stencils.size, result.settings)
+  claim flips_only_if_needed(result.stencils, result.settings, tiles, side)
+  claim result.shares_stencils(tiles, side)
+
+  // No plan that paints the same tiles has fewer stencils.
+  claim every other: Plan {
+    if other.is_right_for(tiles, side) { result.stencils.size <= other.stencils.size }
+  }
 
   var rack = Rack { side }
   var settings: List<Setting?> = List.filled(tiles.size, none)
@@ -156,6 +214,7 @@ pub fn make_plan(tiles: [Tile], side: Positive) -> Plan {
 
   for at, tile in tiles {
     // From here on, a stencil is only added if no face of an earlier one will do.
+    invariant flips_only_if_needed(rack.stencils, settings, tiles, side)
     invariant has_no_spare(rack.stencils, tiles, side)
     invariant are_all_used(rack.stencils.size, settings)
     invariant every i in 0..tiles.size {
@@ -166,10 +225,19 @@ pub fn make_plan(tiles: [Tile], side: Positive) -> Plan {
       }
     }
 
+    proof rack_stays_apart(rack.stencils, settings, tiles, tile.outline, side)
     if not tile.is_one_way and not tile.outline.is_blank() { settings[at] = rack.setting_for(tile) }
   }
 
-  Plan { stencils: take rack.stencils, settings }
+  plan = Plan { stencils: take rack.stencils, settings }
+  proof matching_tiles_share(plan, tiles, side)
+  prove every other: Plan {
+    if other.is_right_for(tiles, side) { plan.stencils.size <= other.stencils.size }
+  } by {
+    none_has_fewer(plan, other, tiles, side)
+  }
+
+  plan
 }
 
 // How many tiles to paint through each face of a stencil.

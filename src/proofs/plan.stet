@@ -1,0 +1,247 @@
+// Why a plan with no spare stencil is as small as any, and has matching tiles share.
+part of plan
+
+proof fn can_paint_by(stencil: Outline, pose: Pose, tile: Outline, side: Int) {
+  require stencil.lays_as(pose, side, tile)
+  claim can_paint(stencil, pose.is_flipped, tile, side)
+
+  prove Pose { turns: pose.turns, is_flipped: pose.is_flipped } == pose
+}
+
+proof fn paints_back(a: Outline, is_flipped: Bool, b: Outline, side: Int) {
+  require can_paint(a, is_flipped, b, side)
+  claim can_paint(b, is_flipped, a, side)
+
+  prove every turns in 0..4 {
+    if a.lays_as(Pose { turns, is_flipped }, side, b) { can_paint(b, is_flipped, a, side) }
+  } by {
+    outline.lays_back(a, Pose { turns, is_flipped }, side, b)
+    can_paint_by(b, picture.undoing(Pose { turns, is_flipped }), a, side)
+  }
+}
+
+proof fn paints_twice(a: Outline, first: Bool, b: Outline, second: Bool, c: Outline, side: Int) {
+  require can_paint(a, first, b, side), can_paint(b, second, c, side)
+  claim can_paint(a, first != second, c, side)
+
+  prove every i in 0..4 {
+    if a.lays_as(Pose { turns: i, is_flipped: first }, side, b) {
+      can_paint(a, first != second, c, side)
+    }
+  } by {
+    prove every j in 0..4 {
+      if b.lays_as(Pose { turns: j, is_flipped: second }, side, c) {
+        can_paint(a, first != second, c, side)
+      }
+    } by {
+      (p, q) = (Pose { turns: i, is_flipped: first }, Pose { turns: j, is_flipped: second })
+      outline.lays_twice(a, p, b, q, c, side)
+      can_paint_by(a, picture.combined(p, q), c, side)
+    }
+  }
+}
+
+// An outline that no stencil paints face down can't help a tile that's painted face down.
+proof fn rack_stays_apart(
+  stencils: [Outline],
+  settings: [Setting?],
+  tiles: [Tile],
+  added: Outline,
+  side: Int,
+) {
+  require settings.size == tiles.size
+  require every at, tile in tiles {
+    settings[at] is none or suits(stencils, settings[at], tile, side)
+  }
+
+  claim if every stencil in stencils { not can_paint(stencil, true, added, side) } {
+    every at, tile in tiles {
+      if settings[at] is some(setting) and setting.pose.is_flipped {
+        not can_paint(added, false, tile.outline, side)
+      }
+    }
+  }
+
+  prove every at, tile in tiles {
+    if settings[at] is some(setting)
+        and setting.pose.is_flipped
+        and can_paint(added, false, tile.outline, side) {
+      can_paint(stencils[setting.stencil], true, added, side)
+    }
+  } by {
+    if settings[at] is some(slot) {
+      can_paint_by(stencils[slot.stencil], slot.pose, tile.outline, side)
+      paints_back(added, false, tile.outline, side)
+      paints_twice(stencils[slot.stencil], true, tile.outline, false, added, side)
+    }
+  }
+}
+
+// Two stencils that match can only be mirror images, and both for one-way tiles.
+proof fn stencils_differ(
+  stencils: [Outline],
+  tiles: [Tile],
+  side: Int,
+  i: Int,
+  j: Int,
+  is_flipped: Bool,
+) {
+  require has_no_spare(stencils, tiles, side), 0 <= i < stencils.size, 0 <= j < stencils.size
+  require can_paint(stencils[i], is_flipped, stencils[j], side)
+  claim i == j
+    or (is_flipped
+      and is_one_way_outline(stencils[i], tiles)
+      and is_one_way_outline(stencils[j], tiles))
+
+  paints_back(stencils[i], is_flipped, stencils[j], side)
+}
+
+proof fn matching_tiles_share(plan: Plan, tiles: [Tile], side: Int) {
+  require plan.is_right_for(tiles, side), has_no_spare(plan.stencils, tiles, side)
+  require flips_only_if_needed(plan.stencils, plan.settings, tiles, side)
+  claim plan.shares_stencils(tiles, side)
+
+  prove every i, a in tiles {
+    every j, b in tiles {
+      if should_share(a.outline, b.outline, tiles, side) {
+        plan.settings[i]?.stencil == plan.settings[j]?.stencil
+      }
+    }
+  } by {
+    pair_shares(plan, tiles, side, i, j)
+  }
+}
+
+proof fn blank_paints_blank(a: Outline, is_flipped: Bool, b: Outline, side: Int) {
+  require can_paint(a, is_flipped, b, side), b.is_blank()
+  claim a.is_blank()
+
+  prove every turns in 0..4 {
+    if a.lays_as(Pose { turns, is_flipped }, side, b) { a.is_blank() }
+  } by {
+    unfold a.lays_as(Pose { turns, is_flipped }, side, b)
+  }
+}
+
+proof fn pair_shares(plan: Plan, tiles: [Tile], side: Int, i: Int, j: Int) {
+  require plan.is_right_for(tiles, side), has_no_spare(plan.stencils, tiles, side)
+  require flips_only_if_needed(plan.stencils, plan.settings, tiles, side)
+  require 0 <= i < tiles.size, 0 <= j < tiles.size
+  require should_share(tiles[i].outline, tiles[j].outline, tiles, side)
+  claim plan.settings[i]?.stencil == plan.settings[j]?.stencil
+
+  (a, b) = (tiles[i].outline, tiles[j].outline)
+  is_mirrored = not can_paint(a, false, b, side)
+  paints_back(a, is_mirrored, b, side)
+  if a.is_blank() { blank_paints_blank(b, is_mirrored, a, side) }
+  if b.is_blank() { blank_paints_blank(a, is_mirrored, b, side) }
+  first = plan.settings[i] else return
+  second = plan.settings[j] else return
+
+  // Each tile's stencil could paint the other tile, and so the other stencil.
+  (s, t) = (plan.stencils[first.stencil], plan.stencils[second.stencil])
+  (f, g) = (first.pose.is_flipped, second.pose.is_flipped)
+  can_paint_by(s, first.pose, a, side)
+  can_paint_by(t, second.pose, b, side)
+  paints_twice(s, f, a, is_mirrored, b, side)
+  paints_twice(t, g, b, is_mirrored, a, side)
+  paints_back(t, g, b, side)
+  paints_twice(s, f != is_mirrored, b, g, t, side)
+  stencils_differ(
+    plan.stencils,
+    tiles,
+    side,
+    first.stencil,
+    second.stencil,
+    (f != is_mirrored) != g,
+  )
+  if first.stencil != second.stencil {
+    prove is_mirrored and f == g
+    prove if f { can_paint(s, false, b, side) }
+    prove not f
+    prove looks_one_way(a, tiles, side) and looks_one_way(b, tiles, side)
+  }
+}
+
+// Whether the tile needs this stencil's outline the right way round, as far as any tile does.
+spec fn stands_for(tile: Tile, stencil: Outline, tiles: [Tile], side: Int) -> Bool {
+  not tile.outline.is_blank()
+    and can_paint(stencil, false, tile.outline, side)
+    and (tile.is_one_way or not is_one_way_outline(stencil, tiles))
+}
+
+// The stencil that another plan uses in place of this one, or -1.
+spec fn counterpart(stencil: Outline, other: Plan, tiles: [Tile], side: Int) -> Int {
+  opaque
+  at = tiles.find_where(tile => stands_for(tile, stencil, tiles, side)) else return -1
+  if other.settings.get(at) is some(some(setting)) { setting.stencil } else { -1 }
+}
+
+proof fn has_counterpart(plan: Plan, other: Plan, tiles: [Tile], side: Int, stencil: Int) {
+  require plan.is_right_for(tiles, side), other.is_right_for(tiles, side)
+  require are_all_used(plan.stencils.size, plan.settings), 0 <= stencil < plan.stencils.size
+
+  spec own = plan.stencils[stencil]
+  spec twin = counterpart(own, other, tiles, side)
+  claim 0 <= twin < other.stencils.size
+  claim can_paint(own, false, other.stencils[twin], side)
+    or (can_paint(own, true, other.stencils[twin], side) and not is_one_way_outline(own, tiles))
+
+  used = plan.settings.find_where(
+    slot => slot is some(s) and s.stencil == stencil and not s.pose.is_flipped
+  ) else return
+  setting = plan.settings[used] else return
+  can_paint_by(own, setting.pose, tiles[used].outline, side)
+  paints_back(own, false, tiles[used].outline, side)
+  if own.is_blank() { blank_paints_blank(tiles[used].outline, false, own, side) }
+  lays_as_itself(own, side)
+  can_paint_by(own, geometry.upright, own, side)
+  prove any tile in tiles { stands_for(tile, own, tiles, side) }
+
+  unfold counterpart(own, other, tiles, side)
+  at = tiles.find_where(tile => stands_for(tile, own, tiles, side)) else return
+  theirs = other.settings[at] else return
+  prove twin == theirs.stencil
+  can_paint_by(other.stencils[twin], theirs.pose, tiles[at].outline, side)
+  paints_back(other.stencils[twin], theirs.pose.is_flipped, tiles[at].outline, side)
+  paints_twice(own, false, tiles[at].outline, theirs.pose.is_flipped, other.stencils[twin], side)
+}
+
+proof fn counterparts_differ(plan: Plan, other: Plan, tiles: [Tile], side: Int, i: Int, j: Int) {
+  require plan.is_right_for(tiles, side), other.is_right_for(tiles, side)
+  require has_no_spare(plan.stencils, tiles, side), are_all_used(plan.stencils.size, plan.settings)
+  require 0 <= i < j < plan.stencils.size
+
+  spec (a, b) = (plan.stencils[i], plan.stencils[j])
+  claim counterpart(a, other, tiles, side) != counterpart(b, other, tiles, side)
+
+  has_counterpart(plan, other, tiles, side, i)
+  has_counterpart(plan, other, tiles, side, j)
+  if counterpart(a, other, tiles, side) == counterpart(b, other, tiles, side) {
+    twin = other.stencils[counterpart(a, other, tiles, side)]
+    (f, g) = (not can_paint(a, false, twin, side), not can_paint(b, false, twin, side))
+    paints_back(b, g, twin, side)
+    paints_twice(a, f, twin, g, b, side)
+    stencils_differ(plan.stencils, tiles, side, i, j, f != g)
+  }
+}
+
+// Each stencil has a different counterpart in the other plan.
+proof fn none_has_fewer(plan: Plan, other: Plan, tiles: [Tile], side: Int) {
+  require plan.is_right_for(tiles, side), other.is_right_for(tiles, side)
+  require has_no_spare(plan.stencils, tiles, side), are_all_used(plan.stencils.size, plan.settings)
+  claim plan.stencils.size <= other.stencils.size
+
+  twins = plan.stencils.map(stencil => counterpart(stencil, other, tiles, side))
+  prove every i in 0..twins.size { 0 <= twins[i] < other.stencils.size } by {
+    has_counterpart(plan, other, tiles, side, i)
+  }
+
+  prove every j in 0..twins.size {
+    every i in 0..j { twins[i] != twins[j] }
+  } by {
+    counterparts_differ(plan, other, tiles, side, i, j)
+  }
+
+  pigeonhole_in_range(twins, twin => twin, 0, other.stencils.size)
+}
