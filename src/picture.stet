@@ -67,3 +67,24 @@ pub spec fn Dot.laid(self, pose: Pose, side: Int) -> Dot {
 pub spec fn Span.laid(self, pose: Pose, side: Int) -> Span {
   Span { from: @from.laid(pose, side), to: @to.laid(pose, side) }
 }
+
+// A point `along / parts` of the way along a line.
+pub spec data Share { along: Int, parts: Int }
+
+// Whether the line has some length on the tile whose top left corner is the origin.
+pub spec fn Span.is_on_tile(self, side: Int) -> Bool {
+  opaque
+  any share: Share {
+    0 < share.along < share.parts and is_inside(@from, @way(), share.along, share.parts, side)
+  }
+}
+
+// Whether the point `along / parts` times `way` from `start` is inside that tile, or on an edge
+// that `way` runs along.
+pub spec fn is_inside(start: Dot, way: Dot, along: Int, parts: Int, side: Int) -> Bool {
+  is_in_band(start.x, way.x, along, parts, side) and is_in_band(start.y, way.y, along, parts, side)
+}
+
+pub spec fn is_in_band(start: Int, stride: Int, along: Int, parts: Int, side: Int) -> Bool {
+  if stride == 0 { 0 <= start <= side } else { 0 < start * parts + stride * along < side * parts }
+}

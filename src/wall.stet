@@ -1,6 +1,9 @@
 // Cuts the lines of a wall into the outlines of its tiles.
+part proofs/wall
+
 import ./geometry { Line, Point }
 import ./outline { Outline }
+import ./picture { Dot, Share, Span, is_in_band, is_inside, stretch }
 
 // No coordinate is farther from 0 than this, so that the exact arithmetic fits in an Int.
 pub const max_coordinate = 1_000_000_000
@@ -77,28 +80,38 @@ fn heights(line: Line, left: Int, right: Int) -> (Int, Int) {
 
 // The steps of a line that have some length on the tile whose top left corner is the origin.
 fn piece_on_tile(line: Line, side: Positive) -> Line? {
-  step = line.step()
-  (first, end) = try steps_on_tile(line.from, step, line.step_count(), side)
-  Line { from: line.from.plus(step.times(first)), to: line.from.plus(step.times(end)) }
+  claim every step: Span {
+    (result is some(piece) and piece.span().has(step))
+      == (line.span().has(step) and step.is_on_tile(side))
+  }
+
+  (way, count) = (line.step(), line.step_count())
+  kept = steps_on_tile(line.from, way, count, side)
+  proof keeps_steps_on_tile(line.from.dot(), way.dot(), count, kept, side)
+  (first, end) = try kept
+  Line { from: line.from.plus(way.times(first)), to: line.from.plus(way.times(end)) }
 }
 
-// Whether a point is inside the tile, or on an edge that the line runs along.
-spec fn is_on_tile(start: Point, step: Point, along: Int, parts: Int, side: Int) -> Bool {
-  is_in_band(start.x, step.x, along, parts, side)
-    and is_in_band(start.y, step.y, along, parts, side)
-}
-
-spec fn is_in_band(start: Int, stride: Int, along: Int, parts: Int, side: Int) -> Bool {
-  if stride == 0 { 0 <= start <= side } else { 0 < start * parts + stride * along < side * parts }
+spec fn is_kept(kept: (Int, Int)?, at: Int) -> Bool {
+  kept is some((first, end)) and first <= at < end
 }
 
 // Of `count` steps from `start`, returns the first that's on the tile, and the one after the last.
 fn steps_on_tile(start: Point, step: Point, count: Int, side: Positive) -> (Int, Int)? {
   claim if result is some((first, end)) { 0 <= first < end <= count }
 
+  // A step is kept if it has some length on the tile, and only then.
+  claim every at in 0..count {
+    is_kept(result, at) == stretch(start.dot(), step.dot(), at, at + 1).is_on_tile(side)
+  } by {
+    crosses_if_on_tile(stretch(start.dot(), step.dot(), at, at + 1), side)
+  }
+
   // Every point of the line that's on the tile is kept. The point is `along / parts` steps along.
   claim every along: Int, parts: Int {
-    if parts > 0 and 0 < along < count * parts and is_on_tile(start, step, along, parts, side) {
+    if parts > 0
+        and 0 < along < count * parts
+        and is_inside(start.dot(), step.dot(), along, parts, side) {
       result is some((first, end)) and first * parts <= along <= end * parts
     }
   }
@@ -122,6 +135,10 @@ fn steps_on_tile(start: Point, step: Point, count: Int, side: Positive) -> (Int,
 // The same along one axis, for steps that each advance by `stride`.
 fn steps_in_band(start: Int, stride: Int, count: Int, side: Positive) -> (Int, Int)? {
   require stride >= 0
+  claim every at in 0..count {
+    is_kept(result, at) == overlaps(start + stride * at, stride, side)
+  }
+
   claim every along: Int, parts: Int {
     if parts > 0 and 0 < along < count * parts and is_in_band(start, stride, along, parts, side) {
       result is some((first, end)) and first * parts < along < end * parts
@@ -143,19 +160,4 @@ fn steps_in_band(start: Int, stride: Int, count: Int, side: Positive) -> (Int, I
   }
 
   (max(first, 0), min(end, count))
-}
-
-proof fn stays_between(
-  start: Int,
-  stride: Int,
-  side: Int,
-  first: Int,
-  end: Int,
-  along: Int,
-  parts: Int,
-) {
-  require stride > 0, start + first * stride <= 0, start + end * stride >= side
-  claim if parts > 0 and is_in_band(start, stride, along, parts, side) {
-    first * parts < along < end * parts
-  }
 }
