@@ -39,6 +39,10 @@ pub inline spec fn Span.way(self) -> Dot { @to.minus(@from) }
 
 pub inline spec fn Span.reversed(self) -> Span { Span { from: @to, to: @from } }
 
+pub inline spec fn Span.shifted(self, shift: Dot) -> Span {
+  Span { from: @from.plus(shift), to: @to.plus(shift) }
+}
+
 // Whether the dot is on the line, ends included.
 pub spec fn Span.holds(self, dot: Dot) -> Bool {
   @way().x * (dot.y - @from.y) == @way().y * (dot.x - @from.x)
@@ -88,3 +92,20 @@ pub spec fn is_inside(start: Dot, way: Dot, along: Int, parts: Int, side: Int) -
 pub spec fn is_in_band(start: Int, stride: Int, along: Int, parts: Int, side: Int) -> Bool {
   if stride == 0 { 0 <= start <= side } else { 0 < start * parts + stride * along < side * parts }
 }
+
+// Whether this point of the line is in the rectangle from `low` to `high`, edges included.
+pub spec fn Span.is_within_at(self, share: Share, low: Dot, high: Dot) -> Bool {
+  Share { along, parts } = share
+  0 <= along <= parts
+    and parts > 0
+    and low.x * parts <= @from.x * parts + @way().x * along <= high.x * parts
+    and low.y * parts <= @from.y * parts + @way().y * along <= high.y * parts
+}
+
+pub spec fn Span.meets(self, low: Dot, high: Dot) -> Bool {
+  opaque
+  any share: Share { @is_within_at(share, low, high) }
+}
+
+// A line of the design, and whether it's part of a one-way motif.
+pub spec data Mark { line: Span, is_one_way: Bool }

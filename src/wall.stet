@@ -1,9 +1,9 @@
 // Cuts the lines of a wall into the outlines of its tiles.
 part proofs/wall
 
-import ./geometry { Line, Point }
+import ./geometry { Line, Point, draws }
 import ./outline { Outline }
-import ./picture { Dot, Share, Span, is_in_band, is_inside, stretch }
+import ./picture { Dot, Mark, Share, Span, is_in_band, is_inside, stretch }
 
 // No coordinate is farther from 0 than this, so that the exact arithmetic fits in an Int.
 pub const max_coordinate = 1_000_000_000
@@ -24,36 +24,108 @@ pub fn Wall.holds(self, line: Line) -> Bool {
 // A tile is one-way if any part of a one-way motif is on it.
 pub data Tile { outline: Outline, is_one_way: Bool = false }
 
+// The top left corner of a tile, given its position in reading order.
+pub spec fn Wall.corner(self, at: Int) -> Dot {
+  Dot { x: at % @columns * @side, y: at / @columns * @side }
+}
+
+// Whether a line on the wall puts this step on a tile. The step is measured from the tile's corner.
+pub spec fn Wall.puts(self, line: Span, at: Int, step: Span) -> Bool {
+  opaque
+  line.has(step.shifted(@corner(at))) and step.is_on_tile(@side)
+}
+
+pub spec fn Wall.touches(self, line: Span, at: Int) -> Bool {
+  opaque
+  any step: Span { @puts(line, at, step) }
+}
+
+pub spec fn Wall.shows(self, marks: [Mark], at: Int, step: Span) -> Bool {
+  any mark in marks { @puts(mark.line, at, step) }
+}
+
+pub spec fn Wall.shows_one_way(self, marks: [Mark], at: Int) -> Bool {
+  any mark in marks { mark.is_one_way and @touches(mark.line, at) }
+}
+
+spec fn is_cut(wall: Wall, marks: [Mark], at: Int, pieces: [Line], is_one_way: Bool) -> Bool {
+  opaque
+  (every step: Span { draws(pieces, step) == wall.shows(marks, at, step) })
+    and is_one_way == wall.shows_one_way(marks, at)
+}
+
 // Collects the pieces of lines that fall on each tile.
-pub type Cutter { wall: Wall, pieces: List<List<Line>>, is_one_way: List<Bool> }
+pub type Cutter {
+  pub readonly wall: Wall,
+  pieces: List<List<Line>>,
+  is_one_way: List<Bool>,
+  pub readonly marks: ProofOnly<List<Mark>> = proof_only([]),  // All that it has been given.
+}
+  claim @pieces.size == @wall.columns * @wall.rows, @is_one_way.size == @pieces.size
+  claim every at in 0..@pieces.size { is_cut(@wall, @marks, at, @pieces[at], @is_one_way[at]) }
 
 pub fn Cutter.new(wall: Wall) -> Cutter {
+  claim result.wall == wall, result.marks.is_empty()
+
   count = wall.columns * wall.rows
   Cutter { wall, pieces: List.filled(count, List<Line>()), is_one_way: List.filled(count, false) }
 }
 
 // A line along a joint goes on the tiles at both sides. Any part that's off the wall is left out.
 pub fn Cutter.cut(edit self, line: Line, is_one_way: Bool) {
+  spec mark = Mark { line: line.span(), is_one_way }
+  claim @marks == old @marks + [mark], @wall == old @wall
+
   side = @wall.side
   (left, right) = (min(line.from.x, line.to.x), max(line.from.x, line.to.x))
   (first_column, end_column) = tiles_touching(left, right, side, @wall.columns)
+  proof columns_suffice(@wall, mark.line, first_column, end_column)
   for column in first_column..end_column {
+    invariant is_cut_up_to(@wall, @marks, mark, @pieces, @is_one_way, column, 0)
+
     (top, bottom) = heights(line, max(left, column * side), min(right, (column + 1) * side))
     (first_row, end_row) = tiles_touching(top, bottom, side, @wall.rows)
+    proof rows_suffice(@wall, mark.line, column, top, bottom, first_row, end_row)
     for row in first_row..end_row {
+      invariant is_cut_up_to(@wall, @marks, mark, @pieces, @is_one_way, column, row)
+
       to_tile = Point { x: -column * side, y: -row * side }
-      piece = piece_on_tile(line.shifted(to_tile), side) else continue
+      found = piece_on_tile(line.shifted(to_tile), side)
+      proof cuts_tile(@wall, @marks, mark, @pieces, @is_one_way, column, row, found)
+      piece = found else continue
       at = row * @wall.columns + column
       @pieces[at].push(piece)
       if is_one_way { @is_one_way[at] = true }
     }
   }
+
+  proof cuts_wall(@wall, @marks, mark, @pieces, @is_one_way, end_column)
+  @marks = proof_only(@marks + [mark])
 }
 
 // The tiles in reading order.
 pub fn Cutter.tiles(take self) -> List<Tile> {
+  claim result.size == @wall.columns * @wall.rows
+
+  // Each tile has every step that a line puts on it, and no other.
+  claim every at, tile in result {
+    every step: Span { tile.outline.has(step) == @wall.shows(@marks, at, step) }
+  }
+
+  // It's one-way if a one-way line has some length on it, and only then.
+  claim every at, tile in result { tile.is_one_way == @wall.shows_one_way(@marks, at) }
+
+  spec (wall, marks, is_one_way) = (@wall, @marks, @is_one_way)
   var tiles = List<Tile>()
   for at, pieces in take @pieces {
+    invariant tiles.size == at
+    invariant every i, tile in tiles {
+      every step: Span { tile.outline.has(step) == wall.shows(marks, i, step) }
+    }
+
+    invariant every i, tile in tiles { tile.is_one_way == wall.shows_one_way(marks, i) }
+
+    proof unfold is_cut(wall, marks, at, pieces, is_one_way[at])
     tiles.push(Tile { outline: Outline.of(pieces), is_one_way: @is_one_way[at] })
   }
 
@@ -62,19 +134,26 @@ pub fn Cutter.tiles(take self) -> List<Tile> {
 
 // The first tile of `count` in a row or column that touches low..=high, and the one after the last.
 fn tiles_touching(low: Int, high: Int, side: Positive, count: Positive) -> (Int, Int) {
+  claim result.0 >= 0, result.1 <= count
+  claim includes(result.0, result.1, low, high, side, count)
+
   (max(low.ceil_div(side) - 1, 0), min(high.floor_div(side) + 1, count))
 }
 
 // Whole numbers that enclose the y of every point on the line whose x is in left..=right.
 fn heights(line: Line, left: Int, right: Int) -> (Int, Int) {
+  claim encloses(line.span(), left, right, result.0, result.1)
+
   run = line.to.x - line.from.x
   if run == 0 {
+    proof ends_enclose(line.span(), left, right)
     return (min(line.from.y, line.to.y), max(line.from.y, line.to.y))
   }
 
   rise = line.to.y - line.from.y
   at_left = line.from.y + (rise * (left - line.from.x)).floor_div(run)
   at_right = line.from.y + (rise * (right - line.from.x)).floor_div(run)
+  proof crossings_enclose(line.span(), left, right, at_left, at_right)
   (min(at_left, at_right), max(at_left, at_right) + 1)
 }
 

@@ -222,3 +222,101 @@ pub proof fn are_combined(step: Span, first: Pose, second: Pose, side: Int) {
 
   cases first.turns, first.is_flipped, second.turns, second.is_flipped
 }
+
+pub proof fn steps_are_shifted(line: Span, step: Span, shift: Dot) {
+  claim line.shifted(shift).has(step.shifted(shift)) == line.has(step)
+
+  unfold line.has(step)
+  unfold line.shifted(shift).has(step.shifted(shift))
+}
+
+// How far along the line a dot of it is.
+spec fn share_at(line: Span, dot: Dot, parts: Int) -> Int {
+  require line.holds(dot), line.from != line.to
+  require parts == max(line.way().x, -line.way().x) + max(line.way().y, -line.way().y)
+  claim 0 <= result <= parts
+  claim line.way().x * result == (dot.x - line.from.x) * parts
+  claim line.way().y * result == (dot.y - line.from.y) * parts
+
+  gone = dot.minus(line.from)
+  max(gone.x, -gone.x) + max(gone.y, -gone.y)
+}
+
+pub proof fn meets_at(line: Span, share: Share, low: Dot, high: Dot) {
+  require line.is_within_at(share, low, high)
+  claim line.meets(low, high)
+
+  unfold line.meets(low, high)
+}
+
+proof fn line_meets_at(line: Span, step: Span, share: Share, corner: Dot, side: Int) {
+  require line.has(step.shifted(corner)), 0 < share.along < share.parts
+  require is_inside(step.from, step.way(), share.along, share.parts, side)
+  claim line.meets(corner, corner.plus(Dot { x: side, y: side }))
+
+  moved = step.shifted(corner)
+  unfold line.has(moved)
+  reverse_is_shortest(moved.way())
+  length = max(line.way().x, -line.way().x) + max(line.way().y, -line.way().y)
+  (from, to) = (share_at(line, moved.from, length), share_at(line, moved.to, length))
+  Share { along, parts } = share
+  whole = Share { along: from * (parts - along) + to * along, parts: length * parts }
+  prove 0 <= whole.along <= whole.parts
+  x = step.from.x * parts + step.way().x * along
+  y = step.from.y * parts + step.way().y * along
+  prove 0 <= x <= side * parts and 0 <= y <= side * parts
+  prove line.from.x * whole.parts + line.way().x * whole.along
+    == corner.x * whole.parts + x * length
+  prove line.from.y * whole.parts + line.way().y * whole.along
+    == corner.y * whole.parts + y * length
+  prove 0 <= x * length <= side * whole.parts and 0 <= y * length <= side * whole.parts
+  meets_at(line, whole, corner, corner.plus(Dot { x: side, y: side }))
+}
+
+// A line meets any tile that one of its steps is on.
+pub proof fn line_meets_tile(line: Span, step: Span, corner: Dot, side: Int) {
+  require line.has(step.shifted(corner)), step.is_on_tile(side)
+  claim line.meets(corner, corner.plus(Dot { x: side, y: side }))
+
+  unfold step.is_on_tile(side)
+  prove every share: Share {
+    if 0 < share.along < share.parts
+        and is_inside(step.from, step.way(), share.along, share.parts, side) {
+      line.meets(corner, corner.plus(Dot { x: side, y: side }))
+    }
+  } by {
+    line_meets_at(line, step, share, corner, side)
+  }
+}
+
+// Every line has a step.
+pub spec fn first_step(line: Span) -> Span {
+  opaque
+
+  require line.from != line.to
+  claim line.has(result)
+
+  way = shortened(line.way())
+  parallel_is_multiple(way, line.way())
+  count = way.times_in(line.way())
+  step = stretch(line.from, way, 0, 1)
+  finds_position(line.from, way, 0, step)
+  has_counted_steps(line.from, way, 0, count, step)
+  step
+}
+
+// The shortest move in the same direction.
+spec fn shortened(whole: Dot) -> Dot {
+  require whole.x != 0 or whole.y != 0
+  decreases max(whole.x, -whole.x) + max(whole.y, -whole.y)
+  claim result.is_shortest(), result.x * whole.y == result.y * whole.x
+  claim (result.x > 0) == (whole.x > 0), (result.x < 0) == (whole.x < 0)
+  claim (result.y > 0) == (whole.y > 0), (result.y < 0) == (whole.y < 0)
+
+  unfold whole.is_shortest()
+  length = max(whole.x, -whole.x) + max(whole.y, -whole.y)
+  counts = range_list(2, length + 1)
+  prove every n in 2..=length { counts.has(n) } by { prove counts[n - 2] == n }
+  parts = counts.first_where(n => whole.splits_into(n)) else return whole
+  shortened(Dot { x: whole.x / parts, y: whole.y / parts })
+}
