@@ -7,14 +7,11 @@ import ./words { Mistake }
 
 pub fn compile(design: Design) -> Plan {
   var cutter = Cutter.new(design.wall)
+  limit = if design.is_trimmed { none } else { design.wall }
   for drawing in design.drawings {
-    drawing.figure.expand((line, is_one_way) => {
-      if not design.is_trimmed and not design.wall.holds(line) {
-        fail Mistake { line_number: drawing.line_number, message: off_wall(line, design.wall) }
-      }
-
-      cutter.cut(line, is_one_way)
-    })
+    drawing.figure.expand(edit cutter, limit) catch e {
+      fail Mistake { line_number: drawing.line_number, message: off_wall(e.line, design.wall) }
+    }
   }
 
   plan.make_plan(cutter.tiles(), design.wall.side)

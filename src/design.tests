@@ -1,14 +1,25 @@
 import ./helpers { line }
 import ./outline { Outline }
+import ./picture { Mark }
+
+data Notebook { lines: List<(Line, Bool)> = [] }
+
+Notebook is figure.Canvas {
+  spec fn has(self, mark: Mark) -> Bool {
+    any each in @lines { mark == Mark { line: each.0.span(), is_one_way: each.1 } }
+  }
+
+  fn draw(edit self, each: Line, is_one_way: Bool) { @lines.push((each, is_one_way)) }
+}
 
 // The lines that these statements draw, on a wall of 4 by 3 tiles that are 10 units square.
 fn drawn(statements: Str) -> List<Line> {
-  var lines = List<Line>()
+  var notebook = Notebook {}
   for drawing in parse("tile 10\nwall 4 by 3\n{statements}").drawings {
-    drawing.figure.expand((each, _) => lines.push(each))
+    drawing.figure.expand(edit notebook)
   }
 
-  lines
+  notebook.lines.map(each => each.0)
 }
 
 fn mistake_in(text: Str) -> Text {

@@ -1,6 +1,7 @@
 // The parts that a design is built from, and how they expand into lines.
 import ./geometry { Bounds, Line, Motion, Point, Pose, Turns }
-import ./wall { Positive, max_coordinate }
+import ./picture { Dot, Mark, Move, Span }
+import ./wall { Cutter, Positive, Wall, max_coordinate }
 
 // Expanding a figure recurses once for each level, so this protects the stack.
 const max_levels = 3000
@@ -14,8 +15,11 @@ type Shape =
   | group(List<Figure>)
   | moved(Figure, Motion)
   | repeated(Figure, count: Positive, step: Point)
-  | mirrored(Figure, Motion)  // Both the figure and its reflection.
+  | mirrored(Figure, Reflection)  // Both the figure and its reflection.
   | one_way(Figure)
+
+// In an upright or a level line.
+pub type Reflection = Motion where it.pose.is_flipped and it.pose.turns % 2 == 0
 
 pub fn of_line(line: Line) -> Figure {
   Figure { shape: Frozen.of(:line(line)), bounds: Bounds.between(line.from, line.to), levels: 1 }
@@ -42,7 +46,7 @@ pub fn Figure.repeated(self, count: Positive, step: Point) -> Figure {
   @wrapped(:repeated(self, count, step), @bounds.union(last))
 }
 
-pub fn Figure.mirrored(self, reflection: Motion) -> Figure {
+pub fn Figure.mirrored(self, reflection: Reflection) -> Figure {
   @wrapped(:mirrored(self, reflection), @bounds.union(reflection.apply_to_bounds(@bounds)))
 }
 
@@ -62,35 +66,156 @@ pub fn Figure.problem(self) -> Text? {
   if @levels > max_levels { "motifs and blocks are nested too deeply here" } else { none }
 }
 
-// Passes each of the figure's lines to `draw`, and whether it's part of a one-way motif.
-pub fn Figure.expand<E>(self, draw: fn(Line, Bool) fails E) { @expand_in(Context {}, draw) }
-
 // What the figures around a figure do to it.
-data Context {
-  motion: Motion = Motion {},
+pub spec data Surroundings {
+  move: Move = Move { pose: geometry.upright, shift: Dot { x: 0, y: 0 } },
   turns: Turns = 0,  // The turns that were asked for, leaving out all flips and mirrors.
   is_one_way: Bool = false,
 }
 
+spec fn Surroundings.within(self, move: Move, turns: Turns) -> Surroundings {
+  Surroundings { ..self, move: @move.after(move), turns: (@turns + turns) % 4 }
+}
+
+// A one-way motif is only turned as was asked, and slid to where its rectangle would have gone.
+spec fn Surroundings.for_one_way(self, bounds: Bounds) -> Surroundings {
+  turned = Move { pose: Pose { turns: @turns }, shift: Dot { x: 0, y: 0 } }
+  shift = top_left(bounds, @move).minus(top_left(bounds, turned))
+  Surroundings { ..self, move: Move { ..turned, shift }, is_one_way: true }
+}
+
+spec fn top_left(bounds: Bounds, move: Move) -> Dot {
+  (a, b) = (bounds.low.dot().moved(move), bounds.high.dot().moved(move))
+  Dot { x: min(a.x, b.x), y: min(a.y, b.y) }
+}
+
+spec fn repeat_move(step: Point, at: Int) -> Move {
+  Move { pose: geometry.upright, shift: Dot { x: step.x * at, y: step.y * at } }
+}
+
+// Whether the mark is one of the figure's.
+pub spec fn Figure.draws(self, around: Surroundings, mark: Mark) -> Bool {
+  match @shape {
+    :line(line) => mark
+      == Mark { line: line.span().moved(around.move), is_one_way: around.is_one_way }
+    :group(parts) => any part in parts { part.draws(around, mark) }
+    :moved(part, motion) => part.draws(around.within(motion.move(), motion.pose.turns), mark)
+    :repeated(part, count, step) => any at in 0..count {
+      part.draws(around.within(repeat_move(step, at), 0), mark)
+    }
+    :mirrored(part, reflection) =>
+      part.draws(around, mark) or part.draws(around.within(reflection.move(), 0), mark)
+    :one_way(part) => part.draws(around.for_one_way(@bounds), mark)
+  }
+}
+
+// What a figure's lines are given to. A closure would do, but no proof could follow it.
+pub trait Canvas {
+  spec has(self, mark: Mark) -> Bool
+
+  draw(edit self, line: Line, is_one_way: Bool)
+    claim every mark: Mark {
+      @has(mark) == ((old self).has(mark) or mark == Mark { line: line.span(), is_one_way })
+    }
+}
+
+pub Cutter is Canvas {
+  spec fn has(self, mark: Mark) -> Bool { @marks.has(mark) }
+
+  fn draw(edit self, line: Line, is_one_way: Bool) { @cut(line, is_one_way) }
+}
+
+pub data OffWall { line: Line }
+
+pub spec fn is_allowed(line: Span, limit: Wall?) -> Bool {
+  limit is none or (limit is some(wall) and wall.has_room_for(line))
+}
+
+// Draws each of the figure's lines. If there's a limit, it fails at the first that leaves that
+// wall.
+pub fn Figure.expand<C: Canvas>(self, edit canvas: C, limit: Wall? = none) {
+  claim if succeeds { has_added(old canvas, canvas, self, Surroundings {}, limit) }
+  claim if fails OffWall(e) {
+    @has_line(Surroundings {}, e.line.span()) and not is_allowed(e.line.span(), limit)
+  }
+
+  @expand_in(Context {}, edit canvas, limit)
+}
+
+pub spec fn Figure.has_line(self, around: Surroundings, line: Span) -> Bool {
+  @draws(around, Mark { line, is_one_way: false })
+    or @draws(around, Mark { line, is_one_way: true })
+}
+
+// Whether the canvas has gained the figure's marks and no others, and they're all within the limit.
+pub spec fn has_added<C: Canvas>(
+  before: C,
+  after: C,
+  figure: Figure,
+  around: Surroundings,
+  limit: Wall?,
+) -> Bool {
+  every mark: Mark {
+    after.has(mark) == (before.has(mark) or figure.draws(around, mark))
+      and (is_allowed(mark.line, limit) or not figure.draws(around, mark))
+  }
+}
+
+// The same as Surroundings, in numbers that code can hold.
+data Context { motion: Motion = Motion {}, turns: Turns = 0, is_one_way: Bool = false }
+
+inline spec fn Context.around(self) -> Surroundings {
+  Surroundings { move: @motion.move(), turns: @turns, is_one_way: @is_one_way }
+}
+
 fn Context.within(self, motion: Motion, turns: Turns = 0) -> Context {
+  claim result.around() == @around().within(motion.move(), turns)
+
   Context { ..self, motion: @motion.after(motion), turns: (@turns + turns) % 4 }
 }
 
-fn Figure.expand_in<E>(self, context: Context, draw: fn(Line, Bool) fails E) {
+fn Figure.expand_in<C: Canvas>(self, context: Context, edit canvas: C, limit: Wall?) {
+  claim if succeeds { has_added(old canvas, canvas, self, context.around(), limit) }
+  claim if fails OffWall(e) {
+    @has_line(context.around(), e.line.span()) and not is_allowed(e.line.span(), limit)
+  }
+
   match @shape {
-    :line(line) => draw(context.motion.apply_to_line(line), context.is_one_way)
-    :group(parts) => for part in parts { part.expand_in(context, draw) }
-    :moved(part, motion) => part.expand_in(context.within(motion, motion.pose.turns), draw)
+    :line(own) => {
+      line = context.motion.apply_to_line(own)
+      if limit is some(wall) and not wall.holds(line) { fail OffWall { line } }
+      canvas.draw(line, context.is_one_way)
+    }
+    :group(parts) => for at, part in parts {
+      invariant every mark: Mark {
+        is_drawn = any i in 0..at { parts[i].draws(context.around(), mark) }
+        canvas.has(mark) == ((old canvas).has(mark) or is_drawn)
+          and (is_allowed(mark.line, limit) or not is_drawn)
+      }
+
+      part.expand_in(context, edit canvas, limit)
+    }
+    :moved(part, motion) =>
+      part.expand_in(context.within(motion, motion.pose.turns), edit canvas, limit)
     :repeated(part, count, step) => for at in 0..count {
-      part.expand_in(context.within(Motion { shift: step.times(at) }), draw)
+      invariant every mark: Mark {
+        is_drawn = any i in 0..at {
+          part.draws(context.around().within(repeat_move(step, i), 0), mark)
+        }
+
+        canvas.has(mark) == ((old canvas).has(mark) or is_drawn)
+          and (is_allowed(mark.line, limit) or not is_drawn)
+      }
+
+      part.expand_in(context.within(Motion { shift: step.times(at) }), edit canvas, limit)
     }
     :mirrored(part, reflection) => {
-      part.expand_in(context, draw)
-      part.expand_in(context.within(reflection), draw)
+      part.expand_in(context, edit canvas, limit)
+      part.expand_in(context.within(reflection), edit canvas, limit)
     }
     :one_way(part) => {
       motion = readable(context.motion, context.turns, @bounds)
-      part.expand_in(Context { ..context, motion, is_one_way: true }, draw)
+      part.expand_in(Context { ..context, motion, is_one_way: true }, edit canvas, limit)
     }
   }
 }
@@ -98,6 +223,7 @@ fn Figure.expand_in<E>(self, context: Context, draw: fn(Line, Bool) fails E) {
 // Moves a figure to the same rectangle as `motion` does, but only by turning and sliding it.
 fn readable(motion: Motion, turns: Turns, bounds: Bounds) -> Motion {
   require motion.pose.turns % 2 == turns % 2
+  claim result.move() == Surroundings { move: motion.move(), turns }.for_one_way(bounds).move
   claim not result.pose.is_flipped
   claim result.apply_to_bounds(bounds) == motion.apply_to_bounds(bounds)
 

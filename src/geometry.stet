@@ -1,6 +1,6 @@
 // Points and lines on the whole-number grid, and the eight ways to lay a square down.
 // x grows to the right and y grows downward, as on a page.
-import ./picture { Dot, Span }
+import ./picture { Dot, Move, Span }
 
 pub data Point { x: Int, y: Int }
 
@@ -64,7 +64,13 @@ pub fn Pose.apply(self, point: Point) -> Point {
 // A pose about the origin, followed by a shift.
 pub data Motion { pose: Pose = upright, shift: Point = origin }
 
-pub fn Motion.apply(self, point: Point) -> Point { @pose.apply(point).plus(@shift) }
+pub inline spec fn Motion.move(self) -> Move { Move { pose: @pose, shift: @shift.dot() } }
+
+pub fn Motion.apply(self, point: Point) -> Point {
+  claim result.dot() == point.dot().moved(@move())
+
+  @pose.apply(point).plus(@shift)
+}
 
 pub fn Motion.apply_to_line(self, line: Line) -> Line {
   Line { from: @apply(line.from), to: @apply(line.to) }
@@ -72,6 +78,8 @@ pub fn Motion.apply_to_line(self, line: Line) -> Line {
 
 // The motion that has the effect of `first` and then this one.
 pub fn Motion.after(self, first: Motion) -> Motion {
+  claim result.move() == @move().after(first.move())
+
   // A flip makes the turns before it go the other way.
   earlier_turns = if @pose.is_flipped { 4 - first.pose.turns } else { first.pose.turns }
   pose = Pose {

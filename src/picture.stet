@@ -72,6 +72,28 @@ pub spec fn Span.laid(self, pose: Pose, side: Int) -> Span {
   Span { from: @from.laid(pose, side), to: @to.laid(pose, side) }
 }
 
+// A pose about the origin, followed by a shift.
+pub spec data Move { pose: Pose, shift: Dot }
+
+pub spec fn Dot.moved(self, move: Move) -> Dot { @laid(move.pose, 0).plus(move.shift) }
+
+pub spec fn Span.moved(self, move: Move) -> Span {
+  Span { from: @from.moved(move), to: @to.moved(move) }
+}
+
+pub spec fn Move.after(self, first: Move) -> Move {
+  opaque
+  Move { pose: combined(first.pose, @pose), shift: first.shift.moved(self) }
+}
+
+// That has the effect of `first` and then `second`.
+pub proof fn moves_twice(dot: Dot, first: Move, second: Move) {
+  claim dot.moved(second.after(first)) == dot.moved(first).moved(second)
+
+  unfold second.after(first)
+  are_combined(Span { from: dot, to: dot }, first.pose, second.pose, 0)
+}
+
 // A point `along / parts` of the way along a line.
 pub spec data Share { along: Int, parts: Int }
 

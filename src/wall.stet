@@ -16,7 +16,16 @@ pub data Wall { side: Positive, columns: Positive, rows: Positive }
 // The bottom right corner. The top left one is the origin.
 pub fn Wall.size(self) -> Point { Point { x: @columns * @side, y: @rows * @side } }
 
+pub spec fn Wall.has_room_for(self, line: Span) -> Bool {
+  0 <= min(line.from.x, line.to.x)
+    and 0 <= min(line.from.y, line.to.y)
+    and max(line.from.x, line.to.x) <= @columns * @side
+    and max(line.from.y, line.to.y) <= @rows * @side
+}
+
 pub fn Wall.holds(self, line: Line) -> Bool {
+  claim result == @has_room_for(line.span())
+
   size = @size()
   [line.from, line.to].all(end => 0 <= end.x <= size.x and 0 <= end.y <= size.y)
 }
