@@ -1,4 +1,6 @@
 // The parts that a design is built from, and how they expand into lines.
+part proofs/figure
+
 import ./geometry { Bounds, Line, Motion, Point, Pose, Turns }
 import ./picture { Dot, Mark, Move, Span }
 import ./wall { Cutter, Positive, Wall, max_coordinate }
@@ -50,7 +52,27 @@ pub fn Figure.mirrored(self, reflection: Reflection) -> Figure {
   @wrapped(:mirrored(self, reflection), @bounds.union(reflection.apply_to_bounds(@bounds)))
 }
 
-pub fn Figure.one_way(self) -> Figure { @wrapped(:one_way(self), @bounds) }
+pub fn Figure.one_way(self) -> Figure {
+  // Whatever mirrors and flips are around it, it's only turned and slid.
+  claim every around: Surroundings {
+    any move: Move {
+      not move.pose.is_flipped and is_marked_copy(result, around, self, move)
+    }
+  }
+
+  wrapped = @wrapped(:one_way(self), @bounds)
+  proof stays_readable(wrapped, self)
+  wrapped
+}
+
+// Whether `figure` draws just the lines of `original`, after this move, and marks them all one-way.
+spec fn is_marked_copy(figure: Figure, around: Surroundings, original: Figure, move: Move) -> Bool {
+  every line: Span {
+    figure.draws(around, Mark { line: line.moved(move), is_one_way: true })
+        == original.has_line(Surroundings {}, line)
+      and not figure.draws(around, Mark { line, is_one_way: false })
+  }
+}
 
 fn Figure.wrapped(self, take shape: Shape, bounds: Bounds) -> Figure {
   Figure { shape: Frozen.of(shape), bounds, levels: @levels + 1 }

@@ -320,3 +320,19 @@ spec fn shortened(whole: Dot) -> Dot {
   parts = counts.first_where(n => whole.splits_into(n)) else return whole
   shortened(Dot { x: whole.x / parts, y: whole.y / parts })
 }
+
+pub proof fn regroups(third: Move, second: Move, first: Move) {
+  claim third.after(second).after(first) == third.after(second.after(first))
+
+  moves_twice(first.shift, second, third)
+  unfold third.after(second)
+  unfold second.after(first)
+  unfold third.after(second).after(first)
+  unfold third.after(second.after(first))
+  prove combined(first.pose, combined(second.pose, third.pose))
+    == combined(combined(first.pose, second.pose), third.pose)
+}
+
+pub proof fn moves_apart(a: Span, b: Span, move: Move) {
+  claim (a.moved(move) == b.moved(move)) == (a == b)
+}

@@ -1,0 +1,129 @@
+// Why a one-way motif comes out as it was drawn, even if it holds mirrors and other one-way motifs.
+part of figure
+
+proof fn marks_all(figure: Figure, around: Surroundings, mark: Mark) {
+  require around.is_one_way, not mark.is_one_way
+  claim not figure.draws(around, mark)
+
+  match figure.shape {
+    :line(_) => {}
+    :group(parts) => {
+      prove every part in parts { not part.draws(around, mark) } by {
+        marks_all(part, around, mark)
+      }
+    }
+    :moved(part, motion) => marks_all(part, around.within(motion.move(), motion.pose.turns), mark)
+    :repeated(part, count, step) => {
+      prove every at in 0..count {
+        not part.draws(around.within(repeat_move(step, at), 0), mark)
+      } by {
+        marks_all(part, around.within(repeat_move(step, at), 0), mark)
+      }
+    }
+    :mirrored(part, reflection) => {
+      marks_all(part, around, mark)
+      marks_all(part, around.within(reflection.move(), 0), mark)
+    }
+    :one_way(part) => marks_all(part, around.for_one_way(figure.bounds), mark)
+  }
+}
+
+// The same surroundings, inside a one-way motif that's placed by `outer`.
+spec fn Surroundings.carried(self, outer: Move) -> Surroundings {
+  Surroundings {
+    move: outer.after(@move),
+    turns: (outer.pose.turns + @turns) % 4,
+    is_one_way: true,
+  }
+}
+
+// Flips and mirrors never lay a rectangle on its side.
+spec fn Surroundings.is_level(self) -> Bool { @move.pose.turns % 2 == @turns % 2 }
+
+proof fn carries_within(around: Surroundings, outer: Move, move: Move, turns: Turns) {
+  require around.is_level(), move.pose.turns % 2 == turns % 2
+  claim around.within(move, turns).is_level()
+  claim around.carried(outer).within(move, turns) == around.within(move, turns).carried(outer)
+
+  picture.regroups(outer, around.move, move)
+  unfold around.move.after(move)
+}
+
+proof fn carries_one_way(around: Surroundings, outer: Move, bounds: Bounds) {
+  require around.is_level(), not outer.pose.is_flipped
+  claim around.for_one_way(bounds).is_level()
+  claim around.carried(outer).for_one_way(bounds) == around.for_one_way(bounds).carried(outer)
+
+  unfold outer.after(around.move)
+  unfold outer.after(around.for_one_way(bounds).move)
+  cases outer.pose.turns, around.turns, around.move.pose.turns, around.move.pose.is_flipped
+}
+
+spec fn is_carried(figure: Figure, around: Surroundings, outer: Move, line: Span) -> Bool {
+  figure.draws(around.carried(outer), Mark { line: line.moved(outer), is_one_way: true })
+    == figure.has_line(around, line)
+}
+
+// Turning and sliding a figure does the same to each of its lines.
+proof fn carries_lines(figure: Figure, around: Surroundings, outer: Move, line: Span) {
+  require around.is_level(), not outer.pose.is_flipped
+  claim is_carried(figure, around, outer, line)
+
+  match figure.shape {
+    :line(own) => {
+      picture.moves_twice(own.from.dot(), around.move, outer)
+      picture.moves_twice(own.to.dot(), around.move, outer)
+      picture.moves_apart(own.span().moved(around.move), line, outer)
+    }
+    :group(parts) => {
+      prove every part in parts { is_carried(part, around, outer, line) } by {
+        carries_lines(part, around, outer, line)
+      }
+    }
+    :moved(part, motion) => {
+      carries_within(around, outer, motion.move(), motion.pose.turns)
+      carries_lines(part, around.within(motion.move(), motion.pose.turns), outer, line)
+    }
+    :repeated(part, count, step) => {
+      prove every at in 0..count {
+        inner = around.within(repeat_move(step, at), 0)
+        around.carried(outer).within(repeat_move(step, at), 0) == inner.carried(outer)
+          and is_carried(part, inner, outer, line)
+      } by {
+        carries_within(around, outer, repeat_move(step, at), 0)
+        carries_lines(part, around.within(repeat_move(step, at), 0), outer, line)
+      }
+    }
+    :mirrored(part, reflection) => {
+      carries_lines(part, around, outer, line)
+      carries_within(around, outer, reflection.move(), 0)
+      carries_lines(part, around.within(reflection.move(), 0), outer, line)
+    }
+    :one_way(part) => {
+      carries_one_way(around, outer, figure.bounds)
+      carries_lines(part, around.for_one_way(figure.bounds), outer, line)
+    }
+  }
+}
+
+proof fn stays_readable(figure: Figure, original: Figure) {
+  require figure.shape is :one_way(part) and identical(part, original)
+  claim every around: Surroundings {
+    any move: Move {
+      not move.pose.is_flipped and is_marked_copy(figure, around, original, move)
+    }
+  } by {
+    inner = around.for_one_way(figure.bounds)
+    unfold inner.move.after(Surroundings {}.move)
+    prove Surroundings {}.carried(inner.move) == inner
+    prove every line: Span {
+      is_carried(original, Surroundings {}, inner.move, line)
+        and not original.draws(inner, Mark { line, is_one_way: false })
+    } by {
+      carries_lines(original, Surroundings {}, inner.move, line)
+      marks_all(original, inner, Mark { line, is_one_way: false })
+    }
+
+    prove is_marked_copy(figure, around, original, inner.move)
+  }
+}
