@@ -1,20 +1,105 @@
 // Turns a design into a plan: expands it, cuts it into tiles and groups them.
-import ./design { Design }
+part proofs/compiler
+
+import ./design { Design, Drawing }
+import ./figure { Surroundings }
 import ./geometry { Line }
+import ./picture { Mark, Span }
 import ./plan { Plan }
-import ./wall { Cutter, Wall }
+import ./wall { Cutter, Tile, Wall }
 import ./words { Mistake }
 
+// Whether following the plan gives each tile what the design has there, and nothing else.
+spec fn reproduces(plan: Plan, design: Design) -> Bool {
+  plan.settings.size == design.wall.columns * design.wall.rows
+    and every at in 0..plan.settings.size { reproduces_tile(plan, design, at) }
+}
+
+spec fn reproduces_tile(plan: Plan, design: Design, at: Int) -> Bool {
+  opaque
+
+  require 0 <= at < plan.settings.size
+
+  is_blank = every step: Span { not design.wants(at, step) }
+  setting = plan.settings[at] else return is_blank
+  stencil = plan.stencils.get(setting.stencil) else return false
+  not is_blank
+    and not (setting.pose.is_flipped and design.has_one_way_on(at))
+    and every step: Span {
+      design.wants(at, step.laid(setting.pose, design.wall.side)) == stencil.has(step)
+    }
+}
+
+// Whether these are the tiles of the design's wall.
+spec fn are_tiles_of(tiles: [Tile], design: Design) -> Bool {
+  tiles.size == design.wall.columns * design.wall.rows and every at, tile in tiles {
+    tile.is_one_way == design.has_one_way_on(at)
+      and every step: Span { tile.outline.has(step) == design.wants(at, step) }
+  }
+}
+
+spec fn leaves_wall(drawing: Drawing, wall: Wall) -> Bool {
+  any line: Span {
+    drawing.figure.has_line(Surroundings {}, line) and not wall.has_room_for(line)
+  }
+}
+
 pub fn compile(design: Design) -> Plan {
+  claim if succeeds { reproduces(result, design) }
+
+  // No plan for the same design has fewer stencils.
+  claim if succeeds {
+    every other: Plan {
+      if reproduces(other, design) { result.stencils.size <= other.stencils.size }
+    }
+  }
+
+  claim if succeeds {
+    any tiles: List<Tile> {
+      are_tiles_of(tiles, design) and result.shares_stencils(tiles, design.wall.side)
+    }
+  }
+
+  // A design is refused just when it leaves a wall that isn't trimmed, and at the first such place.
+  claim fails
+    == (not design.is_trimmed
+      and any drawing in design.drawings { leaves_wall(drawing, design.wall) })
+  claim if fails Mistake(mistake) {
+    any at, drawing in design.drawings {
+      mistake.line_number == drawing.line_number
+        and leaves_wall(drawing, design.wall)
+        and every earlier in design.drawings[..at] { not leaves_wall(earlier, design.wall) }
+    }
+  }
+
   var cutter = Cutter.new(design.wall)
   limit = if design.is_trimmed { none } else { design.wall }
-  for drawing in design.drawings {
+  for at, drawing in design.drawings {
+    invariant cutter.wall == design.wall
+    invariant every mark: Mark {
+      cutter.marks.has(mark)
+        == any i in 0..at { design.drawings[i].figure.draws(Surroundings {}, mark) }
+    }
+
+    invariant design.is_trimmed
+      or every i in 0..at { not leaves_wall(design.drawings[i], design.wall) }
+
     drawing.figure.expand(edit cutter, limit) catch e {
       fail Mistake { line_number: drawing.line_number, message: off_wall(e.line, design.wall) }
     }
   }
 
-  plan.make_plan(cutter.tiles(), design.wall.side)
+  spec marks = cutter.marks
+  tiles = cutter.tiles()
+  proof cuts_design(design, marks, tiles)
+  made = plan.make_plan(tiles, design.wall.side)
+  prove every other: Plan {
+    reproduces(other, design) == other.is_right_for(tiles, design.wall.side)
+  } by {
+    right_plans_reproduce(other, design, tiles)
+  }
+
+  made
 }
 
 fn off_wall(line: Line, wall: Wall) -> Text {

@@ -1,8 +1,9 @@
 // Parses the text of a design. README.md describes the language.
 import ./border
-import ./figure { Figure }
+import ./figure { Figure, Surroundings }
 import ./geometry { Bounds, Line, Motion, Point, Pose }
 import ./motif { Motif }
+import ./picture { Mark, Span }
 import ./wall { Positive, Wall, max_coordinate }
 import ./words { Mistake, Words }
 
@@ -13,6 +14,23 @@ pub data Design {
   wall: Wall,
   is_trimmed: Bool,  // Whether lines may run off the wall.
   drawings: List<Drawing> = [],
+}
+
+pub spec fn Design.draws(self, mark: Mark) -> Bool {
+  any drawing in @drawings { drawing.figure.draws(Surroundings {}, mark) }
+}
+
+// Whether a line of the design puts this step on the tile at this position.
+pub spec fn Design.wants(self, at: Int, step: Span) -> Bool {
+  opaque
+  any mark: Mark { @draws(mark) and @wall.puts(mark.line, at, step) }
+}
+
+pub spec fn Design.has_one_way_on(self, at: Int) -> Bool {
+  opaque
+  any mark: Mark {
+    @draws(mark) and mark.is_one_way and @wall.touches(mark.line, at)
+  }
 }
 
 pub fn parse(text: Str) -> Design {

@@ -18,7 +18,7 @@ spec fn paints(stencils: [Outline], setting: Setting, outline: Outline, side: In
 }
 
 // Whether a tile comes out right: with no stencil if it's blank, and never flipped if it's one-way.
-spec fn suits(stencils: [Outline], slot: Setting?, tile: Tile, side: Int) -> Bool {
+pub spec fn suits(stencils: [Outline], slot: Setting?, tile: Tile, side: Int) -> Bool {
   setting = slot else return tile.outline.is_blank()
   not tile.outline.is_blank()
     and paints(stencils, setting, tile.outline, side)
