@@ -45,7 +45,7 @@ spec fn leaves_wall(drawing: Drawing, wall: Wall) -> Bool {
 }
 
 pub fn compile(design: Design) -> Plan {
-  claim if succeeds { reproduces(result, design) }
+  claim if succeeds { reproduces(result, design) and result.fits(design.wall.side) }
 
   // No plan for the same design has fewer stencils.
   claim if succeeds {
@@ -92,6 +92,7 @@ pub fn compile(design: Design) -> Plan {
   spec marks = cutter.marks
   tiles = cutter.tiles()
   proof cuts_design(design, marks, tiles)
+  proof tiles_fit(design, tiles)
   made = plan.make_plan(tiles, design.wall.side)
   prove every other: Plan {
     reproduces(other, design) == other.is_right_for(tiles, design.wall.side)

@@ -91,6 +91,14 @@ pub spec fn Outline.has(self, step: Span) -> Bool {
   has_step(@strokes, step)
 }
 
+// Whether each of its steps has some length on the tile.
+pub spec fn Outline.fits(self, side: Int) -> Bool {
+  opaque
+  every step: Span {
+    if @has(step) { step.is_on_tile(side) }
+  }
+}
+
 spec fn has_step(strokes: [Stroke], step: Span) -> Bool {
   any stroke in strokes { stroke.span().has(step) }
 }

@@ -31,6 +31,11 @@ pub spec fn Plan.is_right_for(self, tiles: [Tile], side: Int) -> Bool {
     and every at, tile in tiles { suits(@stencils, @settings[at], tile, side) }
 }
 
+// Whether the stencils can be clipped for printing.
+pub spec fn Plan.fits(self, side: Int) -> Bool {
+  every stencil in @stencils { stencil.fits(side) }
+}
+
 // Whether some turn of the stencil, with the given face up, makes this outline.
 spec fn can_paint(stencil: Outline, is_flipped: Bool, outline: Outline, side: Int) -> Bool {
   any turns in 0..4 { stencil.lays_as(Pose { turns, is_flipped }, side, outline) }
@@ -61,6 +66,12 @@ spec fn are_all_used(count: Int, settings: [Setting?]) -> Bool {
     any at in 0..settings.size {
       settings[at] is some(setting) and setting.stencil == stencil and not setting.pose.is_flipped
     }
+  }
+}
+
+pub spec fn are_tile_outlines(stencils: [Outline], tiles: [Tile]) -> Bool {
+  every stencil in stencils {
+    any tile in tiles { tile.outline == stencil }
   }
 }
 
@@ -184,6 +195,7 @@ pub fn make_plan(tiles: [Tile], side: Positive) -> Plan {
   claim result.is_right_for(tiles, side)
   claim has_no_spare(result.stencils, tiles, side)
   claim are_all_used(result.stencils.size, result.settings)
+  claim are_tile_outlines(result.stencils, tiles)
   claim flips_only_if_needed(result.stencils, result.settings, tiles, side)
   claim result.shares_stencils(tiles, side)
 
@@ -200,6 +212,7 @@ pub fn make_plan(tiles: [Tile], side: Positive) -> Plan {
   for at, tile in tiles {
     invariant has_no_spare(rack.stencils, tiles, side)
     invariant are_all_used(rack.stencils.size, settings)
+    invariant are_tile_outlines(rack.stencils, tiles)
     invariant every stencil in rack.stencils { is_one_way_outline(stencil, tiles) }
     invariant every i in 0..tiles.size {
       if i < at and tiles[i].is_one_way {
@@ -217,6 +230,7 @@ pub fn make_plan(tiles: [Tile], side: Positive) -> Plan {
     invariant flips_only_if_needed(rack.stencils, settings, tiles, side)
     invariant has_no_spare(rack.stencils, tiles, side)
     invariant are_all_used(rack.stencils.size, settings)
+    invariant are_tile_outlines(rack.stencils, tiles)
     invariant every i in 0..tiles.size {
       if i < at or tiles[i].is_one_way {
         suits(rack.stencils, settings[i], tiles[i], side)

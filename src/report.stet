@@ -34,6 +34,8 @@ pub fn heading(stencil: Size, batch: Batch) -> Text {
 }
 
 pub fn text(wall: Wall, plan: Plan) -> Text {
+  proved require plan.fits(wall.side)
+
   var out = "{summary(wall, plan)}\n"
   out.add("Outlines run from 0,0 at a tile's top left to {wall.side},{wall.side}.\n")
   for stencil, batch in plan.batches() {

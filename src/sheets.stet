@@ -20,6 +20,8 @@ const style: Html = """
   """
 
 pub fn page(wall: Wall, plan: Plan, tile_mm: Positive) -> Html {
+  proved require plan.fits(wall.side)
+
   var stencils = List<Html>()
   for at, batch in plan.batches() {
     path = path_of(plan.stencils[at], wall.side, tile_mm)
@@ -39,6 +41,8 @@ pub fn page(wall: Wall, plan: Plan, tile_mm: Positive) -> Html {
 }
 
 fn path_of(outline: Outline, side: Int, tile_mm: Int) -> Text {
+  proved require outline.fits(side)
+
   scale = F64(tile_mm) / F64(side)
   exact.traces(outline, side)
     .map(trace => "M{position(trace.from, scale)}L{position(trace.to, scale)}")

@@ -49,3 +49,20 @@ proof fn suiting_reproduces(made: Plan, design: Design, at: Int, tile: Tile) {
   stencil = made.stencils.get(setting.stencil) else return
   unfold stencil.lays_as(setting.pose, design.wall.side, tile.outline)
 }
+
+proof fn tiles_fit(design: Design, tiles: [Tile]) {
+  require are_tiles_of(tiles, design)
+  claim every at, tile in tiles { tile.outline.fits(design.wall.side) } by {
+    unfold tile.outline.fits(design.wall.side)
+    prove every step: Span {
+      if tile.outline.has(step) { step.is_on_tile(design.wall.side) }
+    } by {
+      unfold design.wants(at, step)
+      prove every mark: Mark {
+        if design.wall.puts(mark.line, at, step) { step.is_on_tile(design.wall.side) }
+      } by {
+        unfold design.wall.puts(mark.line, at, step)
+      }
+    }
+  }
+}
