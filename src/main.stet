@@ -43,6 +43,12 @@ fn refuse_to_overwrite_design(options: Options) {
 }
 
 fn run(options: Options) {
+  // A design with a mistake gives no plan, and leaves the old sheets alone.
+  claim before io.with_stdout { compiler.compile returned _ }
+  claim before io.save { compiler.compile returned _ }
+  claim never uses Stdout except [io.with_stdout]
+  claim never uses files except [files.read, io.save, io.is_same_file]
+
   refuse_to_overwrite_design(options)
   text = read_design(options.design)
   parsed = design.parse(text)
