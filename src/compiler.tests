@@ -85,6 +85,28 @@ test "any design agrees with the model" (x: Small, y: Small, steps: Steps, side:
   check_sketch(drawing, 4, 4)
 }
 
+table Slip      | statement: Str {
+  unknown_word  | "circle 1,1"
+  half_a_line   | "line 1,1"
+  no_length     | "line 1,1 1,1"
+  unknown_motif | "place nothing"
+  no_copies     | "repeat 0"
+  no_axis       | "mirror"
+  too_far       | "line 0,0 1000000001,0"
+}
+
+test "a slip anywhere in a design is blamed on its own line" (steps: Steps, at: u8) {
+  var drawing = Sketch(4)
+  drawing.draw(2, 3, steps)
+  text = drawing.text(4, 4, true)
+
+  // Comments and blank lines count too.
+  var lines = text.lines().flat_map(line => [line, "", "# a note"])
+  position = at % (lines.size + 1)
+  lines.insert(position, each(Slip.all).statement)
+  expect mistake_in(lines.join("\n")).line_number == position + 1
+}
+
 type FewSteps = List<Step> where it.size <= 3
 type Edge = left | top | right | bottom
 
