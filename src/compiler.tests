@@ -2,7 +2,7 @@
 import ./model { Drawn, Ends, check_report, check_sheets }
 import ./report
 import ./sheets
-import ./sketch { Count, Motif, Side, Sketch, Small, Step, line_statement }
+import ./sketch { Count, Motif, Quarters, Side, Sketch, Small, Step, line_statement }
 
 fn report_for(text: Str) -> Text {
   parsed = design.parse(text)
@@ -119,6 +119,17 @@ test "a design may touch the wall's edges, but not cross one" (steps: FewSteps, 
   (columns, rows) = (right - over[2], bottom - over[3])
   expect (drawing.first_stray(columns, rows) is none) == (edge is none)
   check_sketch(drawing, columns, rows)
+}
+
+// Where lettering lands depends on the rectangle around it, which every kind of step works out.
+test "any one-way motif is moved whole by a mirror" (steps: FewSteps, turns: Quarters) {
+  set_time_limit(120s)
+  var drawing = Sketch(4)
+  drawing.draw(2, 3, steps)
+  drawing.apply(:place(none, true, false, turns, (0, 0)))
+  drawing.apply(:mirror(9, 4))
+  (right, bottom) = drawing.align(0, 0)
+  check_sketch(drawing, right.ceil_div(4), bottom.ceil_div(4))
 }
 
 // What's in one of a border's motifs.
