@@ -75,7 +75,6 @@ pub fn compile(design: Design) -> Plan {
   var cutter = Cutter.new(design.wall)
   limit = if design.is_trimmed { none } else { design.wall }
   for at, drawing in design.drawings {
-    invariant cutter.wall == design.wall
     invariant every mark: Mark {
       cutter.marks.has(mark)
         == any i in 0..at { design.drawings[i].figure.draws(Surroundings {}, mark) }

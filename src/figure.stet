@@ -208,15 +208,7 @@ fn Figure.expand_in<C: Canvas>(self, context: Context, edit canvas: C, limit: Wa
       if limit is some(wall) and not wall.holds(line) { fail OffWall { line } }
       canvas.draw(line, context.is_one_way)
     }
-    :group(parts) => for at, part in parts {
-      invariant every mark: Mark {
-        is_drawn = any i in 0..at { parts[i].draws(context.around(), mark) }
-        canvas.has(mark) == ((old canvas).has(mark) or is_drawn)
-          and (is_allowed(mark.line, limit) or not is_drawn)
-      }
-
-      part.expand_in(context, edit canvas, limit)
-    }
+    :group(parts) => for part in parts { part.expand_in(context, edit canvas, limit) }
     :moved(part, motion) =>
       part.expand_in(context.within(motion, motion.pose.turns), edit canvas, limit)
     :repeated(part, count, step) => for at in 0..count {

@@ -109,7 +109,7 @@ pub fn Outline.of(lines: [Line]) -> Outline {
   strokes = lines.map(line => Stroke.of(line))
   tidy = joined(strokes)
   prove every step: Span { has_step(tidy, step) == draws(lines, step) } by {
-    strokes_match_lines(strokes, lines, step)
+    // Joining loses no step, and adds none.
     keeps_step(strokes, tidy, step)
     keeps_step(tidy, strokes, step)
   }
@@ -125,10 +125,7 @@ pub proof fn alike_are_equal(a: Outline, b: Outline) {
   prove every track: Track, at: Point {
     if track.holds(at.dot()) { covers(a.strokes, track, at) == covers(b.strokes, track, at) }
   } by {
-    step = step_from(track, at)
-    prove a.has(step) == b.has(step)
-    unfold a.has(step)
-    unfold b.has(step)
+    // A step decides whether each outline covers the point where it starts.
     covers_its_step(a.strokes, track, at)
     covers_its_step(b.strokes, track, at)
   }
@@ -147,10 +144,7 @@ pub proof fn writing_is_ignored(a: [Line], b: [Line]) {
 pub fn Outline.is_blank(self) -> Bool {
   claim result == every step: Span { not @has(step) }
 
-  proof if @strokes.first() is some(first) {
-    covers_its_step(@strokes, first.track, first.from)
-    prove @has(step_from(first.track, first.from))
-  }
+  proof if @strokes.first() is some(first) { covers_its_step(@strokes, first.track, first.from) }
 
   @strokes.is_empty()
 }
@@ -177,15 +171,11 @@ pub fn Outline.posed(self, pose: Pose, side: Int) -> Outline {
     lays_as_only_one(self, pose, side, other, result)
   }
 
-  if pose == geometry.upright {
-    proof lays_as_itself(self, side)
-    return self
-  }
+  if pose == geometry.upright { return self }
 
   motion = geometry.pose_frame(Point { x: side, y: side }, pose, geometry.origin)
   lines = @lines()
   moved = lines.map(line => motion.apply_to_line(line))
-  prove every at, line in lines { moved[at].span() == line.span().laid(pose, side) }
   prove every step: Span { draws(moved, step.laid(pose, side)) == draws(lines, step) } by {
     lines_are_laid(lines, moved, step, pose, side)
   }

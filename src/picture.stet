@@ -89,9 +89,6 @@ pub spec fn Move.after(self, first: Move) -> Move {
 // That has the effect of `first` and then `second`.
 pub proof fn moves_twice(dot: Dot, first: Move, second: Move) {
   claim dot.moved(second.after(first)) == dot.moved(first).moved(second)
-
-  unfold second.after(first)
-  are_combined(Span { from: dot, to: dot }, first.pose, second.pose, 0)
 }
 
 // A point `along / parts` of the way along a line.

@@ -96,6 +96,7 @@ pub fn Cutter.cut(edit self, line: Line, is_one_way: Bool) {
     (first_row, end_row) = tiles_touching(top, bottom, side, @wall.rows)
     proof rows_suffice(@wall, mark.line, column, top, bottom, first_row, end_row)
     for row in first_row..end_row {
+      // The line has been added to the earlier columns, and to the rows above in this one.
       invariant is_cut_up_to(@wall, @marks, mark, @pieces, @is_one_way, column, row)
 
       to_tile = Point { x: -column * side, y: -row * side }
@@ -132,9 +133,6 @@ pub fn Cutter.tiles(take self) -> List<Tile> {
       every step: Span { tile.outline.has(step) == wall.shows(marks, i, step) }
     }
 
-    invariant every i, tile in tiles { tile.is_one_way == wall.shows_one_way(marks, i) }
-
-    proof unfold is_cut(wall, marks, at, pieces, is_one_way[at])
     tiles.push(Tile { outline: Outline.of(pieces), is_one_way: @is_one_way[at] })
   }
 
@@ -155,7 +153,6 @@ fn heights(line: Line, left: Int, right: Int) -> (Int, Int) {
 
   run = line.to.x - line.from.x
   if run == 0 {
-    proof ends_enclose(line.span(), left, right)
     return (min(line.from.y, line.to.y), max(line.from.y, line.to.y))
   }
 

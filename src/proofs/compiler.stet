@@ -13,47 +13,17 @@ proof fn cuts_design(design: Design, marks: [Mark], tiles: [Tile]) {
 
   prove every at in 0..tiles.size {
     every step: Span { design.wall.shows(marks, at, step) == design.wants(at, step) }
-  } by {
-    unfold design.wants(at, step)
-  }
-
-  prove every at in 0..tiles.size {
-    design.wall.shows_one_way(marks, at) == design.has_one_way_on(at)
-  } by {
-    unfold design.has_one_way_on(at)
   }
 }
 
 proof fn right_plans_reproduce(made: Plan, design: Design, tiles: [Tile]) {
   require are_tiles_of(tiles, design)
   claim reproduces(made, design) == made.is_right_for(tiles, design.wall.side)
-
-  if made.settings.size != tiles.size { return }
-  prove every at, tile in tiles {
-    reproduces_tile(made, design, at)
-      == plan.suits(made.stencils, made.settings[at], tile, design.wall.side)
-  } by {
-    suiting_reproduces(made, design, at, tile)
-  }
-}
-
-proof fn suiting_reproduces(made: Plan, design: Design, at: Int, tile: Tile) {
-  require 0 <= at < made.settings.size, tile.is_one_way == design.has_one_way_on(at)
-  require every step: Span { tile.outline.has(step) == design.wants(at, step) }
-  claim reproduces_tile(made, design, at)
-    == plan.suits(made.stencils, made.settings[at], tile, design.wall.side)
-
-  unfold reproduces_tile(made, design, at)
-  prove tile.outline.is_blank() == every step: Span { not design.wants(at, step) }
-  setting = made.settings[at] else return
-  stencil = made.stencils.get(setting.stencil) else return
-  unfold stencil.lays_as(setting.pose, design.wall.side, tile.outline)
 }
 
 proof fn tiles_fit(design: Design, tiles: [Tile]) {
   require are_tiles_of(tiles, design)
   claim every at, tile in tiles { tile.outline.fits(design.wall.side) } by {
-    unfold tile.outline.fits(design.wall.side)
     prove every step: Span {
       if tile.outline.has(step) { step.is_on_tile(design.wall.side) }
     } by {

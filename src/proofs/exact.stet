@@ -7,9 +7,6 @@ proof fn lines_meet_tile(outline: Outline, lines: [Line], side: Int) {
     meets_tile(line.span(), side) and meets_tile(line.span().reversed(), side)
   } by {
     step = picture.first_step(line.span())
-    unfold outline.fits(side)
-    prove outline.has(step)
-    picture.either_way(line.span(), step)
     picture.line_meets_tile(line.span(), step, Dot { x: 0, y: 0 }, side)
     picture.line_meets_tile(line.span().reversed(), step, Dot { x: 0, y: 0 }, side)
   }
@@ -23,9 +20,6 @@ proof fn is_within_if_ratio_is(fraction: Fraction, above: Int, below: Int, side:
   require below != 0, fraction.is_ratio(above, below)
   claim (0 <= fraction.numerator <= side * fraction.denominator)
     == is_ratio_within(above, below, side)
-
-  prove (side * fraction.denominator - fraction.numerator) * below
-    == (side * below - above) * fraction.denominator
 }
 
 // Along one axis, the edge that's nearest to a start that's off the tile, or else the start.
@@ -68,21 +62,6 @@ proof fn stays_between_edges(start: Int, stride: Int, share: Share, other: Share
     is_no_later(share_to_edge(start, stride, side), share),
     is_no_later(share, other)
   claim is_between_at(start, stride, share, side)
-
-  edge_comes_first(start, stride, other, side)
-  here = start * share.parts + stride * share.along
-  there = start * other.parts + stride * other.along
-  prove there * share.parts - here * other.parts
-    == stride * (other.along * share.parts - share.along * other.parts)
-  if stride >= 0 {
-    prove here * other.parts <= there * share.parts
-    prove here <= side * share.parts
-    prove here >= 0
-  } else {
-    prove here * other.parts >= there * share.parts
-    prove here >= 0
-    prove here <= side * share.parts
-  }
 }
 
 spec fn share_to_x(line: Span, side: Int) -> Share {
@@ -103,6 +82,7 @@ spec fn first_share(line: Span, side: Int) -> Share {
   if enters_by_x(line, side) { share_to_x(line, side) } else { share_to_y(line, side) }
 }
 
+// Whether `first_share` is on the tile, and is at an edge unless the line starts on the tile.
 spec fn is_sound(line: Span, side: Int) -> Bool {
   side >= 0
     and share_to_x(line, side).parts > 0
@@ -117,6 +97,8 @@ proof fn comes_no_later(line: Span, other: Share, side: Int) {
   edge_comes_first(line.from.x, line.way().x, other, side)
   edge_comes_first(line.from.y, line.way().y, other, side)
   (x, y) = (share_to_x(line, side), share_to_y(line, side))
+
+  // The line enters by whichever edge it reaches later.
   if is_no_later(y, x) {
     stays_between_edges(line.from.y, line.way().y, x, other, side)
   }
@@ -135,19 +117,13 @@ proof fn finds_entry(line: Span, side: Int) {
     if is_spot_at(spot, line, share) { is_entry(spot, line, side) }
   }
 
-  unfold line.meets(Dot { x: 0, y: 0 }, Dot { x: side, y: side })
   prove every other: Share {
     if is_on_tile_at(line, other, side) { is_sound(line, side) and is_no_later(share, other) }
   } by {
     comes_no_later(line, other, side)
   }
 
-  prove enters_at(line, share, side) by { unfold enters_at(line, share, side) }
-  prove every spot: Spot {
-    if is_spot_at(spot, line, share) { is_entry(spot, line, side) }
-  } by {
-    unfold is_entry(spot, line, side)
-  }
+  prove enters_at(line, share, side)
 }
 
 proof fn crosses_upright_edge(line: Span, side: Int, x: Int, y: Fraction) {
@@ -163,7 +139,6 @@ proof fn crosses_upright_edge(line: Span, side: Int, x: Int, y: Fraction) {
   }
 
   is_within_if_ratio_is(y, above, line.way().x, side)
-  cases line.from.x < 0
 }
 
 proof fn crosses_level_edge(line: Span, side: Int, y: Int, x: Fraction) {

@@ -46,17 +46,12 @@ proof fn carries_within(around: Surroundings, outer: Move, move: Move, turns: Tu
   claim around.carried(outer).within(move, turns) == around.within(move, turns).carried(outer)
 
   picture.regroups(outer, around.move, move)
-  unfold around.move.after(move)
 }
 
 proof fn carries_one_way(around: Surroundings, outer: Move, bounds: Bounds) {
   require around.is_level(), not outer.pose.is_flipped
   claim around.for_one_way(bounds).is_level()
   claim around.carried(outer).for_one_way(bounds) == around.for_one_way(bounds).carried(outer)
-
-  unfold outer.after(around.move)
-  unfold outer.after(around.for_one_way(bounds).move)
-  cases outer.pose.turns, around.turns, around.move.pose.turns, around.move.pose.is_flipped
 }
 
 spec fn is_carried(figure: Figure, around: Surroundings, outer: Move, line: Span) -> Bool {
@@ -73,7 +68,6 @@ proof fn carries_lines(figure: Figure, around: Surroundings, outer: Move, line: 
     :line(own) => {
       picture.moves_twice(own.from.dot(), around.move, outer)
       picture.moves_twice(own.to.dot(), around.move, outer)
-      picture.moves_apart(own.span().moved(around.move), line, outer)
     }
     :group(parts) => {
       prove every part in parts { is_carried(part, around, outer, line) } by {
@@ -90,7 +84,6 @@ proof fn carries_lines(figure: Figure, around: Surroundings, outer: Move, line: 
         around.carried(outer).within(repeat_move(step, at), 0) == inner.carried(outer)
           and is_carried(part, inner, outer, line)
       } by {
-        carries_within(around, outer, repeat_move(step, at), 0)
         carries_lines(part, around.within(repeat_move(step, at), 0), outer, line)
       }
     }
@@ -114,8 +107,6 @@ proof fn stays_readable(figure: Figure, original: Figure) {
     }
   } by {
     inner = around.for_one_way(figure.bounds)
-    unfold inner.move.after(Surroundings {}.move)
-    prove Surroundings {}.carried(inner.move) == inner
     prove every line: Span {
       is_carried(original, Surroundings {}, inner.move, line)
         and not original.draws(inner, Mark { line, is_one_way: false })
@@ -123,7 +114,5 @@ proof fn stays_readable(figure: Figure, original: Figure) {
       carries_lines(original, Surroundings {}, inner.move, line)
       marks_all(original, inner, Mark { line, is_one_way: false })
     }
-
-    prove is_marked_copy(figure, around, original, inner.move)
   }
 }

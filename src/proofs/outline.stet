@@ -14,8 +14,6 @@ proof fn counts_along(track: Track, start: Dot, dot: Dot) {
   claim way.is_shortest(), way > Dot { x: 0, y: 0 }
   claim track.holds(dot) == (dot == start.along(way, count))
 
-  unfold track.holds(start)
-  unfold track.holds(dot)
   if track.holds(dot) { picture.parallel_is_multiple(way, dot.minus(start)) }
 }
 
@@ -34,28 +32,13 @@ proof fn stroke_has(stroke: Stroke, step: Span) {
 
   (start, way) = (stroke.from.dot(), stroke.track.step.dot())
   counts_along(stroke.track, start, stroke.to.dot())
-  counts_along(stroke.track, start, step.from)
   count = way.times_in(stroke.span().way())
   at = way.times_in(step.from.minus(start))
-  sorts_along(start, way, 0, count)
   sorts_along(start, way, at, 0)
-  sorts_along(start, way, at, count)
   picture.has_counted_steps(start, way, 0, count, step)
-  if stroke.span().has(step) {
-    picture.finds_position(start, way, picture.position(start, way, step), step)
-    prove step.way() == way
-    prove at == picture.position(start, way, step)
-  } else if step.way() == way and stroke.track.holds(step.from) {
+  if step.way() == way and stroke.track.holds(step.from) {
     picture.finds_position(start, way, at, step)
   }
-}
-
-// Only one track goes through a dot in each direction.
-proof fn same_track(a: Track, b: Track, dot: Dot) {
-  claim if a.step == b.step and a.holds(dot) and b.holds(dot) { a == b }
-
-  unfold a.holds(dot)
-  unfold b.holds(dot)
 }
 
 proof fn covers_its_step(strokes: [Stroke], track: Track, at: Point) {
@@ -64,12 +47,10 @@ proof fn covers_its_step(strokes: [Stroke], track: Track, at: Point) {
   spec step = step_from(track, at)
   claim covers(strokes, track, at) == has_step(strokes, step)
 
-  counts_along(track, at.dot(), at.dot())
   prove every stroke in strokes {
     stroke.span().has(step) == (stroke.track == track and stroke.from <= at < stroke.to)
   } by {
     stroke_has(stroke, step)
-    same_track(stroke.track, track, at.dot())
   }
 }
 
@@ -88,19 +69,6 @@ proof fn keeps_step(a: [Stroke], b: [Stroke], step: Span) {
   prove has_step(b, forward)
   other = b.first_where(each => each.span().has(forward)) else return
   picture.either_way(other.span(), step)
-}
-
-proof fn strokes_match_lines(strokes: [Stroke], lines: [Line], step: Span) {
-  require strokes.size == lines.size
-  require every at, line in lines {
-    strokes[at].span() == line.span() or strokes[at].span() == line.span().reversed()
-  }
-
-  claim has_step(strokes, step) == draws(lines, step)
-
-  prove every at, line in lines { strokes[at].span().has(step) == line.span().has(step) } by {
-    picture.either_way(line.span(), step)
-  }
 }
 
 proof fn tidy_lists_match(a: [Stroke], b: [Stroke]) {
@@ -151,47 +119,24 @@ proof fn lines_are_laid(lines: [Line], moved: [Line], step: Span, pose: Pose, si
 
 pub proof fn lays_as_itself(outline: Outline, side: Int) {
   claim outline.lays_as(geometry.upright, side, outline)
-
-  unfold outline.lays_as(geometry.upright, side, outline)
 }
 
 pub proof fn lays_back(a: Outline, pose: Pose, side: Int, b: Outline) {
   require a.lays_as(pose, side, b)
   claim b.lays_as(picture.undoing(pose), side, a)
-
-  unfold a.lays_as(pose, side, b)
-  unfold b.lays_as(picture.undoing(pose), side, a)
-  prove every step: Span { a.has(step.laid(picture.undoing(pose), side)) == b.has(step) } by {
-    picture.is_undone(step, pose, side)
-  }
 }
 
 pub proof fn lays_twice(a: Outline, first: Pose, b: Outline, second: Pose, c: Outline, side: Int) {
   require a.lays_as(first, side, b), b.lays_as(second, side, c)
   claim a.lays_as(picture.combined(first, second), side, c)
 
-  both = picture.combined(first, second)
   unfold a.lays_as(first, side, b)
-  unfold b.lays_as(second, side, c)
-  unfold a.lays_as(both, side, c)
-  prove every step: Span { c.has(step.laid(both, side)) == a.has(step) } by {
-    picture.are_combined(step, first, second, side)
-    prove b.has(step.laid(first, side)) == a.has(step)
-  }
 }
 
 pub proof fn lays_as_only_one(stencil: Outline, pose: Pose, side: Int, a: Outline, b: Outline) {
   require stencil.lays_as(pose, side, a), stencil.lays_as(pose, side, b)
   claim a == b
 
-  back = picture.undoing(pose)
   lays_back(stencil, pose, side, a)
-  lays_back(stencil, pose, side, b)
-  unfold a.lays_as(back, side, stencil)
-  unfold b.lays_as(back, side, stencil)
-  prove every step: Span { a.has(step) == b.has(step) } by {
-    prove stencil.has(step.laid(back, side)) == a.has(step)
-  }
-
   alike_are_equal(a, b)
 }

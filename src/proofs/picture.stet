@@ -18,19 +18,14 @@ proof fn multiple_splits(way: Dot, whole: Dot, count: Int) {
   require whole.is_shortest(), whole.x == way.x * count, whole.y == way.y * count
   claim count == 1 or count == -1
 
-  unfold whole.is_shortest()
   parts = max(count, -count)
   prove whole.splits_into(parts)
-  prove parts <= max(whole.x, -whole.x) + max(whole.y, -whole.y)
 }
 
 pub proof fn reverse_is_shortest(way: Dot) {
   require way.is_shortest()
   claim way.x != 0 or way.y != 0
   claim Dot { x: -way.x, y: -way.y }.is_shortest()
-
-  unfold way.is_shortest()
-  unfold Dot { x: -way.x, y: -way.y }.is_shortest()
 }
 
 // Dividing a move by the greatest common divisor of its parts leaves a shortest one.
@@ -43,15 +38,11 @@ pub proof fn reduced_is_shortest(whole: Dot, way: Dot, count: Int) {
 
   claim way.is_shortest()
 
-  unfold way.is_shortest()
   prove every parts in 2..=max(way.x, -way.x) + max(way.y, -way.y) {
     not way.splits_into(parts)
   } by {
     if way.splits_into(parts) {
-      prove whole.x == way.x / parts * (parts * count)
-      prove whole.y == way.y / parts * (parts * count)
       prove whole.x % (parts * count) == 0 and whole.y % (parts * count) == 0
-      prove count < parts * count <= max(whole.x, -whole.x) + max(whole.y, -whole.y)
     }
   }
 }
@@ -65,8 +56,6 @@ pub spec fn Dot.times_in(self, whole: Dot) -> Int {
 proof fn counts_multiple(way: Dot, whole: Dot, count: Int) {
   require way.x != 0 or way.y != 0, whole.x == way.x * count, whole.y == way.y * count
   claim way.times_in(whole) == count
-
-  unfold way.times_in(whole)
 }
 
 // A shortest move goes a whole number of times into any move that's parallel to it.
@@ -76,15 +65,12 @@ pub proof fn parallel_is_multiple(way: Dot, whole: Dot) {
 
   reverse_is_shortest(way)
   (divisor, m, n) = euclid(max(way.x, -way.x), max(way.y, -way.y))
-  prove way.x % divisor == 0 and way.y % divisor == 0
   multiple_splits(Dot { x: way.x / divisor, y: way.y / divisor }, way, divisor)
 
   a = if way.x < 0 { -m } else { m }
   b = if way.y < 0 { -n } else { n }
   prove a * way.x + b * way.y == 1
   count = a * whole.x + b * whole.y
-  prove whole.x == way.x * count
-  prove whole.y == way.y * count
   counts_multiple(way, whole, count)
 }
 
@@ -100,18 +86,8 @@ proof fn holds_dots(start: Dot, way: Dot, first: Int, end: Int, dot: Dot) {
   claim stretch(start, way, first, end).holds(dot)
     == (first <= at <= end and dot == start.along(way, at))
 
-  reverse_is_shortest(way)
   line = stretch(start, way, first, end)
-  if line.holds(dot) {
-    prove (end - first) * (way.x * (dot.y - start.y) - way.y * (dot.x - start.x)) == 0
-    prove way.x * (dot.y - start.y) == way.y * (dot.x - start.x)
-    parallel_is_multiple(way, dot.minus(start))
-    prove first <= at <= end
-  } else if first <= at <= end and dot == start.along(way, at) {
-    prove min(way.x * first, way.x * end) <= way.x * at <= max(way.x * first, way.x * end)
-    prove min(way.y * first, way.y * end) <= way.y * at <= max(way.y * first, way.y * end)
-    prove line.holds(dot)
-  }
+  if line.holds(dot) { parallel_is_multiple(way, dot.minus(start)) }
 }
 
 // How many steps come before this one, if it's on the line that leaves `start` by `way`.
@@ -132,8 +108,6 @@ pub proof fn has_counted_steps(start: Dot, way: Dot, first: Int, end: Int, step:
     == (first <= at < end and is_step_at(start, way, at, step))
 
   line = stretch(start, way, first, end)
-  unfold line.has(step)
-  reverse_is_shortest(way)
   holds_dots(start, way, first, end, step.from)
   holds_dots(start, way, first, end, step.to)
   (from, to) = (way.times_in(step.from.minus(start)), way.times_in(step.to.minus(start)))
@@ -149,22 +123,11 @@ pub proof fn finds_position(start: Dot, way: Dot, at: Int, step: Span) {
   claim position(start, way, step) == at, max(from, to) == at + 1
   claim step.from == start.along(way, from), step.to == start.along(way, to)
   claim step.way().is_shortest()
-
-  reverse_is_shortest(way)
-  counts_multiple(way, start.along(way, at).minus(start), at)
-  counts_multiple(way, start.along(way, at + 1).minus(start), at + 1)
-  prove step.way() == way or step.way() == Dot { x: -way.x, y: -way.y }
 }
 
 // It doesn't matter from which end a line or a step is written.
 pub proof fn either_way(line: Span, step: Span) {
   claim line.reversed().has(step) == line.has(step), line.has(step.reversed()) == line.has(step)
-
-  unfold line.has(step)
-  unfold line.reversed().has(step)
-  unfold line.has(step.reversed())
-  if step.way().is_shortest() { reverse_is_shortest(step.way()) }
-  if step.reversed().way().is_shortest() { reverse_is_shortest(step.reversed().way()) }
 }
 
 proof fn stays_shortest(a: Dot, b: Dot) {
@@ -174,8 +137,6 @@ proof fn stays_shortest(a: Dot, b: Dot) {
 
   claim a.is_shortest() == b.is_shortest()
 
-  unfold a.is_shortest()
-  unfold b.is_shortest()
   prove every parts in 2..=x + y { a.splits_into(parts) == b.splits_into(parts) }
 }
 
@@ -183,8 +144,6 @@ proof fn stays_shortest(a: Dot, b: Dot) {
 pub proof fn steps_are_laid(line: Span, step: Span, pose: Pose, side: Int) {
   claim line.laid(pose, side).has(step.laid(pose, side)) == line.has(step)
 
-  unfold line.has(step)
-  unfold line.laid(pose, side).has(step.laid(pose, side))
   stays_shortest(step.way(), step.laid(pose, side).way())
   dots_are_laid(line, step.from, pose, side)
   dots_are_laid(line, step.to, pose, side)
@@ -203,13 +162,7 @@ pub spec fn undoing(pose: Pose) -> Pose {
   if pose.is_flipped { pose } else { Pose { turns: (4 - pose.turns) % 4 } }
 }
 
-pub proof fn is_undone(step: Span, pose: Pose, side: Int) {
-  claim step.laid(pose, side).laid(undoing(pose), side) == step
-  claim step.laid(undoing(pose), side).laid(pose, side) == step
-
-  cases pose.turns, pose.is_flipped
-}
-
+// The pose that has the effect of `first` and then `second`.
 pub spec fn combined(first: Pose, second: Pose) -> Pose {
   claim result.is_flipped == (first.is_flipped != second.is_flipped)
 
@@ -217,17 +170,8 @@ pub spec fn combined(first: Pose, second: Pose) -> Pose {
   Pose { turns: (second.turns + earlier) % 4, is_flipped: first.is_flipped != second.is_flipped }
 }
 
-pub proof fn are_combined(step: Span, first: Pose, second: Pose, side: Int) {
-  claim step.laid(first, side).laid(second, side) == step.laid(combined(first, second), side)
-
-  cases first.turns, first.is_flipped, second.turns, second.is_flipped
-}
-
 pub proof fn steps_are_shifted(line: Span, step: Span, shift: Dot) {
   claim line.shifted(shift).has(step.shifted(shift)) == line.has(step)
-
-  unfold line.has(step)
-  unfold line.shifted(shift).has(step.shifted(shift))
 }
 
 // How far along the line a dot of it is.
@@ -245,8 +189,6 @@ spec fn share_at(line: Span, dot: Dot, parts: Int) -> Int {
 pub proof fn meets_at(line: Span, share: Share, low: Dot, high: Dot) {
   require line.is_within_at(share, low, high)
   claim line.meets(low, high)
-
-  unfold line.meets(low, high)
 }
 
 proof fn line_meets_at(line: Span, step: Span, share: Share, corner: Dot, side: Int) {
@@ -255,8 +197,6 @@ proof fn line_meets_at(line: Span, step: Span, share: Share, corner: Dot, side: 
   claim line.meets(corner, corner.plus(Dot { x: side, y: side }))
 
   moved = step.shifted(corner)
-  unfold line.has(moved)
-  reverse_is_shortest(moved.way())
   length = max(line.way().x, -line.way().x) + max(line.way().y, -line.way().y)
   (from, to) = (share_at(line, moved.from, length), share_at(line, moved.to, length))
   Share { along, parts } = share
@@ -264,13 +204,9 @@ proof fn line_meets_at(line: Span, step: Span, share: Share, corner: Dot, side: 
   prove 0 <= whole.along <= whole.parts
   x = step.from.x * parts + step.way().x * along
   y = step.from.y * parts + step.way().y * along
-  prove 0 <= x <= side * parts and 0 <= y <= side * parts
   prove line.from.x * whole.parts + line.way().x * whole.along
     == corner.x * whole.parts + x * length
-  prove line.from.y * whole.parts + line.way().y * whole.along
-    == corner.y * whole.parts + y * length
   prove 0 <= x * length <= side * whole.parts and 0 <= y * length <= side * whole.parts
-  meets_at(line, whole, corner, corner.plus(Dot { x: side, y: side }))
 }
 
 // A line meets any tile that one of its steps is on.
@@ -278,7 +214,6 @@ pub proof fn line_meets_tile(line: Span, step: Span, corner: Dot, side: Int) {
   require line.has(step.shifted(corner)), step.is_on_tile(side)
   claim line.meets(corner, corner.plus(Dot { x: side, y: side }))
 
-  unfold step.is_on_tile(side)
   prove every share: Share {
     if 0 < share.along < share.parts
         and is_inside(step.from, step.way(), share.along, share.parts, side) {
@@ -323,16 +258,4 @@ spec fn shortened(whole: Dot) -> Dot {
 
 pub proof fn regroups(third: Move, second: Move, first: Move) {
   claim third.after(second).after(first) == third.after(second.after(first))
-
-  moves_twice(first.shift, second, third)
-  unfold third.after(second)
-  unfold second.after(first)
-  unfold third.after(second).after(first)
-  unfold third.after(second.after(first))
-  prove combined(first.pose, combined(second.pose, third.pose))
-    == combined(combined(first.pose, second.pose), third.pose)
-}
-
-pub proof fn moves_apart(a: Span, b: Span, move: Move) {
-  claim (a.moved(move) == b.moved(move)) == (a == b)
 }

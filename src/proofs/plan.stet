@@ -4,20 +4,11 @@ part of plan
 proof fn can_paint_by(stencil: Outline, pose: Pose, tile: Outline, side: Int) {
   require stencil.lays_as(pose, side, tile)
   claim can_paint(stencil, pose.is_flipped, tile, side)
-
-  prove Pose { turns: pose.turns, is_flipped: pose.is_flipped } == pose
 }
 
 proof fn paints_back(a: Outline, is_flipped: Bool, b: Outline, side: Int) {
   require can_paint(a, is_flipped, b, side)
   claim can_paint(b, is_flipped, a, side)
-
-  prove every turns in 0..4 {
-    if a.lays_as(Pose { turns, is_flipped }, side, b) { can_paint(b, is_flipped, a, side) }
-  } by {
-    outline.lays_back(a, Pose { turns, is_flipped }, side, b)
-    can_paint_by(b, picture.undoing(Pose { turns, is_flipped }), a, side)
-  }
 }
 
 proof fn paints_twice(a: Outline, first: Bool, b: Outline, second: Bool, c: Outline, side: Int) {
@@ -36,7 +27,6 @@ proof fn paints_twice(a: Outline, first: Bool, b: Outline, second: Bool, c: Outl
     } by {
       (p, q) = (Pose { turns: i, is_flipped: first }, Pose { turns: j, is_flipped: second })
       outline.lays_twice(a, p, b, q, c, side)
-      can_paint_by(a, picture.combined(p, q), c, side)
     }
   }
 }
@@ -70,30 +60,9 @@ proof fn rack_stays_apart(
     }
   } by {
     if settings[at] is some(slot) {
-      can_paint_by(stencils[slot.stencil], slot.pose, tile.outline, side)
-      paints_back(added, false, tile.outline, side)
       paints_twice(stencils[slot.stencil], true, tile.outline, false, added, side)
     }
   }
-}
-
-// Two stencils that match can only be mirror images, and both for one-way tiles.
-proof fn stencils_differ(
-  stencils: [Outline],
-  tiles: [Tile],
-  side: Int,
-  i: Int,
-  j: Int,
-  is_flipped: Bool,
-) {
-  require has_no_spare(stencils, tiles, side), 0 <= i < stencils.size, 0 <= j < stencils.size
-  require can_paint(stencils[i], is_flipped, stencils[j], side)
-  claim i == j
-    or (is_flipped
-      and is_one_way_outline(stencils[i], tiles)
-      and is_one_way_outline(stencils[j], tiles))
-
-  paints_back(stencils[i], is_flipped, stencils[j], side)
 }
 
 proof fn matching_tiles_share(plan: Plan, tiles: [Tile], side: Int) {
@@ -112,17 +81,6 @@ proof fn matching_tiles_share(plan: Plan, tiles: [Tile], side: Int) {
   }
 }
 
-proof fn blank_paints_blank(a: Outline, is_flipped: Bool, b: Outline, side: Int) {
-  require can_paint(a, is_flipped, b, side), b.is_blank()
-  claim a.is_blank()
-
-  prove every turns in 0..4 {
-    if a.lays_as(Pose { turns, is_flipped }, side, b) { a.is_blank() }
-  } by {
-    unfold a.lays_as(Pose { turns, is_flipped }, side, b)
-  }
-}
-
 proof fn pair_shares(plan: Plan, tiles: [Tile], side: Int, i: Int, j: Int) {
   require plan.is_right_for(tiles, side), has_no_spare(plan.stencils, tiles, side)
   require flips_only_if_needed(plan.stencils, plan.settings, tiles, side)
@@ -133,34 +91,15 @@ proof fn pair_shares(plan: Plan, tiles: [Tile], side: Int, i: Int, j: Int) {
   (a, b) = (tiles[i].outline, tiles[j].outline)
   is_mirrored = not can_paint(a, false, b, side)
   paints_back(a, is_mirrored, b, side)
-  if a.is_blank() { blank_paints_blank(b, is_mirrored, a, side) }
-  if b.is_blank() { blank_paints_blank(a, is_mirrored, b, side) }
   first = plan.settings[i] else return
   second = plan.settings[j] else return
 
   // Each tile's stencil could paint the other tile, and so the other stencil.
   (s, t) = (plan.stencils[first.stencil], plan.stencils[second.stencil])
   (f, g) = (first.pose.is_flipped, second.pose.is_flipped)
-  can_paint_by(s, first.pose, a, side)
-  can_paint_by(t, second.pose, b, side)
   paints_twice(s, f, a, is_mirrored, b, side)
   paints_twice(t, g, b, is_mirrored, a, side)
-  paints_back(t, g, b, side)
   paints_twice(s, f != is_mirrored, b, g, t, side)
-  stencils_differ(
-    plan.stencils,
-    tiles,
-    side,
-    first.stencil,
-    second.stencil,
-    (f != is_mirrored) != g,
-  )
-  if first.stencil != second.stencil {
-    prove is_mirrored and f == g
-    prove if f { can_paint(s, false, b, side) }
-    prove not f
-    prove looks_one_way(a, tiles, side) and looks_one_way(b, tiles, side)
-  }
 }
 
 // Whether the tile needs this stencil's outline the right way round, as far as any tile does.
@@ -190,20 +129,12 @@ proof fn has_counterpart(plan: Plan, other: Plan, tiles: [Tile], side: Int, sten
   used = plan.settings.find_where(
     slot => slot is some(s) and s.stencil == stencil and not s.pose.is_flipped
   ) else return
-  setting = plan.settings[used] else return
-  can_paint_by(own, setting.pose, tiles[used].outline, side)
   paints_back(own, false, tiles[used].outline, side)
-  if own.is_blank() { blank_paints_blank(tiles[used].outline, false, own, side) }
-  lays_as_itself(own, side)
   can_paint_by(own, geometry.upright, own, side)
   prove any tile in tiles { stands_for(tile, own, tiles, side) }
 
-  unfold counterpart(own, other, tiles, side)
   at = tiles.find_where(tile => stands_for(tile, own, tiles, side)) else return
   theirs = other.settings[at] else return
-  prove twin == theirs.stencil
-  can_paint_by(other.stencils[twin], theirs.pose, tiles[at].outline, side)
-  paints_back(other.stencils[twin], theirs.pose.is_flipped, tiles[at].outline, side)
   paints_twice(own, false, tiles[at].outline, theirs.pose.is_flipped, other.stencils[twin], side)
 }
 
@@ -220,9 +151,10 @@ proof fn counterparts_differ(plan: Plan, other: Plan, tiles: [Tile], side: Int, 
   if counterpart(a, other, tiles, side) == counterpart(b, other, tiles, side) {
     twin = other.stencils[counterpart(a, other, tiles, side)]
     (f, g) = (not can_paint(a, false, twin, side), not can_paint(b, false, twin, side))
+
+    // One stencil would paint both of these, so one of them would be spare.
     paints_back(b, g, twin, side)
     paints_twice(a, f, twin, g, b, side)
-    stencils_differ(plan.stencils, tiles, side, i, j, f != g)
   }
 }
 

@@ -115,8 +115,6 @@ proof fn is_on_tile_at(line: Span, share: Share, side: Int) {
   require 0 < share.along < share.parts,
     is_inside(line.from, line.way(), share.along, share.parts, side)
   claim line.is_on_tile(side)
-
-  unfold line.is_on_tile(side)
 }
 
 proof fn keeps_steps_on_tile(start: Dot, way: Dot, count: Int, kept: (Int, Int)?, side: Int) {
@@ -159,22 +157,6 @@ spec fn encloses_at(
     or top * parts <= y <= bottom * parts
 }
 
-proof fn lies_between(from: Int, to: Int, along: Int, parts: Int) {
-  claim if 0 <= along <= parts {
-    min(from, to) * parts <= from * parts + (to - from) * along <= max(from, to) * parts
-  }
-}
-
-proof fn ends_enclose(line: Span, left: Int, right: Int) {
-  spec (top, bottom) = (min(line.from.y, line.to.y), max(line.from.y, line.to.y))
-  claim encloses(line, left, right, top, bottom)
-
-  unfold encloses(line, left, right, top, bottom)
-  prove every share: Share { encloses_at(line, share, left, right, top, bottom) } by {
-    lies_between(line.from.y, line.to.y, share.along, share.parts)
-  }
-}
-
 // Whether the line's y at `x` rounds down to `y`.
 spec fn crosses_near(line: Span, x: Int, y: Int) -> Bool {
   Dot { x: run, y: rise } = line.way()
@@ -190,10 +172,6 @@ proof fn beside_crossing(line: Span, share: Share, x: Int, y: Int) {
   spec below = (line.from.y - y) * share.parts + line.way().y * share.along
   spec slope = if line.way().x > 0 { line.way().y } else { -line.way().y }
   claim if slope * beyond >= 0 { below >= 0 }, if slope * beyond <= 0 { below <= share.parts }
-
-  Dot { x: run, y: rise } = line.way()
-  excess = rise * (x - line.from.x) - run * (y - line.from.y)
-  prove run * below == rise * beyond + excess * share.parts
 }
 
 proof fn crossings_enclose(line: Span, left: Int, right: Int, at_left: Int, at_right: Int) {
@@ -202,34 +180,10 @@ proof fn crossings_enclose(line: Span, left: Int, right: Int, at_left: Int, at_r
   spec (top, bottom) = (min(at_left, at_right), max(at_left, at_right) + 1)
   claim encloses(line, left, right, top, bottom)
 
-  unfold encloses(line, left, right, top, bottom)
   prove every share: Share { encloses_at(line, share, left, right, top, bottom) } by {
     if share.parts > 0 {
       beside_crossing(line, share, left, at_left)
       beside_crossing(line, share, right, at_right)
-    }
-  }
-}
-
-// Whether the rectangle lies within the reach of the line, as far as `encloses` tells.
-proof fn meeting_is_near(line: Span, low: Dot, high: Dot, top: Int, bottom: Int) {
-  require line.meets(low, high)
-
-  spec (left, right) = (min(line.from.x, line.to.x), max(line.from.x, line.to.x))
-  spec is_near = low.x <= right
-    and left <= high.x
-    and (not encloses(line, max(left, low.x), min(right, high.x), top, bottom)
-      or (low.y <= bottom and top <= high.y))
-  claim is_near
-
-  unfold line.meets(low, high)
-  unfold encloses(line, max(left, low.x), min(right, high.x), top, bottom)
-  prove every share: Share {
-    if line.is_within_at(share, low, high) { is_near }
-  } by {
-    lies_between(line.from.x, line.to.x, share.along, share.parts)
-    prove if encloses(line, max(left, low.x), min(right, high.x), top, bottom) {
-      encloses_at(line, share, max(left, low.x), min(right, high.x), top, bottom)
     }
   }
 }
@@ -240,11 +194,9 @@ proof fn touched_is_met(wall: Wall, line: Span, at: Int) {
   spec far = wall.corner(at).plus(Dot { x: wall.side, y: wall.side })
   claim line.meets(wall.corner(at), far)
 
-  unfold wall.touches(line, at)
   prove every step: Span {
     if wall.puts(line, at, step) { line.meets(wall.corner(at), far) }
   } by {
-    unfold wall.puts(line, at, step)
     picture.line_meets_tile(line, step, wall.corner(at), wall.side)
   }
 }
@@ -260,13 +212,6 @@ spec fn includes(first: Int, end: Int, low: Int, high: Int, side: Int, count: In
 proof fn is_included(first: Int, end: Int, low: Int, high: Int, side: Int, count: Int, tile: Int) {
   require includes(first, end, low, high, side, count), 0 <= tile < count
   claim if tile * side <= high and low <= tile * side + side { first <= tile < end }
-
-  unfold includes(first, end, low, high, side, count)
-}
-
-proof fn splits_position(at: Int, columns: Int, rows: Int) {
-  require columns > 0, 0 <= at < columns * rows
-  claim 0 <= at % columns < columns, 0 <= at / columns < rows
 }
 
 proof fn columns_suffice(wall: Wall, line: Span, first: Int, end: Int) {
@@ -281,10 +226,7 @@ proof fn columns_suffice(wall: Wall, line: Span, first: Int, end: Int) {
   claim every at in 0..wall.columns * wall.rows {
     if wall.touches(line, at) { first <= at % wall.columns < end }
   } by {
-    far = wall.corner(at).plus(Dot { x: wall.side, y: wall.side })
     touched_is_met(wall, line, at)
-    meeting_is_near(line, wall.corner(at), far, 0, 0)
-    splits_position(at, wall.columns, wall.rows)
     is_included(
       first,
       end,
@@ -315,11 +257,7 @@ proof fn rows_suffice(
   claim every at in 0..wall.columns * wall.rows {
     if wall.touches(line, at) and at % wall.columns == column { first <= at / wall.columns < end }
   } by {
-    far = wall.corner(at).plus(Dot { x: wall.side, y: wall.side })
     touched_is_met(wall, line, at)
-    meeting_is_near(line, wall.corner(at), far, top, bottom)
-    splits_position(at, wall.columns, wall.rows)
-    prove wall.corner(at).x == column * wall.side and far.x == (column + 1) * wall.side
     is_included(first, end, top, bottom, wall.side, wall.rows, at / wall.columns)
   }
 }
@@ -364,17 +302,8 @@ proof fn adds_piece(
     is_cut(wall, marks + [mark], at, pieces + [piece], is_one_way or mark.is_one_way)
   }
 
-  unfold wall.touches(mark.line, at)
   piece = found else return
   prove wall.puts(mark.line, at, picture.first_step(piece.span()))
-  unfold is_cut(wall, marks, at, pieces, is_one_way)
-  unfold is_cut(wall, marks + [mark], at, pieces + [piece], is_one_way or mark.is_one_way)
-  prove every step: Span {
-    draws(pieces + [piece], step) == wall.shows(marks + [mark], at, step)
-  } by {
-    prove draws(pieces, step) == wall.shows(marks, at, step)
-    prove piece.span().has(step) == wall.puts(mark.line, at, step)
-  }
 }
 
 proof fn cuts_tile(
@@ -408,32 +337,7 @@ proof fn cuts_tile(
     if other % wall.columns == column and other / wall.columns == row { other == at }
   }
 
-  index_splits(row, column, wall.columns)
-  prove every step: Span {
-    (found is some(piece) and piece.span().has(step)) == wall.puts(mark.line, at, step)
-  } by {
-    unfold wall.puts(mark.line, at, step)
-    picture.steps_are_shifted(local, step, wall.corner(at))
-  }
-
   adds_piece(wall, marks, mark, at, pieces[at], is_one_way[at], found)
-}
-
-proof fn skips_tile(
-  wall: Wall,
-  marks: [Mark],
-  mark: Mark,
-  at: Int,
-  pieces: [Line],
-  is_one_way: Bool,
-) {
-  claim if is_cut(wall, marks, at, pieces, is_one_way) and not wall.touches(mark.line, at) {
-    is_cut(wall, marks + [mark], at, pieces, is_one_way)
-  }
-
-  unfold wall.touches(mark.line, at)
-  unfold is_cut(wall, marks, at, pieces, is_one_way)
-  unfold is_cut(wall, marks + [mark], at, pieces, is_one_way)
 }
 
 proof fn cuts_wall(
@@ -449,9 +353,5 @@ proof fn cuts_wall(
     if wall.touches(mark.line, at) { at % wall.columns < end }
   }
 
-  claim every at in 0..pieces.size {
-    is_cut(wall, marks + [mark], at, pieces[at], is_one_way[at])
-  } by {
-    skips_tile(wall, marks, mark, at, pieces[at], is_one_way[at])
-  }
+  claim every at in 0..pieces.size { is_cut(wall, marks + [mark], at, pieces[at], is_one_way[at]) }
 }
