@@ -77,6 +77,13 @@ test "--sheets never overwrites the design" with scenarios {
   })
 }
 
+test "--sheets doesn't overwrite a design that's read from standard input" with scenarios {
+  with_tool(() => {
+    expect run_command("--sheets roof.wall", input: roof).exit_code == 2
+    expect read_file("roof.wall") == roof
+  })
+}
+
 test "a design with a mistake leaves the old sheets alone" with scenarios {
   with_tool(() => {
     write_file("roof.html", "old")
