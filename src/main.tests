@@ -84,6 +84,32 @@ test "--sheets doesn't overwrite a design that's read from standard input" with 
   })
 }
 
+// What may come before a design's first statement.
+table Preamble | written: Str {
+  blank_line   | "\n"
+  windows_line | "\r\n"
+  indent       | " \t"
+  comment      | "# één, <html>\n"
+}
+
+test "no run changes a design, whichever one it reads and however it reads it" (
+  has_mark: Bool,
+  preambles: List<Preamble>,
+  is_finished: Bool,
+) with scenarios {
+  mark = if has_mark { "\u{feff}" } else { "" }
+  ending = if is_finished { "" } else { "motif tulip\n" }
+  saved = "{mark}{preambles.map(each => each.written).join("")}{roof}{ending}"
+  with_tool(() => {
+    write_file("saved.wall", saved)
+    for (operand, input) in [("saved.wall", ""), ("roof.wall", ""), ("", saved), ("", roof)] {
+      outcome = run_command("--sheets saved.wall {operand}", input)
+      expect read_file("saved.wall") == saved
+      expect outcome.exit_code == 2 and outcome.stdout == ""
+    }
+  })
+}
+
 test "a design with a mistake leaves the old sheets alone" with scenarios {
   with_tool(() => {
     write_file("roof.html", "old")
