@@ -13,6 +13,7 @@
 4. I never prick a stencil that I could have done without.
 5. The numbers of tiles to paint are the numbers that the plan uses.
 6. If my design has a mistake, I'm told on which line, and I get no plan.
+7. Saving the sheets never destroys a design of mine.
 
 ## Other rules
 - Stencils are numbered in reading order of their first tile, with those for one-way tiles first. A stencil is drawn as that tile appears on the wall.
@@ -22,5 +23,6 @@
 - A mirror moves a one-way motif by the rectangle around its lines, and not by its frame. Inside a one-way motif, `mirror` and `flip` still reflect its own plain lines, since that's how it's drawn.
 - A border with no `corner` leaves its corners empty.
 - These are refused as likely slips: an empty block, a line from a point to itself, a repeat whose copies coincide, and two motifs with one name.
+- `--sheets` takes a file for a design if its first statement starts with `tile`, and then stops with exit code 2.
 - Only one mistake is reported. It's the first in how the design is written, or if there's none, the first line that leaves the wall. That line is blamed on the outermost statement that draws it.
 - Numbers and coordinates stay within 1,000,000,000 of 0, so that the arithmetic is exact, and motifs nest up to about 1,500 deep. Only memory limits the number of tiles: a million, with twelve lines each, take about 1 GB. Running out ends the program with exit code 102.

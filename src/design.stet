@@ -33,8 +33,21 @@ pub spec fn Design.has_one_way_on(self, at: Int) -> Bool {
   }
 }
 
+// Some editors start a file with a byte-order mark.
+fn lines_of(text: Str) -> List<Str> { text.trim_prefix("\u{feff}").lines() }
+
+// Whether the text starts as a design does. The rest of it may have mistakes.
+pub fn is_design(text: Str) -> Bool {
+  for at, line in lines_of(text) {
+    var statement = Words(line, at + 1)
+    if not statement.is_at_end() { return statement.eat("tile") }
+  }
+
+  false
+}
+
 pub fn parse(text: Str) -> Design {
-  lines = text.lines()
+  lines = lines_of(text)
   var statements = Deque<Words>()
   for at, line in lines {
     statement = Words(line, at + 1)

@@ -27,19 +27,15 @@ type Failure = cannot_start(Text) | write_failed(Text)
 
 fn read_design(file: cli.File?) -> Text {
   bytes = io.reader_or_stdin(file?.path()).read_all() catch e { fail Failure.cannot_start("{e}") }
-  text = bytes.utf8() else fail Failure.cannot_start("the design has to be saved as UTF-8 text")
-  text.trim_prefix("\u{feff}")  // Some editors start a file with this mark.
+  bytes.utf8() else fail Failure.cannot_start("the design has to be saved as UTF-8 text")
 }
 
-fn refuse_to_overwrite_design(options: Options) {
-  (some(input), some(output)) = (options.design, options.sheets) else return
-  is_same = io.is_same_file(input.path(), output.path()) catch e {
-    fail Failure.cannot_start("{e}")
-  }
-
-  if is_same {
-    fail Failure.cannot_start("--sheets would overwrite the design")
-  }
+// This goes by what's in the file, since a design that comes through a pipe has no name to compare.
+fn holds_design(path: Path) -> Bool {
+  stat = io.stat(path) catch e { fail Failure.write_failed("{e}") }
+  if stat?.kind != :file { return false }  // Reading a pipe or a terminal would wait for input.
+  bytes = io.read(path) catch e { fail Failure.write_failed("{e}") }
+  design.is_design(bytes.utf8_lossy())
 }
 
 fn run(options: Options) {
@@ -47,10 +43,16 @@ fn run(options: Options) {
   claim before io.with_stdout { compiler.compile returned _ }
   claim before io.save { compiler.compile returned _ }
   claim never uses Stdout except [io.with_stdout]
-  claim never uses files except [files.read, io.save, io.is_same_file]
 
-  refuse_to_overwrite_design(options)
+  // The sheets never take the place of a design.
+  claim before io.save(path, _) { holds_design(path) returned false }
+  claim never uses files except [files.read, io.save]
+
   text = read_design(options.design)
+  if options.sheets is some(file) and holds_design(file.path()) {
+    fail Failure.cannot_start("--sheets would overwrite a design")
+  }
+
   parsed = design.parse(text)
   plan = compiler.compile(parsed)
   if options.sheets is some(file) {

@@ -72,7 +72,7 @@ test "--sheets saves a page, and the report is still printed" with scenarios {
 test "--sheets never overwrites the design" with scenarios {
   with_tool(() => {
     expect run_command("roof.wall --sheets ./roof.wall")
-      == CommandResult { exit_code: 2, stderr: "stencils: --sheets would overwrite the design\n" }
+      == CommandResult { exit_code: 2, stderr: "stencils: --sheets would overwrite a design\n" }
     expect read_file("roof.wall") == roof
   })
 }

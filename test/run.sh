@@ -22,6 +22,14 @@ printf 'tile 4\nwall 2 by 1\nline 1,3 4,1 7,3\n' > roof.wall
 expect_exit 0 "$PROGRAM" roof.wall
 expect_text out 'Stencil 1: paint 2 tiles, 1 face up and 1 face down'
 
+cp roof.wall saved.wall
+ln -s saved.wall link.html
+for sheets in saved.wall link.html; do
+  expect_exit 2 "$PROGRAM" --sheets "$sheets" < saved.wall
+  expect_text err 'would overwrite a design'
+  cmp roof.wall saved.wall
+done
+
 printf 'tile 4\nwall 2 by 1\nline 1,3\n' > broken.wall
 expect_exit 1 "$PROGRAM" broken.wall
 expect_text err 'line 3: expected'
