@@ -209,6 +209,13 @@ test "b and d get a stencil each, and a plain shape that looks like them needs n
   expect text.contains("\n  2^  1^  2^  1v\n")
 }
 
+test "a repeat that's trimmed to the wall may have far more copies than it needs" {
+  heading = "tile 24\nwall 10 by 7 trim\n"
+  star = "mirror x 24 y 24\nline 24,2 19,13 9,9 13,19 2,24\nend\n"
+  expect report_for("{heading}repeat 9999 by 9999 step 48,48\n{star}end")
+    == report_for("{heading}repeat 5 by 4 step 48,48\n{star}end")
+}
+
 table Far      | value: Int {
   least        | -1_000_000_000
   nearly_least | -999_999_999
