@@ -2,7 +2,7 @@
 import ./model { Drawn, Ends, check_report, check_sheets }
 import ./report
 import ./sheets
-import ./sketch { Count, Motif, Quarters, Side, Sketch, Small, Step, line_statement }
+import ./sketch { Count, Motif, Quarters, Shift, Side, Sketch, Small, Step, line_statement }
 
 fn report_for(text: Str) -> Text {
   parsed = design.parse(text)
@@ -214,6 +214,44 @@ test "a repeat that's trimmed to the wall may have far more copies than it needs
   star = "mirror x 24 y 24\nline 24,2 19,13 9,9 13,19 2,24\nend\n"
   expect report_for("{heading}repeat 9999 by 9999 step 48,48\n{star}end")
     == report_for("{heading}repeat 5 by 4 step 48,48\n{star}end")
+}
+
+// A row or a grid of ticks with `reach` copies on each side of its middle one, turned and mirrored.
+fn field_of_ticks(
+  reach: Int,
+  step: (Shift, Shift),
+  is_grid: Bool,
+  is_one_way: Bool,
+  turns: Quarters,
+) -> Text {
+  count = 2 * reach + 1
+  """
+    tile 4
+    wall 3 by 2 trim
+    motif tick
+      line 0,1 1,3 4,0
+    end
+    motif field{if is_one_way { " one-way" } else { "" }}
+      repeat {count}{if is_grid { " by {count}" } else { "" }} step {step.0},{step.1}
+        place tick at {-reach * step.0},{-reach * step.1}
+      end
+    end
+    mirror x 5 y 3.5
+      place field turn {turns * 90}
+    end
+    """
+}
+
+// Visiting every copy would run past the time limit.
+test "copies that are off a trimmed wall change nothing, and take no time" (
+  step: (Shift, Shift),
+  is_grid: Bool,
+  is_one_way: Bool,
+  turns: Quarters,
+) {
+  if step == (0, 0) or (is_grid and (step.0 == 0 or step.1 == 0)) { return }
+  expect report_for(field_of_ticks(100_000_000, step, is_grid, is_one_way, turns))
+    == report_for(field_of_ticks(13, step, is_grid, is_one_way, turns))
 }
 
 table Far      | value: Int {
