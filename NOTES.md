@@ -21,6 +21,7 @@
 - One-way tiles that mirror each other, such as b and d, get a stencil each. A tile with no one-way motif may use a lettering stencil face down, if that's what its outline is.
 - A line that only touches a tile at one point leaves nothing on it.
 - A mirror moves a one-way motif by the rectangle around its lines, and not by its frame. Inside a one-way motif, `mirror` and `flip` still reflect its own plain lines, since that's how it's drawn.
+- With `trim`, a repeat may have far more copies than the wall needs. Those that are off the wall take no time.
 - A border with no `corner` leaves its corners empty.
 - These are refused as likely slips: an empty block, a line from a point to itself, a repeat whose copies coincide, and two motifs with one name.
 - `--sheets` takes a file for a design if its first statement starts with `tile`, and then stops with exit code 2.

@@ -2,7 +2,7 @@
 part proofs/compiler
 
 import ./design { Design, Drawing }
-import ./figure { Surroundings }
+import ./figure { Limit, Surroundings }
 import ./geometry { Line }
 import ./picture { Mark, Span }
 import ./plan { Plan }
@@ -73,11 +73,12 @@ pub fn compile(design: Design) -> Plan {
   }
 
   var cutter = Cutter.new(design.wall)
-  limit = if design.is_trimmed { none } else { design.wall }
+  limit = Limit { wall: design.wall, is_trimmed: design.is_trimmed }
   for at, drawing in design.drawings {
     invariant every mark: Mark {
-      cutter.marks.has(mark)
-        == any i in 0..at { design.drawings[i].figure.draws(Surroundings {}, mark) }
+      design.wall.is_clear_of(mark.line)
+        or cutter.marks.has(mark)
+          == any i in 0..at { design.drawings[i].figure.draws(Surroundings {}, mark) }
     }
 
     invariant design.is_trimmed

@@ -15,8 +15,9 @@ Notebook is figure.Canvas {
 // The lines that these statements draw, on a wall of 4 by 3 tiles that are 10 units square.
 fn drawn(statements: Str) -> List<Line> {
   var notebook = Notebook {}
-  for drawing in parse("tile 10\nwall 4 by 3\n{statements}").drawings {
-    drawing.figure.expand(edit notebook)
+  design = parse("tile 10\nwall 4 by 3\n{statements}")
+  for drawing in design.drawings {
+    drawing.figure.expand(edit notebook, figure.Limit { wall: design.wall, is_trimmed: true })
   }
 
   notebook.lines.map(each => each.0)

@@ -11,6 +11,7 @@ const max_levels = 3000
 // A figure shares its parts, so it's cheap to copy, and a motif is stored once however often it's
 // placed. `bounds` is the smallest rectangle around its lines.
 pub type Figure { shape: Frozen<Shape>, bounds: Bounds, levels: Int }
+  claim @bounds.is_ordered(), surrounds_parts(@bounds.span(), @shape)
 
 type Shape =
   | line(Line)
@@ -19,6 +20,21 @@ type Shape =
   | repeated(Figure, count: Positive, step: Point)
   | mirrored(Figure, Reflection)  // Both the figure and its reflection.
   | one_way(Figure)
+
+// Whether the rectangle holds the shape's line, or the rectangle of each copy of each of its parts.
+spec fn surrounds_parts(box: Span, shape: Shape) -> Bool {
+  match shape {
+    :line(line) => box.surrounds(line.span())
+    :group(parts) => every part in parts { box.surrounds(part.bounds.span()) }
+    :moved(part, motion) => box.surrounds(part.bounds.span().moved(motion.move()))
+    :repeated(part, count, step) => every at in 0..count {
+      box.surrounds(part.bounds.span().moved(repeat_move(step, at)))
+    }
+    :mirrored(part, reflection) => box.surrounds(part.bounds.span())
+      and box.surrounds(part.bounds.span().moved(reflection.move()))
+    :one_way(part) => box.surrounds(part.bounds.span())
+  }
+}
 
 // In an upright or a level line.
 pub type Reflection = Motion where it.pose.is_flipped and it.pose.turns % 2 == 0
@@ -31,7 +47,10 @@ pub fn group(take parts: List<Figure>) -> Figure {
   require not parts.is_empty()
 
   var bounds = parts[0].bounds, levels = 0
-  for part in parts {
+  for at, part in parts {
+    invariant bounds.is_ordered()
+    invariant every done in parts[..at] { bounds.span().surrounds(done.bounds.span()) }
+
     bounds = bounds.union(part.bounds)
     levels = max(levels, part.levels + 1)
   }
@@ -75,6 +94,8 @@ spec fn is_marked_copy(figure: Figure, around: Surroundings, original: Figure, m
 }
 
 fn Figure.wrapped(self, take shape: Shape, bounds: Bounds) -> Figure {
+  proved require bounds.is_ordered(), surrounds_parts(bounds.span(), shape)
+
   Figure { shape: Frozen.of(shape), bounds, levels: @levels + 1 }
 }
 
@@ -149,16 +170,17 @@ pub Cutter is Canvas {
 
 pub data OffWall { line: Line }
 
-pub spec fn is_allowed(line: Span, limit: Wall?) -> Bool {
-  limit is none or (limit is some(wall) and wall.has_room_for(line))
-}
+// The wall that a figure is drawn on, and whether its lines may run off it.
+pub data Limit { wall: Wall, is_trimmed: Bool }
 
-// Draws each of the figure's lines. If there's a limit, it fails at the first that leaves that
-// wall.
-pub fn Figure.expand<C: Canvas>(self, edit canvas: C, limit: Wall? = none) {
+pub spec fn Limit.allows(self, line: Span) -> Bool { @is_trimmed or @wall.has_room_for(line) }
+
+// Draws the figure's lines, and fails at the first that leaves a wall that isn't trimmed. It may
+// leave out lines that are clear of the wall.
+pub fn Figure.expand<C: Canvas>(self, edit canvas: C, limit: Limit) {
   claim if succeeds { has_added(old canvas, canvas, self, Surroundings {}, limit) }
   claim if fails OffWall(e) {
-    @has_line(Surroundings {}, e.line.span()) and not is_allowed(e.line.span(), limit)
+    @has_line(Surroundings {}, e.line.span()) and not limit.allows(e.line.span())
   }
 
   @expand_in(Context {}, edit canvas, limit)
@@ -169,59 +191,67 @@ pub spec fn Figure.has_line(self, around: Surroundings, line: Span) -> Bool {
     or @draws(around, Mark { line, is_one_way: true })
 }
 
-// Whether the canvas has gained the figure's marks and no others, and they're all within the limit.
+// Whether the canvas has gained the figure's marks and no others, and the limit allows them all.
+// Those that are clear of the wall don't count.
 pub spec fn has_added<C: Canvas>(
   before: C,
   after: C,
   figure: Figure,
   around: Surroundings,
-  limit: Wall?,
+  limit: Limit,
 ) -> Bool {
   every mark: Mark {
-    after.has(mark) == (before.has(mark) or figure.draws(around, mark))
-      and (is_allowed(mark.line, limit) or not figure.draws(around, mark))
+    (limit.wall.is_clear_of(mark.line)
+        or after.has(mark) == (before.has(mark) or figure.draws(around, mark)))
+      and (limit.allows(mark.line) or not figure.draws(around, mark))
   }
 }
 
 // The same as Surroundings, in numbers that code can hold.
-data Context { motion: Motion = Motion {}, turns: Turns = 0, is_one_way: Bool = false }
+type Context { motion: Motion = Motion {}, turns: Turns = 0, is_one_way: Bool = false }
+  claim @motion.pose.turns % 2 == @turns % 2
 
 inline spec fn Context.around(self) -> Surroundings {
   Surroundings { move: @motion.move(), turns: @turns, is_one_way: @is_one_way }
 }
 
 fn Context.within(self, motion: Motion, turns: Turns = 0) -> Context {
+  proved require motion.pose.turns % 2 == turns % 2
   claim result.around() == @around().within(motion.move(), turns)
 
   Context { ..self, motion: @motion.after(motion), turns: (@turns + turns) % 4 }
 }
 
-fn Figure.expand_in<C: Canvas>(self, context: Context, edit canvas: C, limit: Wall?) {
+fn Figure.expand_in<C: Canvas>(self, context: Context, edit canvas: C, limit: Limit) {
   claim if succeeds { has_added(old canvas, canvas, self, context.around(), limit) }
   claim if fails OffWall(e) {
-    @has_line(context.around(), e.line.span()) and not is_allowed(e.line.span(), limit)
+    @has_line(context.around(), e.line.span()) and not limit.allows(e.line.span())
   }
 
   match @shape {
     :line(own) => {
       line = context.motion.apply_to_line(own)
-      if limit is some(wall) and not wall.holds(line) { fail OffWall { line } }
+      if not limit.is_trimmed and not limit.wall.holds(line) { fail OffWall { line } }
       canvas.draw(line, context.is_one_way)
     }
     :group(parts) => for part in parts { part.expand_in(context, edit canvas, limit) }
     :moved(part, motion) =>
       part.expand_in(context.within(motion, motion.pose.turns), edit canvas, limit)
-    :repeated(part, count, step) => for at in 0..count {
-      invariant every mark: Mark {
-        is_drawn = any i in 0..at {
-          part.draws(context.around().within(repeat_move(step, i), 0), mark)
+    :repeated(part, count, step) => {
+      (first, end) = copies_to_draw(part, count, step, context, limit)
+      for at in first..end {
+        invariant every mark: Mark {
+          is_drawn = any i in first..at {
+            part.draws(context.around().within(repeat_move(step, i), 0), mark)
+          }
+
+          (limit.wall.is_clear_of(mark.line)
+              or canvas.has(mark) == ((old canvas).has(mark) or is_drawn))
+            and (limit.allows(mark.line) or not is_drawn)
         }
 
-        canvas.has(mark) == ((old canvas).has(mark) or is_drawn)
-          and (is_allowed(mark.line, limit) or not is_drawn)
+        part.expand_in(context.within(Motion { shift: step.times(at) }), edit canvas, limit)
       }
-
-      part.expand_in(context.within(Motion { shift: step.times(at) }), edit canvas, limit)
     }
     :mirrored(part, reflection) => {
       part.expand_in(context, edit canvas, limit)
@@ -234,9 +264,35 @@ fn Figure.expand_in<C: Canvas>(self, context: Context, edit canvas: C, limit: Wa
   }
 }
 
+// The first copy of a repeat to draw, and the one after the last. A painter may ask for far more
+// than a trimmed wall has room for, so those that are clear of it are never visited.
+fn copies_to_draw(
+  part: Figure,
+  count: Positive,
+  step: Point,
+  context: Context,
+  limit: Limit,
+) -> (Int, Int) {
+  claim result.0 >= 0, result.1 <= count
+  claim every at in 0..count {
+    every mark: Mark {
+      if not result.0 <= at < result.1
+          and part.draws(context.around().within(repeat_move(step, at), 0), mark) {
+        limit.is_trimmed and limit.wall.is_clear_of(mark.line)
+      }
+    }
+  }
+
+  if not limit.is_trimmed { return (0, count) }
+  bounds = context.motion.apply_to_bounds(part.bounds)
+  way = context.motion.pose.apply(step)
+  proof copies_stay_in_bounds(part, step, context.around(), bounds.span(), way.dot())
+  limit.wall.copies_touching(bounds, way, count)
+}
+
 // Moves a figure to the same rectangle as `motion` does, but only by turning and sliding it.
 fn readable(motion: Motion, turns: Turns, bounds: Bounds) -> Motion {
-  require motion.pose.turns % 2 == turns % 2
+  proved require motion.pose.turns % 2 == turns % 2
   claim result.move() == Surroundings { move: motion.move(), turns }.for_one_way(bounds).move
   claim not result.pose.is_flipped
   claim result.apply_to_bounds(bounds) == motion.apply_to_bounds(bounds)

@@ -93,6 +93,10 @@ pub fn Motion.after(self, first: Motion) -> Motion {
 // An upright rectangle, by its top left and bottom right corners.
 pub data Bounds { low: Point, high: Point }
 
+pub inline spec fn Bounds.span(self) -> Span { Span { from: @low.dot(), to: @high.dot() } }
+
+pub spec fn Bounds.is_ordered(self) -> Bool { @low.x <= @high.x and @low.y <= @high.y }
+
 pub fn Bounds.between(a: Point, b: Point) -> Bounds {
   Bounds {
     low: Point { x: min(a.x, b.x), y: min(a.y, b.y) },

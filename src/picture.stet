@@ -50,6 +50,14 @@ pub spec fn Span.holds(self, dot: Dot) -> Bool {
     and min(@from.y, @to.y) <= dot.y <= max(@from.y, @to.y)
 }
 
+// Whether `other` is inside the upright rectangle that has this span as its diagonal.
+pub spec fn Span.surrounds(self, other: Span) -> Bool {
+  min(@from.x, @to.x) <= min(other.from.x, other.to.x)
+    and min(@from.y, @to.y) <= min(other.from.y, other.to.y)
+    and max(other.from.x, other.to.x) <= max(@from.x, @to.x)
+    and max(other.from.y, other.to.y) <= max(@from.y, @to.y)
+}
+
 // Whether `step` is one of the line's steps, in either direction.
 pub spec fn Span.has(self, step: Span) -> Bool {
   opaque

@@ -26,3 +26,14 @@ END
 "$PROGRAM" slope.wall > out
 grep -qxF 'Wall of 100000 by 1: 50,000 stencils, 100,000 tiles to paint, 0 left blank' out
 grep -qxF '  0,7/100000 to 7,7/50000' out
+
+# The largest repeat there can be, trimmed to a wall of six tiles.
+cat > trimmed.wall <<'END'
+tile 1
+wall 3 by 2 trim
+repeat 1000000000 by 1000000000
+  line -500000000,-500000000 -499999999,-499999999
+end
+END
+"$PROGRAM" trimmed.wall > out
+grep -qxF 'Wall of 3 by 2: 1 stencil, 6 tiles to paint, 0 left blank' out

@@ -2,7 +2,10 @@
 part of compiler
 
 proof fn cuts_design(design: Design, marks: [Mark], tiles: [Tile]) {
-  require every mark: Mark { marks.has(mark) == design.draws(mark) }
+  require every mark: Mark {
+    design.wall.is_clear_of(mark.line) or marks.has(mark) == design.draws(mark)
+  }
+
   require tiles.size == design.wall.columns * design.wall.rows
   require every at, tile in tiles {
     every step: Span { tile.outline.has(step) == design.wall.shows(marks, at, step) }
@@ -12,7 +15,10 @@ proof fn cuts_design(design: Design, marks: [Mark], tiles: [Tile]) {
   claim are_tiles_of(tiles, design)
 
   prove every at in 0..tiles.size {
-    every step: Span { design.wall.shows(marks, at, step) == design.wants(at, step) }
+    (every step: Span { design.wall.shows(marks, at, step) == design.wants(at, step) })
+      and design.wall.shows_one_way(marks, at) == design.has_one_way_on(at)
+  } by {
+    wall.clear_lines_miss(design.wall, at)
   }
 }
 

@@ -1,4 +1,5 @@
-// Why a one-way motif comes out as it was drawn, even if it holds mirrors and other one-way motifs.
+// Why a one-way motif comes out as it was drawn, even if it holds mirrors and other one-way motifs,
+// and why a figure's rectangle holds all of its lines.
 part of figure
 
 proof fn marks_all(figure: Figure, around: Surroundings, mark: Mark) {
@@ -114,5 +115,90 @@ proof fn stays_readable(figure: Figure, original: Figure) {
       carries_lines(original, Surroundings {}, inner.move, line)
       marks_all(original, inner, Mark { line, is_one_way: false })
     }
+  }
+}
+
+// Every line of a figure is inside its rectangle, wherever the figure is put.
+proof fn stays_in_bounds(figure: Figure, around: Surroundings, mark: Mark) {
+  require around.is_level()
+  claim if figure.draws(around, mark) {
+    figure.bounds.span().moved(around.move).surrounds(mark.line)
+  }
+
+  spec box = figure.bounds.span()
+  match figure.shape {
+    :line(line) => picture.still_surrounds(box, line.span(), around.move)
+    :group(parts) => {
+      prove every part in parts {
+        if part.draws(around, mark) { box.moved(around.move).surrounds(mark.line) }
+      } by {
+        stays_in_bounds(part, around, mark)
+        picture.still_surrounds(box, part.bounds.span(), around.move)
+      }
+    }
+    :moved(part, motion) => {
+      holds_copy(box, part.bounds.span(), around, motion.move(), motion.pose.turns)
+      stays_in_bounds(part, around.within(motion.move(), motion.pose.turns), mark)
+    }
+    :repeated(part, count, step) => {
+      prove every at in 0..count {
+        if part.draws(around.within(repeat_move(step, at), 0), mark) {
+          box.moved(around.move).surrounds(mark.line)
+        }
+      } by {
+        holds_copy(box, part.bounds.span(), around, repeat_move(step, at), 0)
+        stays_in_bounds(part, around.within(repeat_move(step, at), 0), mark)
+      }
+    }
+    :mirrored(part, reflection) => {
+      stays_in_bounds(part, around, mark)
+      picture.still_surrounds(box, part.bounds.span(), around.move)
+      holds_copy(box, part.bounds.span(), around, reflection.move(), 0)
+      stays_in_bounds(part, around.within(reflection.move(), 0), mark)
+    }
+    :one_way(part) => {
+      keeps_rectangle(around, figure.bounds)
+      stays_in_bounds(part, around.for_one_way(figure.bounds), mark)
+      picture.still_surrounds(box, part.bounds.span(), around.for_one_way(figure.bounds).move)
+    }
+  }
+}
+
+proof fn holds_copy(box: Span, inner: Span, around: Surroundings, move: Move, turns: Turns) {
+  require around.is_level(), move.pose.turns % 2 == turns % 2, box.surrounds(inner.moved(move))
+  claim around.within(move, turns).is_level()
+  claim box.moved(around.move).surrounds(inner.moved(around.within(move, turns).move))
+
+  picture.moves_twice(inner.from, move, around.move)
+  picture.moves_twice(inner.to, move, around.move)
+  picture.still_surrounds(box, inner.moved(move), around.move)
+}
+
+proof fn keeps_rectangle(around: Surroundings, bounds: Bounds) {
+  require around.is_level()
+  claim around.for_one_way(bounds).is_level()
+  claim bounds.span()
+    .moved(around.move)
+    .surrounds(bounds.span().moved(around.for_one_way(bounds).move))
+}
+
+// If `box` holds the first copy of a repeat, then sliding it along `way` holds each of the others.
+proof fn copies_stay_in_bounds(
+  part: Figure,
+  step: Point,
+  around: Surroundings,
+  box: Span,
+  way: Dot,
+) {
+  require around.is_level(), box.surrounds(part.bounds.span().moved(around.move))
+  require way == step.dot().laid(around.move.pose, 0)
+  claim every at: Int, mark: Mark {
+    if part.draws(around.within(repeat_move(step, at), 0), mark) {
+      box.shifted(Dot { x: way.x * at, y: way.y * at }).surrounds(mark.line)
+    }
+  } by {
+    stays_in_bounds(part, around.within(repeat_move(step, at), 0), mark)
+    picture.moves_twice(part.bounds.low.dot(), repeat_move(step, at), around.move)
+    picture.moves_twice(part.bounds.high.dot(), repeat_move(step, at), around.move)
   }
 }

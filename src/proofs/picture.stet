@@ -259,3 +259,14 @@ spec fn shortened(whole: Dot) -> Dot {
 pub proof fn regroups(third: Move, second: Move, first: Move) {
   claim third.after(second).after(first) == third.after(second.after(first))
 }
+
+pub proof fn still_surrounds(box: Span, line: Span, move: Move) {
+  require box.surrounds(line)
+  claim box.moved(move).surrounds(line.moved(move))
+}
+
+pub proof fn reaches_what_it_meets(line: Span, low: Dot, high: Dot) {
+  require line.meets(low, high)
+  claim low.x <= max(line.from.x, line.to.x), min(line.from.x, line.to.x) <= high.x
+  claim low.y <= max(line.from.y, line.to.y), min(line.from.y, line.to.y) <= high.y
+}
