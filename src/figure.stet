@@ -47,10 +47,7 @@ pub fn group(take parts: List<Figure>) -> Figure {
   require not parts.is_empty()
 
   var bounds = parts[0].bounds, levels = 0
-  for at, part in parts {
-    invariant bounds.is_ordered()
-    invariant every done in parts[..at] { bounds.span().surrounds(done.bounds.span()) }
-
+  for part in parts {
     bounds = bounds.union(part.bounds)
     levels = max(levels, part.levels + 1)
   }

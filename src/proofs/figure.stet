@@ -152,14 +152,12 @@ proof fn stays_in_bounds(figure: Figure, around: Surroundings, mark: Mark) {
     }
     :mirrored(part, reflection) => {
       stays_in_bounds(part, around, mark)
-      picture.still_surrounds(box, part.bounds.span(), around.move)
       holds_copy(box, part.bounds.span(), around, reflection.move(), 0)
       stays_in_bounds(part, around.within(reflection.move(), 0), mark)
     }
     :one_way(part) => {
       keeps_rectangle(around, figure.bounds)
       stays_in_bounds(part, around.for_one_way(figure.bounds), mark)
-      picture.still_surrounds(box, part.bounds.span(), around.for_one_way(figure.bounds).move)
     }
   }
 }
@@ -171,7 +169,6 @@ proof fn holds_copy(box: Span, inner: Span, around: Surroundings, move: Move, tu
 
   picture.moves_twice(inner.from, move, around.move)
   picture.moves_twice(inner.to, move, around.move)
-  picture.still_surrounds(box, inner.moved(move), around.move)
 }
 
 proof fn keeps_rectangle(around: Surroundings, bounds: Bounds) {
@@ -198,7 +195,5 @@ proof fn copies_stay_in_bounds(
     }
   } by {
     stays_in_bounds(part, around.within(repeat_move(step, at), 0), mark)
-    picture.moves_twice(part.bounds.low.dot(), repeat_move(step, at), around.move)
-    picture.moves_twice(part.bounds.high.dot(), repeat_move(step, at), around.move)
   }
 }

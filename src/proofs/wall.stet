@@ -208,19 +208,12 @@ pub proof fn clear_lines_miss(wall: Wall, at: Int) {
     if wall.touches(line, at) { not wall.is_clear_of(line) }
   } by {
     touched_is_met(wall, line, at)
-    tile_is_on_wall(wall, at)
     picture.reaches_what_it_meets(
       line,
       wall.corner(at),
       wall.corner(at).plus(Dot { x: wall.side, y: wall.side }),
     )
   }
-}
-
-proof fn tile_is_on_wall(wall: Wall, at: Int) {
-  require 0 <= at < wall.columns * wall.rows
-  claim 0 <= wall.corner(at).x <= wall.columns * wall.side - wall.side
-  claim 0 <= wall.corner(at).y <= wall.rows * wall.side - wall.side
 }
 
 // Whether first..end has each of `count` tiles in a row or column that touches low..=high.
