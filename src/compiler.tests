@@ -209,6 +209,100 @@ test "b and d get a stencil each, and a plain shape that looks like them needs n
   expect text.contains("\n  2^  1^  2^  1v\n")
 }
 
+const framed_word = "motif LI size 12 by 6 one-way\nline 1,1 1,5 4,5\nline 8,1 8,5\nend\n"
+
+test "a word whose frame is centred on a mirror is painted once" {
+  heading = "tile 6\nwall 2 by 1\n{framed_word}"
+  expect report_for("{heading}mirror x 6\nplace LI\nend") == report_for("{heading}place LI")
+}
+
+test "a word's copy in a mirror uses the word's own stencils" {
+  text = report_for("tile 6\nwall 5 by 1\n{framed_word}mirror x 15\nplace LI\nend")
+  expect text.starts_with("""
+    Wall of 5 by 1: 2 stencils, 4 tiles to paint, 1 left blank
+    Outlines run from 0,0 at a tile's top left to 6,6.
+
+    Stencil 1: paint 2 tiles
+      1,1 to 1,5
+      1,5 to 4,5
+
+    Stencil 2: paint 2 tiles
+      2,1 to 2,5
+
+    Setting plan, facing the wall
+      1^  2^   .  1^  2^
+
+    """)
+}
+
+test "a mirror moves a letter by its frame if it has a size, and otherwise by its lines" {
+  text = report_for("""
+    tile 6
+    wall 2 by 2
+    motif L one-way
+      line 1,1 1,5 3,5
+    end
+    motif boxed size 6 by 6 one-way
+      place L
+    end
+    mirror x 6
+      place L
+      place boxed at 0,6
+    end
+    """)
+  expect text.starts_with("""
+    Wall of 2 by 2: 2 stencils, 4 tiles to paint, 0 left blank
+    Outlines run from 0,0 at a tile's top left to 6,6.
+
+    Stencil 1: paint 3 tiles
+      1,1 to 1,5
+      1,5 to 3,5
+
+    Stencil 2: paint 1 tile
+      3,1 to 3,5
+      3,5 to 5,5
+
+    Setting plan, facing the wall
+      1^  2^
+      1^  1^
+
+    """)
+}
+
+test "a letter's frame turns with it, and its lines may stick out of the frame" {
+  text = report_for("""
+    tile 6
+    wall 2 by 2
+    motif J size 3 by 2 one-way
+      line 2,0 2,3 1,3
+    end
+    motif plaque
+      place J at 2,1 turn 90
+    end
+    mirror y 6
+      place plaque
+      place plaque at 6,0 flip
+    end
+    """)
+  expect text.starts_with("""
+    Wall of 2 by 2: 2 stencils, 4 tiles to paint, 0 left blank
+    Outlines run from 0,0 at a tile's top left to 6,6.
+
+    Stencil 1: paint 2 tiles
+      1,2 to 1,3
+      1,3 to 4,3
+
+    Stencil 2: paint 2 tiles
+      1,3 to 1,4
+      1,4 to 4,4
+
+    Setting plan, facing the wall
+      1^  1^
+      2^  2^
+
+    """)
+}
+
 test "a repeat that's trimmed to the wall may have far more copies than it needs" {
   heading = "tile 24\nwall 10 by 7 trim\n"
   star = "mirror x 24 y 24\nline 24,2 19,13 9,9 13,19 2,24\nend\n"
