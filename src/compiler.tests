@@ -2,7 +2,9 @@
 import ./model { Drawn, Ends, check_report, check_sheets }
 import ./report
 import ./sheets
-import ./sketch { Count, Motif, Quarters, Shift, Side, Sketch, Small, Step, line_statement }
+import ./sketch {
+  Axis, Count, Length, Motif, Quarters, Shift, Side, Sketch, Small, Step, line_statement,
+}
 
 fn report_for(text: Str) -> Text {
   parsed = design.parse(text)
@@ -130,6 +132,63 @@ test "any one-way motif is moved whole by a mirror" (steps: FewSteps, turns: Qua
   drawing.apply(:mirror(9, 4))
   (right, bottom) = drawing.align(0, 0)
   check_sketch(drawing, right.ceil_div(4), bottom.ceil_div(4))
+}
+
+// A mirror, or a flip, with a turn after it.
+data Reversal { x: Axis?, y: Axis?, is_flipped: Bool, turns: Quarters }
+
+fn Sketch.reverse_by(edit self, reversal: Reversal) {
+  @apply(:mirror(reversal.x, reversal.y))
+  @apply(:place(none, false, reversal.is_flipped, reversal.turns, (0, 0)))
+}
+
+// A reflected word's lines aren't where their mirror image would be. That changes which copies of a
+// repeat reach a trimmed wall, and the rectangle of a one-way motif that holds the word.
+test "any word keeps its place in its frame, whatever is around it" (
+  start: (Small, Small),
+  size: (Length, Length),
+  turns: Quarters,
+  inner: Reversal,
+  step: (Shift, Shift),
+  outer: Reversal,
+) {
+  set_time_limit(120s)
+  var drawing = Sketch(4)
+  drawing.draw(start.0, start.1, [])
+  drawing.apply(:place(size, true, false, turns, (0, 0)))
+  drawing.reverse_by(inner)
+  drawing.apply(:repeat(3, step))
+  if each(false, true) { drawing.apply(:place(none, true, false, 0, (0, 0))) }
+  drawing.reverse_by(outer)
+  (right, bottom) = drawing.align(-3, -3)
+  check_sketch(drawing, max(right / 4, 1), max(bottom / 4, 1))
+}
+
+type Inside = Int where 1 <= it <= 3
+
+test "mirrors and flips that follow the joints never cost a letter a second stencil" (
+  from: (Inside, Inside),
+  to: (Inside, Inside),
+  turns: (Quarters, Quarters),
+  is_flipped: Bool,
+) {
+  if from == to { return }
+  text = report_for("""
+    tile 4
+    wall 4 by 4
+    motif letter size 4 by 4 one-way
+      line {from.0},{from.1} {to.0},{to.1}
+    end
+    motif pair size 8 by 8
+      mirror {each("x 4", "y 4")}
+        place letter turn {turns.0 * 90}
+      end
+    end
+    mirror x 8 y 8
+      place pair{if is_flipped { " flip" } else { "" }} turn {turns.1 * 90}
+    end
+    """)
+  expect text.starts_with("Wall of 4 by 4: 1 stencil, 8 tiles to paint,")
 }
 
 // What's in one of a border's motifs.
@@ -346,6 +405,14 @@ test "copies that are off a trimmed wall change nothing, and take no time" (
   if step == (0, 0) or (is_grid and (step.0 == 0 or step.1 == 0)) { return }
   expect report_for(field_of_ticks(100_000_000, step, is_grid, is_one_way, turns))
     == report_for(field_of_ticks(13, step, is_grid, is_one_way, turns))
+}
+
+test "copies that are off a trimmed wall take no time, however far a word is from its frame's middle" {
+  heading =
+    "tile 4\nwall 3 by 2 trim\nmotif I size 400000000 by 400000000 one-way\nline 1,1 2,3\nend\n"
+  field = "repeat 200000000 by 200000000\nplace I at -400000000,-400000000\nend\n"
+  expect report_for("{heading}mirror x 0 y 0\n{field}end")
+    == report_for("{heading}repeat 3 by 2\nplace I\nend")
 }
 
 table Far      | value: Int {

@@ -24,8 +24,9 @@ pub type Step =
   | grid(Count, rows: Count, step: (Shift, Shift)?)
   | mirror(x: Axis?, y: Axis?)
 
-// A mirror treats each piece as a whole. A one-way motif is one piece.
-pub data Piece { lines: List<Ends>, is_one_way: Bool = false }
+// A mirror treats each piece as a whole. A one-way motif is one piece, and if it has a size,
+// `frame` is a diagonal of its frame.
+pub data Piece { lines: List<Ends>, is_one_way: Bool = false, frame: Ends? = none }
 
 // A statement that's outside any block, with all that's inside it.
 data Statement { text: Text, pieces: List<Piece> }
@@ -36,13 +37,14 @@ pub type Sketch { pub readonly side: Int, motifs: Text = "", statements: List<St
 
 pub fn line_statement(ends: Ends) -> Text { "line {ends.0},{ends.1} {ends.2},{ends.3}\n" }
 
-fn mapped(piece: Piece, move: fn(Int, Int) -> (Int, Int)) -> Piece {
-  lines = piece.lines.map(((x1, y1, x2, y2)) => {
-    (from, to) = (move(x1, y1), move(x2, y2))
-    (from.0, from.1, to.0, to.1)
-  })
+fn mapped_ends(ends: Ends, move: fn(Int, Int) -> (Int, Int)) -> Ends {
+  (from, to) = (move(ends.0, ends.1), move(ends.2, ends.3))
+  (from.0, from.1, to.0, to.1)
+}
 
-  Piece { ..piece, lines }
+fn mapped(piece: Piece, move: fn(Int, Int) -> (Int, Int)) -> Piece {
+  lines = piece.lines.map(ends => mapped_ends(ends, move))
+  Piece { ..piece, lines, frame: piece.frame.map(ends => mapped_ends(ends, move)) }
 }
 
 fn slid(pieces: [Piece], right: Int, down: Int) -> List<Piece> {
@@ -61,7 +63,8 @@ fn turned(pieces: [Piece], turns: Int, width: Int, height: Int) -> List<Piece> {
 
 fn reflected_in_x(piece: Piece, twice: Int) -> Piece {
   if not piece.is_one_way { return mapped(piece, (x, y) => (twice - x, y)) }
-  xs = piece.lines.flat_map(ends => [ends.0, ends.2]).sorted()
+  guides: List<Ends> = if piece.frame is some(frame) { [frame] } else { piece.lines }
+  xs = guides.flat_map(ends => [ends.0, ends.2]).sorted()
   mapped(piece, (x, y) => (x + twice - xs[0] - xs[xs.size - 1], y))
 }
 
@@ -92,7 +95,8 @@ pub fn Sketch.end_motif(edit self, size: (Length, Length)?, is_one_way: Bool) ->
 
   var pieces = @pieces()
   if is_one_way {
-    pieces = [Piece { lines: pieces.flat_map(each => each.lines), is_one_way }]
+    frame: Ends? = if size is none { none } else { (0, 0, width, height) }
+    pieces = [Piece { lines: pieces.flat_map(each => each.lines), is_one_way, frame }]
   }
 
   @statements.clear()
