@@ -19,7 +19,7 @@ None.
 - One-way tiles that mirror each other, such as b and d, get a stencil each. A tile with no one-way motif may use a lettering stencil face down, if that's what its outline is.
 - A symmetric letter still keeps its tile face up, so a T with an ornament beside it needs a second stencil for its mirror image.
 - A line along a joint goes on both tiles. One that only touches a tile at one point leaves nothing on it.
-- A mirror moves a one-way motif by the rectangle around its lines, and not by its frame. Inside a one-way motif, `mirror` and `flip` still reflect its own plain lines, since that's how it's drawn.
+- Inside a one-way motif, `mirror` and `flip` still reflect its own plain lines, since that's how it's drawn.
 - With `trim`, even a whole word that misses the wall is dropped silently.
 - With `trim`, a repeat may have far more copies than the wall needs. Those that are off the wall take no time.
 - A border with no `corner` leaves its corners empty.

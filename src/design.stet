@@ -88,7 +88,7 @@ fn parse_heading(take first: Words, take second: Words) -> Design {
 
 // What the statement that opens a block asks for.
 type Opening =
-  | motif(name: Text, size: Point, is_one_way: Bool)
+  | motif(name: Text, size: Point?, is_one_way: Bool)
   | repeat(List<Repeat>)
   | mirror(List<Motion>)
 
@@ -153,8 +153,8 @@ fn Parser.close(edit self, take block: Block) {
   var body = figure.group(parts)
   match opening {
     :motif(name, size, is_one_way) => {
-      if is_one_way { body = body.one_way() }
-      @motifs[name] = Motif { figure: body, size, is_one_way }
+      if is_one_way { body = body.one_way(size) }
+      @motifs[name] = Motif { figure: body, size: size else @one_tile(), is_one_way }
     }
     :repeat(repeats) => {
       for each in repeats { body = body.repeated(each.count, each.step) }
@@ -179,11 +179,11 @@ fn Parser.parse_motif(self, edit statement: Words) -> Opening {
     fail statement.mistake("there's already a motif called \"{name}\"")
   }
 
-  var size = @one_tile()
+  var size: Point? = none
   if statement.eat("size") {
-    size.x = statement.positive("the motif's width")
+    width = statement.positive("the motif's width")
     statement.skip("by")
-    size.y = statement.positive("the motif's height")
+    size = Point { x: width, y: statement.positive("the motif's height") }
   }
 
   is_one_way = statement.eat("one-way")

@@ -1,6 +1,7 @@
 // The parts that a design is built from, and how they expand into lines.
 part proofs/figure
 
+import ./extent { Extent }
 import ./geometry { Bounds, Line, Motion, Point, Pose, Turns }
 import ./picture { Dot, Mark, Move, Span }
 import ./wall { Cutter, Positive, Wall, max_coordinate }
@@ -9,9 +10,9 @@ import ./wall { Cutter, Positive, Wall, max_coordinate }
 const max_levels = 3000
 
 // A figure shares its parts, so it's cheap to copy, and a motif is stored once however often it's
-// placed. `bounds` is the smallest rectangle around its lines.
-pub type Figure { shape: Frozen<Shape>, bounds: Bounds, levels: Int }
-  claim @bounds.is_ordered(), surrounds_parts(@bounds.span(), @shape)
+// placed.
+pub type Figure { shape: Frozen<Shape>, extent: Extent, levels: Int }
+  claim @extent.is_ordered(), always_surrounds(@extent, @shape)
 
 type Shape =
   | line(Line)
@@ -19,20 +20,27 @@ type Shape =
   | moved(Figure, Motion)
   | repeated(Figure, count: Positive, step: Point)
   | mirrored(Figure, Reflection)  // Both the figure and its reflection.
-  | one_way(Figure)
+  | one_way(Figure, frame: Bounds)
+
+spec fn always_surrounds(outer: Extent, shape: Shape) -> Bool {
+  every around: Surroundings {
+    if around.is_level() { surrounds_parts(outer.box(around), shape, around) }
+  }
+}
 
 // Whether the rectangle holds the shape's line, or the rectangle of each copy of each of its parts.
-spec fn surrounds_parts(box: Span, shape: Shape) -> Bool {
+spec fn surrounds_parts(box: Span, shape: Shape, around: Surroundings) -> Bool {
   match shape {
-    :line(line) => box.surrounds(line.span())
-    :group(parts) => every part in parts { box.surrounds(part.bounds.span()) }
-    :moved(part, motion) => box.surrounds(part.bounds.span().moved(motion.move()))
+    :line(line) => box.surrounds(line.span().moved(around.move))
+    :group(parts) => every part in parts { box.surrounds(part.extent.box(around)) }
+    :moved(part, motion) =>
+      box.surrounds(part.extent.box(around.within(motion.move(), motion.pose.turns)))
     :repeated(part, count, step) => every at in 0..count {
-      box.surrounds(part.bounds.span().moved(repeat_move(step, at)))
+      box.surrounds(part.extent.box(around.within(repeat_move(step, at), 0)))
     }
-    :mirrored(part, reflection) => box.surrounds(part.bounds.span())
-      and box.surrounds(part.bounds.span().moved(reflection.move()))
-    :one_way(part) => box.surrounds(part.bounds.span())
+    :mirrored(part, reflection) => box.surrounds(part.extent.box(around))
+      and box.surrounds(part.extent.box(around.within(reflection.move(), 0)))
+    :one_way(part, frame) => box.surrounds(part.extent.box(around.for_one_way(frame)))
   }
 }
 
@@ -40,44 +48,52 @@ spec fn surrounds_parts(box: Span, shape: Shape) -> Bool {
 pub type Reflection = Motion where it.pose.is_flipped and it.pose.turns % 2 == 0
 
 pub fn of_line(line: Line) -> Figure {
-  Figure { shape: Frozen.of(:line(line)), bounds: Bounds.between(line.from, line.to), levels: 1 }
+  bounds = Bounds.between(line.from, line.to)
+  Figure { shape: Frozen.of(:line(line)), extent: extent.plain(bounds), levels: 1 }
 }
 
 pub fn group(take parts: List<Figure>) -> Figure {
   require not parts.is_empty()
 
-  var bounds = parts[0].bounds, levels = 0
+  var whole = parts[0].extent, levels = 0
   for part in parts {
-    bounds = bounds.union(part.bounds)
+    whole = whole.union(part.extent)
     levels = max(levels, part.levels + 1)
   }
 
-  Figure { shape: Frozen.of(:group(parts)), bounds, levels }
+  Figure { shape: Frozen.of(:group(parts)), extent: whole, levels }
 }
 
 pub fn Figure.moved(self, motion: Motion) -> Figure {
-  @wrapped(:moved(self, motion), motion.apply_to_bounds(@bounds))
+  @wrapped(:moved(self, motion), @extent.moved(motion, motion.pose.turns))
 }
 
 pub fn Figure.repeated(self, count: Positive, step: Point) -> Figure {
-  last = Motion { shift: step.times(count - 1) }.apply_to_bounds(@bounds)
-  @wrapped(:repeated(self, count, step), @bounds.union(last))
+  last = @extent.moved(Motion { shift: step.times(count - 1) })
+  whole = @extent.union(last)
+  proof holds_copies(whole, @extent, count, step)
+  @wrapped(:repeated(self, count, step), whole)
 }
 
 pub fn Figure.mirrored(self, reflection: Reflection) -> Figure {
-  @wrapped(:mirrored(self, reflection), @bounds.union(reflection.apply_to_bounds(@bounds)))
+  @wrapped(:mirrored(self, reflection), @extent.union(@extent.moved(reflection)))
 }
 
-pub fn Figure.one_way(self) -> Figure {
-  // Whatever mirrors and flips are around it, it's only turned and slid.
+// A mirror moves it by the frame from the origin to `size`, or else by the rectangle around its
+// lines.
+pub fn Figure.one_way(self, size: Point?) -> Figure {
+  // Whatever mirrors and flips are around it, it's only turned and slid, together with its frame.
   claim every around: Surroundings {
     any move: Move {
-      not move.pose.is_flipped and is_marked_copy(result, around, self, move)
+      not move.pose.is_flipped
+        and is_marked_copy(result, around, self, move)
+        and if size is some(corner) { carries_frame(move, corner, around) }
     }
   }
 
-  wrapped = @wrapped(:one_way(self), @bounds)
-  proof stays_readable(wrapped, self)
+  frame = if size is some(corner) { Bounds.between(geometry.origin, corner) } else { @extent.drawn }
+  wrapped = @wrapped(:one_way(self, frame), extent.framed(@extent.drawn, frame))
+  proof stays_readable(wrapped, self, frame)
   wrapped
 }
 
@@ -90,15 +106,24 @@ spec fn is_marked_copy(figure: Figure, around: Surroundings, original: Figure, m
   }
 }
 
-fn Figure.wrapped(self, take shape: Shape, bounds: Bounds) -> Figure {
-  proved require bounds.is_ordered(), surrounds_parts(bounds.span(), shape)
+// Whether the move turns the frame as was asked, and puts it just where its mirror image would be.
+spec fn carries_frame(move: Move, size: Point, around: Surroundings) -> Bool {
+  frame = Span { from: Dot { x: 0, y: 0 }, to: size.dot() }
+  (put, image) = (frame.moved(move), frame.moved(around.move))
+  move.pose.turns == around.turns
+    and (not around.is_level() or (put.surrounds(image) and image.surrounds(put)))
+}
 
-  Figure { shape: Frozen.of(shape), bounds, levels: @levels + 1 }
+fn Figure.wrapped(self, take shape: Shape, outer: Extent) -> Figure {
+  proved require outer.is_ordered(), always_surrounds(outer, shape)
+
+  Figure { shape: Frozen.of(shape), extent: outer, levels: @levels + 1 }
 }
 
 // Says why the figure is too big to expand, or to build on, if it is.
 pub fn Figure.problem(self) -> Text? {
-  reach = [-@bounds.low.x, -@bounds.low.y, @bounds.high.x, @bounds.high.y]
+  Bounds { low, high } = @extent.drawn
+  reach = [-low.x, -low.y, high.x, high.y]
   if reach.any(distance => distance > max_coordinate) {
     return "this reaches more than {max_coordinate} units from 0,0"
   }
@@ -113,14 +138,17 @@ pub spec data Surroundings {
   is_one_way: Bool = false,
 }
 
-spec fn Surroundings.within(self, move: Move, turns: Turns) -> Surroundings {
+pub spec fn Surroundings.within(self, move: Move, turns: Turns) -> Surroundings {
   Surroundings { ..self, move: @move.after(move), turns: (@turns + turns) % 4 }
 }
 
-// A one-way motif is only turned as was asked, and slid to where its rectangle would have gone.
-spec fn Surroundings.for_one_way(self, bounds: Bounds) -> Surroundings {
+// Flips and mirrors never lay a rectangle on its side.
+pub spec fn Surroundings.is_level(self) -> Bool { @move.pose.turns % 2 == @turns % 2 }
+
+// A one-way motif is only turned as was asked, and slid to where its frame would have gone.
+spec fn Surroundings.for_one_way(self, frame: Bounds) -> Surroundings {
   turned = Move { pose: Pose { turns: @turns }, shift: Dot { x: 0, y: 0 } }
-  shift = top_left(bounds, @move).minus(top_left(bounds, turned))
+  shift = top_left(frame, @move).minus(top_left(frame, turned))
   Surroundings { ..self, move: Move { ..turned, shift }, is_one_way: true }
 }
 
@@ -145,7 +173,7 @@ pub spec fn Figure.draws(self, around: Surroundings, mark: Mark) -> Bool {
     }
     :mirrored(part, reflection) =>
       part.draws(around, mark) or part.draws(around.within(reflection.move(), 0), mark)
-    :one_way(part) => part.draws(around.for_one_way(@bounds), mark)
+    :one_way(part, frame) => part.draws(around.for_one_way(frame), mark)
   }
 }
 
@@ -254,8 +282,8 @@ fn Figure.expand_in<C: Canvas>(self, context: Context, edit canvas: C, limit: Li
       part.expand_in(context, edit canvas, limit)
       part.expand_in(context.within(reflection), edit canvas, limit)
     }
-    :one_way(part) => {
-      motion = readable(context.motion, context.turns, @bounds)
+    :one_way(part, frame) => {
+      motion = readable(context.motion, context.turns, frame)
       part.expand_in(Context { ..context, motion, is_one_way: true }, edit canvas, limit)
     }
   }
@@ -281,20 +309,20 @@ fn copies_to_draw(
   }
 
   if not limit.is_trimmed { return (0, count) }
-  bounds = context.motion.apply_to_bounds(part.bounds)
+  bounds = part.extent.moved(context.motion, context.turns).drawn
   way = context.motion.pose.apply(step)
   proof copies_stay_in_bounds(part, step, context.around(), bounds.span(), way.dot())
   limit.wall.copies_touching(bounds, way, count)
 }
 
-// Moves a figure to the same rectangle as `motion` does, but only by turning and sliding it.
-fn readable(motion: Motion, turns: Turns, bounds: Bounds) -> Motion {
+// Moves a frame to the same place as `motion` does, but only by turning and sliding it.
+fn readable(motion: Motion, turns: Turns, frame: Bounds) -> Motion {
   proved require motion.pose.turns % 2 == turns % 2
-  claim result.move() == Surroundings { move: motion.move(), turns }.for_one_way(bounds).move
+  claim result.move() == Surroundings { move: motion.move(), turns }.for_one_way(frame).move
   claim not result.pose.is_flipped
-  claim result.apply_to_bounds(bounds) == motion.apply_to_bounds(bounds)
+  claim result.apply_to_bounds(frame) == motion.apply_to_bounds(frame)
 
   turned = Motion { pose: Pose { turns } }
-  shift = motion.apply_to_bounds(bounds).low.minus(turned.apply_to_bounds(bounds).low)
+  shift = motion.apply_to_bounds(frame).low.minus(turned.apply_to_bounds(frame).low)
   Motion { ..turned, shift }
 }

@@ -25,7 +25,7 @@ proof fn marks_all(figure: Figure, around: Surroundings, mark: Mark) {
       marks_all(part, around, mark)
       marks_all(part, around.within(reflection.move(), 0), mark)
     }
-    :one_way(part) => marks_all(part, around.for_one_way(figure.bounds), mark)
+    :one_way(part, frame) => marks_all(part, around.for_one_way(frame), mark)
   }
 }
 
@@ -37,9 +37,6 @@ spec fn Surroundings.carried(self, outer: Move) -> Surroundings {
     is_one_way: true,
   }
 }
-
-// Flips and mirrors never lay a rectangle on its side.
-spec fn Surroundings.is_level(self) -> Bool { @move.pose.turns % 2 == @turns % 2 }
 
 proof fn carries_within(around: Surroundings, outer: Move, move: Move, turns: Turns) {
   require around.is_level(), move.pose.turns % 2 == turns % 2
@@ -93,21 +90,19 @@ proof fn carries_lines(figure: Figure, around: Surroundings, outer: Move, line: 
       carries_within(around, outer, reflection.move(), 0)
       carries_lines(part, around.within(reflection.move(), 0), outer, line)
     }
-    :one_way(part) => {
-      carries_one_way(around, outer, figure.bounds)
-      carries_lines(part, around.for_one_way(figure.bounds), outer, line)
+    :one_way(part, frame) => {
+      carries_one_way(around, outer, frame)
+      carries_lines(part, around.for_one_way(frame), outer, line)
     }
   }
 }
 
-proof fn stays_readable(figure: Figure, original: Figure) {
-  require figure.shape is :one_way(part) and identical(part, original)
+proof fn stays_readable(figure: Figure, original: Figure, frame: Bounds) {
+  require figure.shape is :one_way(part, own) and identical(part, original) and own == frame
   claim every around: Surroundings {
-    any move: Move {
-      not move.pose.is_flipped and is_marked_copy(figure, around, original, move)
-    }
+    is_marked_copy(figure, around, original, around.for_one_way(frame).move)
   } by {
-    inner = around.for_one_way(figure.bounds)
+    inner = around.for_one_way(frame)
     prove every line: Span {
       is_carried(original, Surroundings {}, inner.move, line)
         and not original.draws(inner, Mark { line, is_one_way: false })
@@ -121,62 +116,81 @@ proof fn stays_readable(figure: Figure, original: Figure) {
 // Every line of a figure is inside its rectangle, wherever the figure is put.
 proof fn stays_in_bounds(figure: Figure, around: Surroundings, mark: Mark) {
   require around.is_level()
-  claim if figure.draws(around, mark) {
-    figure.bounds.span().moved(around.move).surrounds(mark.line)
-  }
+  claim if figure.draws(around, mark) { figure.extent.box(around).surrounds(mark.line) }
 
-  spec box = figure.bounds.span()
+  spec box = figure.extent.box(around)
   match figure.shape {
-    :line(line) => picture.still_surrounds(box, line.span(), around.move)
+    :line(_) => {}
     :group(parts) => {
       prove every part in parts {
-        if part.draws(around, mark) { box.moved(around.move).surrounds(mark.line) }
+        if part.draws(around, mark) { box.surrounds(mark.line) }
       } by {
         stays_in_bounds(part, around, mark)
-        picture.still_surrounds(box, part.bounds.span(), around.move)
       }
     }
-    :moved(part, motion) => {
-      holds_copy(box, part.bounds.span(), around, motion.move(), motion.pose.turns)
+    :moved(part, motion) =>
       stays_in_bounds(part, around.within(motion.move(), motion.pose.turns), mark)
-    }
     :repeated(part, count, step) => {
       prove every at in 0..count {
-        if part.draws(around.within(repeat_move(step, at), 0), mark) {
-          box.moved(around.move).surrounds(mark.line)
-        }
+        if part.draws(around.within(repeat_move(step, at), 0), mark) { box.surrounds(mark.line) }
       } by {
-        holds_copy(box, part.bounds.span(), around, repeat_move(step, at), 0)
         stays_in_bounds(part, around.within(repeat_move(step, at), 0), mark)
       }
     }
     :mirrored(part, reflection) => {
       stays_in_bounds(part, around, mark)
-      holds_copy(box, part.bounds.span(), around, reflection.move(), 0)
       stays_in_bounds(part, around.within(reflection.move(), 0), mark)
     }
-    :one_way(part) => {
-      keeps_rectangle(around, figure.bounds)
-      stays_in_bounds(part, around.for_one_way(figure.bounds), mark)
-    }
+    :one_way(part, frame) => stays_in_bounds(part, around.for_one_way(frame), mark)
   }
 }
 
-proof fn holds_copy(box: Span, inner: Span, around: Surroundings, move: Move, turns: Turns) {
-  require around.is_level(), move.pose.turns % 2 == turns % 2, box.surrounds(inner.moved(move))
-  claim around.within(move, turns).is_level()
-  claim box.moved(around.move).surrounds(inner.moved(around.within(move, turns).move))
-
-  picture.moves_twice(inner.from, move, around.move)
-  picture.moves_twice(inner.to, move, around.move)
+spec fn holds_copy(
+  whole: Extent,
+  part: Extent,
+  step: Point,
+  at: Int,
+  around: Surroundings,
+) -> Bool {
+  whole.box(around).surrounds(part.box(around.within(repeat_move(step, at), 0)))
 }
 
-proof fn keeps_rectangle(around: Surroundings, bounds: Bounds) {
-  require around.is_level()
-  claim around.for_one_way(bounds).is_level()
-  claim bounds.span()
-    .moved(around.move)
-    .surrounds(bounds.span().moved(around.for_one_way(bounds).move))
+// What holds the first and the last copy of a repeat holds those in between.
+proof fn holds_copies(whole: Extent, part: Extent, count: Int, step: Point) {
+  require every around: Surroundings {
+    if around.is_level() {
+      whole.box(around).surrounds(part.box(around))
+        and holds_copy(whole, part, step, count - 1, around)
+    }
+  }
+
+  claim every around: Surroundings, at: Int {
+    if around.is_level() and 0 <= at < count { holds_copy(whole, part, step, at, around) }
+  } by {
+    slides_box(part, step, at, around)
+    slides_box(part, step, count - 1, around)
+    holds_between(
+      whole.box(around),
+      part.box(around),
+      step.dot().laid(around.move.pose, 0),
+      at,
+      count - 1,
+    )
+  }
+}
+
+proof fn slides_box(part: Extent, step: Point, at: Int, around: Surroundings) {
+  spec way = step.dot().laid(around.move.pose, 0)
+  claim part.box(around.within(repeat_move(step, at), 0))
+    == part.box(around).shifted(Dot { x: way.x * at, y: way.y * at })
+}
+
+proof fn holds_between(box: Span, first: Span, way: Dot, at: Int, last: Int) {
+  claim if 0 <= at <= last
+      and box.surrounds(first)
+      and box.surrounds(first.shifted(Dot { x: way.x * last, y: way.y * last })) {
+    box.surrounds(first.shifted(Dot { x: way.x * at, y: way.y * at }))
+  }
 }
 
 // If `box` holds the first copy of a repeat, then sliding it along `way` holds each of the others.
@@ -187,7 +201,7 @@ proof fn copies_stay_in_bounds(
   box: Span,
   way: Dot,
 ) {
-  require around.is_level(), box.surrounds(part.bounds.span().moved(around.move))
+  require around.is_level(), box.surrounds(part.extent.box(around))
   require way == step.dot().laid(around.move.pose, 0)
   claim every at: Int, mark: Mark {
     if part.draws(around.within(repeat_move(step, at), 0), mark) {
