@@ -30,6 +30,28 @@ test "a design is read from a file or from standard input" with scenarios {
   })
 }
 
+test "a comment stops at a lone CR, U+2028 or U+2029" with scenarios {
+  input = "# three slopes\rtile 4\r\nwall 3 by 1\n# first\rline 0,0 4,4 # second\u{2028}"
+    + "line 4,4 8,0 # third\u{2029}line 8,0 12,2\r"
+  stdout = """
+    Wall of 3 by 1: 2 stencils, 3 tiles to paint, 0 left blank
+    Outlines run from 0,0 at a tile's top left to 4,4.
+
+    Stencil 1: paint 2 tiles
+      0,0 to 4,4
+
+    Stencil 2: paint 1 tile
+      0,0 to 4,2
+
+    Setting plan, facing the wall
+      1^  1>  2^
+
+    {report.key}
+
+    """
+  with_tool(() => { expect run_command("", input) == CommandResult { stdout } })
+}
+
 test "a line that leaves the wall is refused, unless the wall is trimmed" with scenarios {
   stderr = "stencils: line 3: this draws from 1,1 to 5,1, but the wall only reaches from 0,0 to "
     + "4,4. To cut off what sticks out, add \"trim\" to the wall's line\n"
@@ -81,6 +103,16 @@ test "--sheets doesn't overwrite a design that's read from standard input" with 
   with_tool(() => {
     expect run_command("--sheets roof.wall", input: roof).exit_code == 2
     expect read_file("roof.wall") == roof
+  })
+}
+
+test "--sheets doesn't overwrite a design whose lines end in a lone CR" with scenarios {
+  saved = "# my wall\rtile 4\rwall 1 by 1\rline 0,4 4,0\r"
+  with_tool(() => {
+    write_file("old.wall", saved)
+    expect run_command("roof.wall --sheets old.wall")
+      == CommandResult { exit_code: 2, stderr: "stencils: --sheets would overwrite a design\n" }
+    expect read_file("old.wall") == saved
   })
 }
 
