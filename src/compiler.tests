@@ -1,4 +1,5 @@
 // Compares whole reports and sheets with the model.
+import ./helpers { LineEnds, with_line_ends }
 import ./model { Drawn, Ends, check_report, check_sheets }
 import ./report
 import ./sheets
@@ -110,6 +111,31 @@ test "a slip anywhere in a design is blamed on its own line" (steps: Steps, at: 
 }
 
 type FewSteps = List<Step> where it.size <= 3
+
+fn report_or_mistake(text: Str) -> Text {
+  report_for(text) catch mistake { "line {mistake.line_number}: {mistake.message}" }
+}
+
+test "a design gives the same plan, or blames the same line, whatever ends its lines" (
+  steps: FewSteps,
+  is_trimmed: Bool,
+  ends: LineEnds,
+  at: u8,
+) {
+  set_time_limit(120s)
+  var drawing = Sketch(4)
+  drawing.draw(2, 3, steps)
+  lines = drawing.text(4, 4, is_trimmed).lines().flat_map(line => ["# één", "", "{line} # a note"])
+  (before, after) = (lines[..at % lines.size].join("\n"), lines[at % lines.size..].join("\n"))
+
+  // The design as it is, with a slip, and cut short. The last line may have no end.
+  for text in ["{before}\n{after}", "{before}\ncircle\n{after}", before, "# empty\n"] {
+    for last in ["", "\n"] {
+      expect report_or_mistake(with_line_ends(text + last, ends)) == report_or_mistake(text + last)
+    }
+  }
+}
+
 type Edge = left | top | right | bottom
 
 test "a design may touch the wall's edges, but not cross one" (steps: FewSteps, edge: Edge?) {

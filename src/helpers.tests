@@ -6,3 +6,30 @@ pub fn point(x: Int, y: Int) -> Point { Point { x, y } }
 pub fn line(x1: Int, y1: Int, x2: Int, y2: Int) -> Line {
   Line { from: point(x1, y1), to: point(x2, y2) }
 }
+
+pub table LineEnd     | written: Str {
+  lf                  | "\n"
+  cr_lf               | "\r\n"
+  cr                  | "\r"
+  line_separator      | "\u{2028}"
+  paragraph_separator | "\u{2029}"
+}
+
+pub type LineEnds = List<LineEnd> where 1 <= it.size <= 5
+
+// Replaces each LF with the next of these line ends, going round them as often as it takes.
+pub fn with_line_ends(text: Str, ends: LineEnds) -> Text {
+  var saved = ""
+  for at, piece in text.split('\n').list() {
+    if at > 0 {
+      end = ends[(at - 1) % ends.size]
+
+      // An LF straight after a CR would join it, and make one line end of two.
+      saved.add(if end == :lf and saved.ends_with("\r") { "\r\n" } else { end.written })
+    }
+
+    saved.add(piece)
+  }
+
+  saved
+}

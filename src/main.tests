@@ -2,6 +2,7 @@
 import server/scenarios {
   CommandResult, check_all_or_nothing, read_file, run_command, start_command, write_file,
 }
+import ./helpers { LineEnds, with_line_ends }
 
 const roof = "tile 4\nwall 3 by 1\nline 1,3 4,1 7,3\n"
 
@@ -128,10 +129,12 @@ test "no run changes a design, whichever one it reads and however it reads it" (
   has_mark: Bool,
   preambles: List<Preamble>,
   is_finished: Bool,
+  ends: LineEnds,
 ) with scenarios {
   mark = if has_mark { "\u{feff}" } else { "" }
   ending = if is_finished { "" } else { "motif tulip\n" }
-  saved = "{mark}{preambles.map(each => each.written).join("")}{roof}{ending}"
+  preamble = preambles.map(each => each.written).join("")
+  saved = with_line_ends("{mark}{preamble}{roof}{ending}", ends)
   with_tool(() => {
     write_file("saved.wall", saved)
     for (operand, input) in [("saved.wall", ""), ("roof.wall", ""), ("", saved), ("", roof)] {
