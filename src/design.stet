@@ -36,8 +36,18 @@ pub spec fn Design.has_one_way_on(self, at: Int) -> Bool {
 // Some editors start a file with a byte-order mark.
 fn lines_of(text: Str) -> List<Str> { text.trim_prefix("\u{feff}").lines() }
 
-// Whether the text starts as a design does. The rest of it may have mistakes.
+// Turns each line end that an editor shows into LF. CR LF has to go first, since it's just one.
+fn with_plain_line_ends(text: Str) -> Text {
+  text.replace("\r\n", "\n").replace("\r", "\n").replace("\u{2028}", "\n").replace("\u{2029}", "\n")
+}
+
+// Whether the text starts as a design does. The rest of it may have mistakes, and so may a comment
+// at the top that a line end other than LF has cut in two.
 pub fn is_design(text: Str) -> Bool {
+  starts_with_tile(text) or starts_with_tile(with_plain_line_ends(text))
+}
+
+fn starts_with_tile(text: Str) -> Bool {
   for at, line in lines_of(text) {
     var statement = Words(line, at + 1)
     if not statement.is_at_end() { return statement.eat("tile") }
@@ -47,7 +57,8 @@ pub fn is_design(text: Str) -> Bool {
 }
 
 pub fn parse(text: Str) -> Design {
-  lines = lines_of(text)
+  plain = with_plain_line_ends(text)
+  lines = lines_of(plain)
   var statements = Deque<Words>()
   for at, line in lines {
     statement = Words(line, at + 1)

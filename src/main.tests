@@ -117,6 +117,16 @@ test "--sheets doesn't overwrite a design whose lines end in a lone CR" with sce
   })
 }
 
+test "--sheets doesn't overwrite a design whose first comment is cut in two" with scenarios {
+  saved = "# my{each("\r", "\u{2028}", "\u{2029}")}kitchen\n{roof}"
+  with_tool(() => {
+    write_file("old.wall", saved)
+    expect run_command("old.wall").stderr.starts_with("stencils: line 2:")
+    expect run_command("roof.wall --sheets old.wall").exit_code == 2
+    expect read_file("old.wall") == saved
+  })
+}
+
 // What may come before a design's first statement.
 table Preamble | written: Str {
   blank_line   | "\n"
