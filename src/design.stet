@@ -7,6 +7,8 @@ import ./picture { Mark, Span }
 import ./wall { Positive, Wall, max_coordinate }
 import ./words { Mistake, Words }
 
+const max_tiles = 1_000_000
+
 // Something that's drawn on the wall, and the line of the design where it starts.
 pub data Drawing { line_number: Int, figure: Figure }
 
@@ -74,6 +76,8 @@ pub fn parse(text: Str) -> Design {
 }
 
 fn parse_heading(take first: Words, take second: Words) -> Design {
+  claim if succeeds { result.wall.columns * result.wall.rows <= 1_000_000 }
+
   if not first.eat("tile") {
     fail first.mistake("a design starts with a line such as \"tile 12\"")
   }
@@ -90,6 +94,10 @@ fn parse_heading(take first: Words, take second: Words) -> Design {
   rows = second.positive("the tiles down")
   is_trimmed = second.eat("trim")
   second.finish()
+  if columns * rows > max_tiles {
+    fail second.mistake("a wall can't have more than {max_tiles.with_commas()} tiles")
+  }
+
   if max(columns, rows) * side > max_coordinate {
     fail second.mistake("the wall is more than {max_coordinate} units long")
   }

@@ -43,8 +43,20 @@ test "mistakes in the heading" {
   expect mistake_in("tile 0").starts_with("1: expected the units along a tile's side")
   expect mistake_in("tile 12\nwall 8 x 6") == `2: expected "by", but found "x"`
   expect mistake_in("tile 12 12") == `1: expected the end of the line, but found "12"`
-  expect mistake_in("tile 1000\nwall 1 by 1000001")
+  expect mistake_in("tile 1001\nwall 1 by 1000000")
     == "2: the wall is more than 1000000000 units long"
+}
+
+test "a wall may have a million tiles, and no more" {
+  trim = each("", " trim")
+  for size in ["1000 by 1000", "1 by 1000000", "1000000 by 1"] {
+    expect mistake_in("tile 1000\nwall {size}{trim}") == "none"
+  }
+
+  for size in ["101 by 9901", "1 by 1000001", "100000 by 100000", "1000000000 by 1000000000"] {
+    expect mistake_in("tile 1000\nwall {size}{trim}")
+      == "2: a wall can't have more than 1,000,000 tiles"
+  }
 }
 
 test "a line joins its points in order" {

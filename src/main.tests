@@ -64,6 +64,14 @@ test "a line that leaves the wall is refused, unless the wall is trimmed" with s
   })
 }
 
+test "a wall that's too large is an ordinary mistake" with scenarios {
+  input = "# too large\rtile 4\r\n\u{2028}wall 1001 by 1000\nline 0,0 4,4\n"
+  stderr = "stencils: line 4: a wall can't have more than 1,000,000 tiles\n"
+  with_tool(() => {
+    expect run_command("", input) == CommandResult { exit_code: 1, stderr }
+  })
+}
+
 test "a missing design, a wrong option and --help" with scenarios {
   with_tool(() => {
     expect run_command("x")

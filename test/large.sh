@@ -16,6 +16,17 @@ END
 grep -qxF 'Wall of 500 by 500: 1 stencil, 250,000 tiles to paint, 0 left blank' out
 [ "$(grep -c '<use ' repeating.html)" = 250000 ]
 
+# The largest wall there can be.
+cat > largest.wall <<'END'
+tile 4
+wall 1000 by 1000
+repeat 1000 by 1000
+  line 1,1 2,3
+end
+END
+"$PROGRAM" largest.wall > out
+grep -qxF 'Wall of 1000 by 1000: 1 stencil, 1,000,000 tiles to paint, 0 left blank' out
+
 # One long line crosses each of 100,000 tiles at a different height. The second half of the wall is
 # the first half upside down.
 cat > slope.wall <<'END'
