@@ -100,6 +100,32 @@ test "--sheets saves a page, and the report is still printed" with scenarios {
   })
 }
 
+test "sheets that are too wide for A4 say so, once on standard error and on each page"
+    with scenarios {
+  input = "tile 4\nwall 2 by 1\nline 0,0 4,4 8,2\n"
+  (tile_mm, width) = each((167, 191), (200, 224))
+  warning = "each sheet is {width} mm wide, so it needs paper larger than A4"
+  with_tool(() => {
+    expect run_command("--sheets big.html --tile-mm {tile_mm}", input)
+      == CommandResult { stdout: run_command("", input).stdout, stderr: "stencils: {warning}\n" }
+    expect read_file("big.html") is some(page) and page.count(warning) == 2
+  })
+}
+
+test "nothing is said of A4 unless a sheet that's too wide is saved" with scenarios {
+  with_tool(() => {
+    expect run_command("roof.wall --sheets roof.html --tile-mm 166") == run_command("roof.wall")
+    expect read_file("roof.html") is some(page) and not page.contains("A4")
+    expect run_command("roof.wall --tile-mm 200") == run_command("roof.wall")
+
+    blank = "tile 4\nwall 1 by 1\n"
+    expect run_command("--sheets blank.html --tile-mm 200", blank) == run_command("", blank)
+
+    unsaved = run_command("roof.wall --sheets nowhere/roof.html --tile-mm 200")
+    expect unsaved.exit_code == 3 and not unsaved.stderr.contains("A4")
+  })
+}
+
 test "--sheets never overwrites the design" with scenarios {
   with_tool(() => {
     expect run_command("roof.wall --sheets ./roof.wall")

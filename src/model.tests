@@ -161,6 +161,10 @@ fn check_sheet(sheet: Str, stencil: Stencil, id: Int, side: Int, tile_mm: Int) {
   expect sheet.contains("<rect width=\"{tile_mm}\" height=\"{tile_mm}\"")
   expect not sheet.contains("transform")
 
+  // A sheet that's too wide for A4 says so, and gives its real width.
+  expect sheet.count("A4") == if paper > 190 { 1 } else { 0 }
+  expect paper <= 190 or sheet.contains(" {paper} mm wide, so it needs paper larger than A4")
+
   strokes = only_between(sheet, "<path id=\"s{id}\" d=\"M", `"`).split('M').list()
   expect strokes.size == stencil.lines.size
   for at, stroke in strokes {

@@ -11,6 +11,9 @@ import ./wall { Positive, Wall }
 // The paper around a stencil, which holds its number and marks its top.
 const margin = 12
 
+// The widest sheet that fits on A4, inside a printer's margins.
+const max_a4_width = 190
+
 const style: Html = """
   <style>
     body \{ font-family: sans-serif; \}
@@ -18,6 +21,17 @@ const style: Html = """
     .wall \{ width: 100%; max-height: 80vh; \}
   </style>
   """
+
+fn sheet_width(tile_mm: Int) -> Int { tile_mm + 2 * margin }
+
+// A printer would shrink a sheet that's too wide, and the stencil would be useless.
+pub fn paper_warning(tile_mm: Positive) -> Text? {
+  claim (result is not none) == (tile_mm >= 167)
+
+  width = sheet_width(tile_mm)
+  if width <= max_a4_width { return none }
+  "each sheet is {width} mm wide, so it needs paper larger than A4"
+}
 
 pub fn page(wall: Wall, plan: Plan, tile_mm: Positive) -> Html {
   proved require plan.fits(wall.side)
@@ -54,11 +68,17 @@ fn position(spot: Spot, scale: F64) -> Text {
 }
 
 // The wall's picture reuses the path by its id, so it shows what these stencils really paint.
-fn stencil_sheet(stencil: Size, heading: Str, path: Str, tile_mm: Int) -> Html {
-  paper = tile_mm + 2 * margin
+fn stencil_sheet(stencil: Size, heading: Str, path: Str, tile_mm: Positive) -> Html {
+  paper = sheet_width(tile_mm)
+  warning: Html = if paper_warning(tile_mm) is some(text) {
+    " <strong>Warning: {text}.</strong>"
+  } else {
+    ""
+  }
+
   """
     <section><h2>{heading}</h2>
-    <p>Print at 100%, so that the square is {tile_mm} mm wide. Prick the blue lines.</p>
+    <p>Print at 100%, so that the square is {tile_mm} mm wide. Prick the blue lines.{warning}</p>
     <svg width="{paper}mm" height="{paper}mm" viewBox="{-margin} {-margin} {paper} {paper}">
     <text x="{tile_mm / 2}" y="-4" font-size="5" text-anchor="middle">top of {stencil + 1}</text>
     <rect width="{tile_mm}" height="{tile_mm}" fill="none" stroke="#bbb" stroke-width="0.2"/>
