@@ -167,6 +167,7 @@ proof fn holds_copies(whole: Extent, part: Extent, count: Int, step: Point) {
   claim every around: Surroundings, at: Int {
     if around.is_level() and 0 <= at < count { holds_copy(whole, part, step, at, around) }
   } by {
+    // This copy and the last are both the first one, slid the same way.
     slides_box(part, step, at, around)
     slides_box(part, step, count - 1, around)
     holds_between(
