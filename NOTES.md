@@ -5,16 +5,20 @@ None.
 
 ## Rules that must always hold
 1. When I place the stencils as planned, I get every line of my design, exactly, and no other line.
-2. Tiles with matching outlines share a stencil, however I wrote their lines: in any order, from either end, in pieces or twice over.
+2. Tiles with matching outlines share a stencil, however I wrote their lines: in any order, from either end, in pieces or twice over. With layers, that goes for each layer's outline on a tile.
 3. My lettering is never flipped, either by a mirror in the design or by a stencil laid face down. A mirror never shifts it within the frame that I gave it.
-4. I never prick a stencil that I could have done without.
-5. The numbers of tiles to paint are the numbers that the plan uses.
+4. I never prick a stencil that I could have done without. For the layers as I wrote them, no plan has fewer.
+5. The numbers of tiles to paint, and the counts of kinds and stencils, are just those that the plan uses. No two kinds are one turned.
 6. If my design has a mistake, I'm told on which line, and I get no plan.
 7. Saving the sheets never destroys a design of mine.
 8. My design gives the same plan, or blames the same line, whether its lines end in LF, CR LF, a lone CR, U+2028 or U+2029.
+9. Layers never change my picture. When I paint the kinds as listed and set them as planned, I get exactly the lines that `--flat` gives, and no lettering is flipped.
 
 ## Other rules
 - Stencils are numbered in reading order of their first tile, with those for one-way tiles first. A stencil is drawn as that tile appears on the wall.
+- With layers, stencils for lettering come first, then they go by layer, then in reading order. A stencil is drawn as the first outline in that order that needs it.
+- If identical outlines on a tile are laid once and any of them has lettering, the one that's laid counts as lettering, in the earliest of their layers.
+- A layer is first mentioned where its first `layer` line stands in the text, even if that's in a motif that's placed later, or never.
 - A stencil is laid face up whenever that will do, with the smallest turn.
 - One-way tiles that mirror each other, such as b and d, get a stencil each. A tile with no one-way motif may use a lettering stencil face down, if that's what its outline is.
 - A symmetric letter still keeps its tile face up, so a T with an ornament beside it needs a second stencil for its mirror image.
@@ -26,5 +30,5 @@ None.
 - These are refused as likely slips: an empty block, a line from a point to itself, a repeat whose copies coincide, and two motifs with one name.
 - `--sheets` takes a file for a design if its first statement starts with `tile`, and then stops with exit code 2. That includes a file where a lone CR, U+2028 or U+2029 cuts a comment above `tile` in two, though the second half is then a mistake.
 - The warning that a sheet needs paper larger than A4 is only given once stencils have been saved, so a blank wall gets none.
-- Only one mistake is reported. It's the first that's found on reading down the design, or if there's none, the first line that leaves the wall. That line is blamed on the outermost statement that draws it. A missing `end` is only found at the bottom, and is blamed on the innermost block that's still open.
-- Numbers and coordinates stay within 1,000,000,000 of 0, so that the arithmetic is exact, and motifs nest up to about 1,500 deep. A wall that has too many tiles and is also too long is refused for its tiles. Only memory limits the number of lines: a million tiles, with twelve lines each, take about 1 GB. Running out ends the program with exit code 102.
+- Only one mistake is reported. It's the first that's found on reading down the design, or if there's none, the first line that leaves the wall. That line is blamed on the outermost statement, other than a `layer`, that draws it. A missing `end` is only found at the bottom, and is blamed on the innermost block that's still open.
+- Numbers and coordinates stay within 1,000,000,000 of 0, so that the arithmetic is exact, and motifs nest up to about 1,500 deep. Layers don't count toward that depth. A wall that has too many tiles and is also too long is refused for its tiles. Only memory limits the number of lines: a million tiles, with twelve lines each, take about 1 GB. Running out ends the program with exit code 102.
