@@ -465,3 +465,10 @@ test "the longest step is clipped exactly" {
   )
   expect text.contains("\n  0,1/2 to 999999999000000000/1999999999,500000000\n")
 }
+
+test "a line that leaves the wall is blamed on the outermost statement that isn't a layer" {
+  heading = "tile 4\nwall 2 by 1\nlayer rail\nline 0,2 8,2\n"
+  posts = "layer posts\nline 1,1 1,3\nend\n"
+  expect mistake_in("{heading}repeat 3\n{posts}end\nend").line_number == 5
+  expect mistake_in("{heading}layer posts\nline 1,1 1,5\nend\nend").line_number == 6
+}

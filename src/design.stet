@@ -4,7 +4,7 @@ import ./figure { Figure, Surroundings }
 import ./geometry { Bounds, Line, Motion, Point, Pose }
 import ./motif { Motif }
 import ./picture { Mark, Span }
-import ./wall { Positive, Wall, max_coordinate }
+import ./wall { Layer, Positive, Wall, max_coordinate }
 import ./words { Mistake, Words }
 
 const max_tiles = 1_000_000
@@ -16,6 +16,7 @@ pub data Design {
   wall: Wall,
   is_trimmed: Bool,  // Whether lines may run off the wall.
   drawings: List<Drawing> = [],
+  has_layers: Bool = false,  // Whether it has a "layer" statement, even one that's never drawn.
 }
 
 pub spec fn Design.draws(self, mark: Mark) -> Bool {
@@ -116,7 +117,23 @@ data Repeat { count: Positive, step: Point }
 // A block whose "end" hasn't been read yet.
 data Block { line_number: Int, opening: Opening, parts: List<Figure> = [] }
 
-type Parser { design: Design, motifs: Map<Text, Motif> = Map(), blocks: List<Block> = [] }
+// A layer whose "end" hasn't been read yet. It collects no parts, but passes each on to the block
+// around it, or to the wall. So a design has the same drawings, to blame or to skip, as without it.
+data OpenLayer {
+  line_number: Int,
+  layer: Layer,
+  blocks_outside: Size,
+  parts_before: Int,  // The parser's `part_count` when it was opened.
+}
+
+type Parser {
+  design: Design,
+  motifs: Map<Text, Motif> = Map(),
+  layers: Map<Text, Layer> = Map(),
+  blocks: List<Block> = [],
+  open_layers: List<OpenLayer> = [],
+  part_count: Int = 0,
+}
 
 fn Parser.parse_statement(edit self, take statement: Words) {
   if statement.eat("line") {
@@ -131,19 +148,26 @@ fn Parser.parse_statement(edit self, take statement: Words) {
     @open(@parse_repeat(edit statement), statement.line_number)
   } else if statement.eat("mirror") {
     @open(parse_mirror(edit statement), statement.line_number)
+  } else if statement.eat("layer") {
+    @open_layer(statement.name("layer"), statement.line_number)
   } else if statement.eat("end") {
-    block = @blocks.pop() else fail statement.mistake("this \"end\" has nothing to end")
-    @close(block)
+    if @innermost_layer() is some(open) {
+      if @part_count == open.parts_before { fail empty_block(open.line_number) }
+      _ = @open_layers.pop()
+    } else {
+      block = @blocks.pop() else fail statement.mistake("this \"end\" has nothing to end")
+      @close(block)
+    }
   } else {
-    fail statement.expected("line, place, border, motif, repeat, mirror or end")
+    fail statement.expected("line, place, border, motif, repeat, mirror, layer or end")
   }
 
   statement.finish()
 }
 
 fn Parser.finish(take self) -> Design {
-  if @blocks.last() is some(block) {
-    fail Mistake { line_number: block.line_number, message: "this block has no \"end\"" }
+  if (@innermost_layer()?.line_number else @blocks.last()?.line_number) is some(line_number) {
+    fail Mistake { line_number, message: "this block has no \"end\"" }
   }
 
   take @design
@@ -152,6 +176,8 @@ fn Parser.finish(take self) -> Design {
 // Adds a figure to the innermost open block, or else to the wall.
 fn Parser.add(edit self, take part: Figure, line_number: Int) {
   if part.problem() is some(message) { fail Mistake { line_number, message } }
+  if @open_layers.last() is some(open) { part = part.layered(open.layer) }
+  @part_count += 1
   if edit @blocks.last() is some(block) {
     block.parts.push(part)
   } else {
@@ -163,11 +189,32 @@ fn Parser.open(edit self, take opening: Opening, line_number: Int) {
   @blocks.push(Block { line_number, opening })
 }
 
+fn Parser.open_layer(edit self, name: Str, line_number: Int) {
+  next = Layer(@layers.size + 1)
+  layer = @layers.get_or_insert(name, next)
+  @open_layers.push(OpenLayer {
+    line_number,
+    layer,
+    blocks_outside: @blocks.size,
+    parts_before: @part_count,
+  })
+
+  @design.has_layers = true
+}
+
+// The layer that an "end" would close, unless it would close another block.
+fn Parser.innermost_layer(self) -> OpenLayer? {
+  open = try @open_layers.last()
+  if open.blocks_outside == @blocks.size { open } else { none }
+}
+
+fn empty_block(line_number: Int) -> Mistake {
+  Mistake { line_number, message: "this block draws nothing" }
+}
+
 fn Parser.close(edit self, take block: Block) {
   Block { line_number, opening, parts } = take block
-  if parts.is_empty() {
-    fail Mistake { line_number, message: "this block draws nothing" }
-  }
+  if parts.is_empty() { fail empty_block(line_number) }
 
   var body = figure.group(parts)
   match opening {
@@ -189,11 +236,11 @@ fn Parser.close(edit self, take block: Block) {
 fn Parser.one_tile(self) -> Point { Point { x: @design.wall.side, y: @design.wall.side } }
 
 fn Parser.parse_motif(self, edit statement: Words) -> Opening {
-  if not @blocks.is_empty() {
+  if not @blocks.is_empty() or not @open_layers.is_empty() {
     fail statement.mistake("a motif can't start inside a block. Is an \"end\" missing?")
   }
 
-  name = statement.name()
+  name = statement.name("motif")
   if @motifs.has(name) {
     fail statement.mistake("there's already a motif called \"{name}\"")
   }
@@ -215,7 +262,7 @@ fn Parser.parse_motif(self, edit statement: Words) -> Opening {
 
 // A motif can only be used after its "end", so none can contain itself.
 fn Parser.named_motif(self, edit statement: Words) -> Motif {
-  name = statement.name()
+  name = statement.name("motif")
   @motifs.get(name) else fail statement.mistake("no motif called \"{name}\" ends above this line")
 }
 

@@ -2,25 +2,35 @@ import ./helpers { line }
 import ./outline { Outline }
 import ./picture { Mark }
 
-data Notebook { lines: List<(Line, Bool)> = [] }
+data Notebook { lines: List<(Line, Bool, Layer)> = [] }
 
 Notebook is figure.Canvas {
   spec fn has(self, mark: Mark) -> Bool {
-    any each in @lines { mark == Mark { line: each.0.span(), is_one_way: each.1 } }
+    any each in @lines {
+      mark == Mark { line: each.0.span(), is_one_way: each.1, layer: each.2 }
+    }
   }
 
-  fn draw(edit self, each: Line, is_one_way: Bool) { @lines.push((each, is_one_way)) }
+  fn draw(edit self, each: Line, is_one_way: Bool, layer: Layer) {
+    @lines.push((each, is_one_way, layer))
+  }
 }
 
 // The lines that these statements draw, on a wall of 4 by 3 tiles that are 10 units square.
-fn drawn(statements: Str) -> List<Line> {
+fn notebook_for(statements: Str) -> Notebook {
   var notebook = Notebook {}
   design = parse("tile 10\nwall 4 by 3\n{statements}")
   for drawing in design.drawings {
     drawing.figure.expand(edit notebook, figure.Limit { wall: design.wall, is_trimmed: true })
   }
 
-  notebook.lines.map(each => each.0)
+  notebook
+}
+
+fn drawn(statements: Str) -> List<Line> { notebook_for(statements).lines.map(each => each.0) }
+
+fn layers_drawn(statements: Str) -> List<Layer> {
+  notebook_for(statements).lines.map(each => each.2)
 }
 
 fn mistake_in(text: Str) -> Text {
@@ -215,4 +225,57 @@ test "mistakes in borders" {
   expect mistake_among("{tick}{short}border tick corner short")
     == "9: the border is 10 deep, so its corner needs size 10 by 10"
   expect mistake_among("{tick}repeat 2\nborder tick").ends_with("can't be inside a block")
+}
+
+const dash = "line 0,0 1,0\n"
+
+test "a line belongs to the innermost layer around it, and blocks with one name are one layer" {
+  expect layers_drawn(
+    "{dash}layer b\n{dash}layer a\n{dash}end\n{dash}end\n{dash}layer a\n{dash}end"
+  ) == [0, 1, 2, 1, 0, 2]
+  expect layers_drawn("layer a\nrepeat 2\n{dash}layer b\n{dash}end\nend\nend") == [1, 2, 1, 2]
+}
+
+test "a layer around a place or a border takes the motif's lines that have none" {
+  motif = "motif m\n{dash}layer m\n{dash}end\nend\n"
+  expect layers_drawn("{motif}place m\nlayer outer\nplace m\nend") == [0, 1, 2, 1]
+  expect layers_drawn("{motif}layer a\nlayer b\nborder m\nend\nend")
+    == [3, 1, 3, 1, 3, 1, 3, 1, 3, 1, 3, 1]
+}
+
+test "a layer in a motif that's never placed still counts as mentioned" {
+  unused = "motif m\nlayer late\n{dash}end\nend\n"
+  expect layers_drawn("{unused}layer early\n{dash}end\nlayer late\n{dash}end") == [2, 1]
+  expect parse("tile 10\nwall 4 by 3\n{unused}").has_layers
+  expect not parse("tile 10\nwall 4 by 3\nmotif layer\n{dash}end # layer a").has_layers
+}
+
+test "a one-way motif moves as a whole, across its layers" {
+  layered = "motif L one-way\nline 1,1 1,4\nlayer foot\nline 1,4 3,4\nend\nend\n"
+  mirror = "mirror x 10 y 5\nplace L\nend"
+  expect drawn("{layered}{mirror}") == drawn("{letter}{mirror}")
+}
+
+test "mistakes in layers" {
+  expect mistake_among("layer") == "3: expected a layer's name, but found the end of the line"
+  expect mistake_among("layer 2") == `3: expected a layer's name, but found "2"`
+  expect mistake_among("layer a b") == `3: expected the end of the line, but found "b"`
+  expect mistake_among("{dash}layer a\nend") == "4: this block draws nothing"
+  expect mistake_among("layer a\n{dash}layer a\nend\nend") == "5: this block draws nothing"
+  expect mistake_among("layer a\n{dash}repeat 2\nend\nend") == "5: this block draws nothing"
+  expect mistake_among("layer a\n{dash}end\nend") == `6: this "end" has nothing to end`
+  expect mistake_among("layer a\nrepeat 2\n{dash}") == `4: this block has no "end"`
+  expect mistake_among("repeat 2\nlayer a\n{dash}") == `4: this block has no "end"`
+  expect mistake_among("repeat 2\nlayer a\n{dash}end") == `3: this block has no "end"`
+  expect mistake_among("layer a\n{tick}end").starts_with("4: a motif can't start inside a block")
+  for openings in ["layer a\nrepeat 2", "repeat 2\nlayer a", "motif m\nlayer a"] {
+    expect mistake_among("{tick}{openings}\nborder tick").starts_with("8: a border goes around")
+  }
+}
+
+test "layers never make a design too deep" {
+  // Without its layers, this is as deep as a design may be.
+  nested = "layer a\nrepeat 1\n".repeat(1499)
+  expect layers_drawn("{nested}layer b\n{dash}end\n{"end\nend\n".repeat(1499)}") == [2]
+  expect layers_drawn("{"layer a\n".repeat(5000)}{dash}{"end\n".repeat(5000)}") == [1]
 }

@@ -4,7 +4,7 @@ part proofs/figure
 import ./extent { Extent }
 import ./geometry { Bounds, Line, Motion, Point, Pose, Turns }
 import ./picture { Dot, Mark, Move, Span }
-import ./wall { Cutter, Positive, Wall, max_coordinate }
+import ./wall { Cutter, Layer, Positive, Wall, max_coordinate, unnamed_layer }
 
 // Expanding a figure recurses once for each level, so this protects the stack.
 const max_levels = 3000
@@ -21,6 +21,7 @@ type Shape =
   | repeated(Figure, count: Positive, step: Point)
   | mirrored(Figure, Reflection)  // Both the figure and its reflection.
   | one_way(Figure, frame: Bounds)
+  | layered(Figure, Layer)
 
 spec fn always_surrounds(outer: Extent, shape: Shape) -> Bool {
   every around: Surroundings {
@@ -41,6 +42,7 @@ spec fn surrounds_parts(box: Span, shape: Shape, around: Surroundings) -> Bool {
     :mirrored(part, reflection) => box.surrounds(part.extent.box(around))
       and box.surrounds(part.extent.box(around.within(reflection.move(), 0)))
     :one_way(part, frame) => box.surrounds(part.extent.box(around.for_one_way(frame)))
+    :layered(part, layer) => box.surrounds(part.extent.box(around.in_layer(layer)))
   }
 }
 
@@ -79,6 +81,12 @@ pub fn Figure.mirrored(self, reflection: Reflection) -> Figure {
   @wrapped(:mirrored(self, reflection), @extent.union(@extent.moved(reflection)))
 }
 
+// Puts the lines that have no layer of their own into this one. It doesn't count as a level, so
+// that layers never make a design too deep. The parser adds at most one to each level.
+pub fn Figure.layered(self, layer: Layer) -> Figure {
+  Figure { ..self, shape: Frozen.of(:layered(self, layer)) }
+}
+
 // A mirror moves it by the frame from the origin to `size`, or else by the rectangle around its
 // lines.
 pub fn Figure.one_way(self, size: Point?) -> Figure {
@@ -98,11 +106,12 @@ pub fn Figure.one_way(self, size: Point?) -> Figure {
 }
 
 // Whether `figure` draws just the lines of `original`, after this move, and marks them all one-way.
+// Each stays in its layer.
 spec fn is_marked_copy(figure: Figure, around: Surroundings, original: Figure, move: Move) -> Bool {
-  every line: Span {
-    figure.draws(around, Mark { line: line.moved(move), is_one_way: true })
-        == original.has_line(Surroundings {}, line)
-      and not figure.draws(around, Mark { line, is_one_way: false })
+  every line: Span, layer: Layer {
+    figure.draws(around, Mark { line: line.moved(move), is_one_way: true, layer })
+        == original.has_line_in(Surroundings { layer: around.layer }, line, layer)
+      and not figure.draws(around, Mark { line, is_one_way: false, layer })
   }
 }
 
@@ -136,11 +145,14 @@ pub spec data Surroundings {
   move: Move = Move { pose: geometry.upright, shift: Dot { x: 0, y: 0 } },
   turns: Turns = 0,  // The turns that were asked for, leaving out all flips and mirrors.
   is_one_way: Bool = false,
+  layer: Layer = unnamed_layer,  // The innermost one.
 }
 
 pub spec fn Surroundings.within(self, move: Move, turns: Turns) -> Surroundings {
   Surroundings { ..self, move: @move.after(move), turns: (@turns + turns) % 4 }
 }
+
+spec fn Surroundings.in_layer(self, layer: Layer) -> Surroundings { Surroundings { ..self, layer } }
 
 // Flips and mirrors never lay a rectangle on its side.
 pub spec fn Surroundings.is_level(self) -> Bool { @move.pose.turns % 2 == @turns % 2 }
@@ -164,8 +176,11 @@ spec fn repeat_move(step: Point, at: Int) -> Move {
 // Whether the mark is one of the figure's.
 pub spec fn Figure.draws(self, around: Surroundings, mark: Mark) -> Bool {
   match @shape {
-    :line(line) => mark
-      == Mark { line: line.span().moved(around.move), is_one_way: around.is_one_way }
+    :line(line) => mark == Mark {
+      line: line.span().moved(around.move),
+      is_one_way: around.is_one_way,
+      layer: around.layer,
+    }
     :group(parts) => any part in parts { part.draws(around, mark) }
     :moved(part, motion) => part.draws(around.within(motion.move(), motion.pose.turns), mark)
     :repeated(part, count, step) => any at in 0..count {
@@ -174,6 +189,7 @@ pub spec fn Figure.draws(self, around: Surroundings, mark: Mark) -> Bool {
     :mirrored(part, reflection) =>
       part.draws(around, mark) or part.draws(around.within(reflection.move(), 0), mark)
     :one_way(part, frame) => part.draws(around.for_one_way(frame), mark)
+    :layered(part, layer) => part.draws(around.in_layer(layer), mark)
   }
 }
 
@@ -181,16 +197,16 @@ pub spec fn Figure.draws(self, around: Surroundings, mark: Mark) -> Bool {
 pub trait Canvas {
   spec has(self, mark: Mark) -> Bool
 
-  draw(edit self, line: Line, is_one_way: Bool)
+  draw(edit self, line: Line, is_one_way: Bool, layer: Layer)
     claim every mark: Mark {
-      @has(mark) == ((old self).has(mark) or mark == Mark { line: line.span(), is_one_way })
+      @has(mark) == ((old self).has(mark) or mark == Mark { line: line.span(), is_one_way, layer })
     }
 }
 
 pub Cutter is Canvas {
   spec fn has(self, mark: Mark) -> Bool { @marks.has(mark) }
 
-  fn draw(edit self, line: Line, is_one_way: Bool) { @cut(line, is_one_way) }
+  fn draw(edit self, line: Line, is_one_way: Bool, layer: Layer) { @cut(line, is_one_way, layer) }
 }
 
 pub data OffWall { line: Line }
@@ -212,8 +228,12 @@ pub fn Figure.expand<C: Canvas>(self, edit canvas: C, limit: Limit) {
 }
 
 pub spec fn Figure.has_line(self, around: Surroundings, line: Span) -> Bool {
-  @draws(around, Mark { line, is_one_way: false })
-    or @draws(around, Mark { line, is_one_way: true })
+  any mark: Mark { mark.line == line and @draws(around, mark) }
+}
+
+spec fn Figure.has_line_in(self, around: Surroundings, line: Span, layer: Layer) -> Bool {
+  @draws(around, Mark { line, is_one_way: false, layer })
+    or @draws(around, Mark { line, is_one_way: true, layer })
 }
 
 // Whether the canvas has gained the figure's marks and no others, and the limit allows them all.
@@ -233,11 +253,16 @@ pub spec fn has_added<C: Canvas>(
 }
 
 // The same as Surroundings, in numbers that code can hold.
-type Context { motion: Motion = Motion {}, turns: Turns = 0, is_one_way: Bool = false }
+type Context {
+  motion: Motion = Motion {},
+  turns: Turns = 0,
+  is_one_way: Bool = false,
+  layer: Layer = unnamed_layer,
+}
   claim @motion.pose.turns % 2 == @turns % 2
 
 inline spec fn Context.around(self) -> Surroundings {
-  Surroundings { move: @motion.move(), turns: @turns, is_one_way: @is_one_way }
+  Surroundings { move: @motion.move(), turns: @turns, is_one_way: @is_one_way, layer: @layer }
 }
 
 fn Context.within(self, motion: Motion, turns: Turns = 0) -> Context {
@@ -257,7 +282,7 @@ fn Figure.expand_in<C: Canvas>(self, context: Context, edit canvas: C, limit: Li
     :line(own) => {
       line = context.motion.apply_to_line(own)
       if not limit.is_trimmed and not limit.wall.holds(line) { fail OffWall { line } }
-      canvas.draw(line, context.is_one_way)
+      canvas.draw(line, context.is_one_way, context.layer)
     }
     :group(parts) => for part in parts { part.expand_in(context, edit canvas, limit) }
     :moved(part, motion) =>
@@ -286,6 +311,7 @@ fn Figure.expand_in<C: Canvas>(self, context: Context, edit canvas: C, limit: Li
       motion = readable(context.motion, context.turns, frame)
       part.expand_in(Context { ..context, motion, is_one_way: true }, edit canvas, limit)
     }
+    :layered(part, layer) => part.expand_in(Context { ..context, layer }, edit canvas, limit)
   }
 }
 

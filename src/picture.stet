@@ -7,6 +7,7 @@
 part proofs/picture
 
 import ./geometry { Pose }
+import ./wall { Layer }
 
 // A grid point, or the move from one to another.
 pub spec data Dot { x: Int, y: Int }
@@ -134,5 +135,5 @@ pub spec fn Span.meets(self, low: Dot, high: Dot) -> Bool {
   any share: Share { @is_within_at(share, low, high) }
 }
 
-// A line of the design, and whether it's part of a one-way motif.
-pub spec data Mark { line: Span, is_one_way: Bool }
+// A line of the design, whether it's part of a one-way motif, and the layer that it's in.
+pub spec data Mark { line: Span, is_one_way: Bool, layer: Layer }

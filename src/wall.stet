@@ -10,6 +10,11 @@ pub const max_coordinate = 1_000_000_000
 
 pub type Positive = Int where 1 <= it <= max_coordinate
 
+// Layers are numbered in the order in which they're painted.
+pub type Layer = u32
+
+pub const unnamed_layer: Layer = 0
+
 // Each tile is `side` grid units square.
 pub data Wall { side: Positive, columns: Positive, rows: Positive }
 
@@ -120,8 +125,8 @@ pub fn Cutter.new(wall: Wall) -> Cutter {
 }
 
 // A line along a joint goes on the tiles at both sides. Any part that's off the wall is left out.
-pub fn Cutter.cut(edit self, line: Line, is_one_way: Bool) {
-  spec mark = Mark { line: line.span(), is_one_way }
+pub fn Cutter.cut(edit self, line: Line, is_one_way: Bool, layer: Layer = unnamed_layer) {
+  spec mark = Mark { line: line.span(), is_one_way, layer }
   claim @marks == old @marks + [mark], @wall == old @wall
 
   side = @wall.side

@@ -50,9 +50,9 @@ pub fn Words.finish(self) {
   if not @is_at_end() { fail @expected("the end of the line") }
 }
 
-// Any word that starts with a letter can name a motif.
-pub fn Words.name(edit self) -> Text {
-  @read("a motif's name", word => if word[0].is_letter() or word[0] >= 0x80 {
+// Any word that starts with a letter can name a motif or a layer.
+pub fn Words.name(edit self, what: Str) -> Text {
+  @read("a {what}'s name", word => if word[0].is_letter() or word[0] >= 0x80 {
     "{word}"
   } else {
     none

@@ -26,6 +26,7 @@ proof fn marks_all(figure: Figure, around: Surroundings, mark: Mark) {
       marks_all(part, around.within(reflection.move(), 0), mark)
     }
     :one_way(part, frame) => marks_all(part, around.for_one_way(frame), mark)
+    :layered(part, layer) => marks_all(part, around.in_layer(layer), mark)
   }
 }
 
@@ -35,6 +36,7 @@ spec fn Surroundings.carried(self, outer: Move) -> Surroundings {
     move: outer.after(@move),
     turns: (outer.pose.turns + @turns) % 4,
     is_one_way: true,
+    layer: @layer,
   }
 }
 
@@ -52,15 +54,27 @@ proof fn carries_one_way(around: Surroundings, outer: Move, bounds: Bounds) {
   claim around.carried(outer).for_one_way(bounds) == around.for_one_way(bounds).carried(outer)
 }
 
-spec fn is_carried(figure: Figure, around: Surroundings, outer: Move, line: Span) -> Bool {
-  figure.draws(around.carried(outer), Mark { line: line.moved(outer), is_one_way: true })
-    == figure.has_line(around, line)
+spec fn is_carried(
+  figure: Figure,
+  around: Surroundings,
+  outer: Move,
+  line: Span,
+  layer: Layer,
+) -> Bool {
+  figure.draws(around.carried(outer), Mark { line: line.moved(outer), is_one_way: true, layer })
+    == figure.has_line_in(around, line, layer)
 }
 
 // Turning and sliding a figure does the same to each of its lines.
-proof fn carries_lines(figure: Figure, around: Surroundings, outer: Move, line: Span) {
+proof fn carries_lines(
+  figure: Figure,
+  around: Surroundings,
+  outer: Move,
+  line: Span,
+  layer: Layer,
+) {
   require around.is_level(), not outer.pose.is_flipped
-  claim is_carried(figure, around, outer, line)
+  claim is_carried(figure, around, outer, line, layer)
 
   match figure.shape {
     :line(own) => {
@@ -68,32 +82,33 @@ proof fn carries_lines(figure: Figure, around: Surroundings, outer: Move, line: 
       picture.moves_twice(own.to.dot(), around.move, outer)
     }
     :group(parts) => {
-      prove every part in parts { is_carried(part, around, outer, line) } by {
-        carries_lines(part, around, outer, line)
+      prove every part in parts { is_carried(part, around, outer, line, layer) } by {
+        carries_lines(part, around, outer, line, layer)
       }
     }
     :moved(part, motion) => {
       carries_within(around, outer, motion.move(), motion.pose.turns)
-      carries_lines(part, around.within(motion.move(), motion.pose.turns), outer, line)
+      carries_lines(part, around.within(motion.move(), motion.pose.turns), outer, line, layer)
     }
     :repeated(part, count, step) => {
       prove every at in 0..count {
         inner = around.within(repeat_move(step, at), 0)
         around.carried(outer).within(repeat_move(step, at), 0) == inner.carried(outer)
-          and is_carried(part, inner, outer, line)
+          and is_carried(part, inner, outer, line, layer)
       } by {
-        carries_lines(part, around.within(repeat_move(step, at), 0), outer, line)
+        carries_lines(part, around.within(repeat_move(step, at), 0), outer, line, layer)
       }
     }
     :mirrored(part, reflection) => {
-      carries_lines(part, around, outer, line)
+      carries_lines(part, around, outer, line, layer)
       carries_within(around, outer, reflection.move(), 0)
-      carries_lines(part, around.within(reflection.move(), 0), outer, line)
+      carries_lines(part, around.within(reflection.move(), 0), outer, line, layer)
     }
     :one_way(part, frame) => {
       carries_one_way(around, outer, frame)
-      carries_lines(part, around.for_one_way(frame), outer, line)
+      carries_lines(part, around.for_one_way(frame), outer, line, layer)
     }
+    :layered(part, own) => carries_lines(part, around.in_layer(own), outer, line, layer)
   }
 }
 
@@ -103,12 +118,13 @@ proof fn stays_readable(figure: Figure, original: Figure, frame: Bounds) {
     is_marked_copy(figure, around, original, around.for_one_way(frame).move)
   } by {
     inner = around.for_one_way(frame)
-    prove every line: Span {
-      is_carried(original, Surroundings {}, inner.move, line)
-        and not original.draws(inner, Mark { line, is_one_way: false })
+    alone = Surroundings { layer: around.layer }
+    prove every line: Span, layer: Layer {
+      is_carried(original, alone, inner.move, line, layer)
+        and not original.draws(inner, Mark { line, is_one_way: false, layer })
     } by {
-      carries_lines(original, Surroundings {}, inner.move, line)
-      marks_all(original, inner, Mark { line, is_one_way: false })
+      carries_lines(original, alone, inner.move, line, layer)
+      marks_all(original, inner, Mark { line, is_one_way: false, layer })
     }
   }
 }
@@ -142,6 +158,7 @@ proof fn stays_in_bounds(figure: Figure, around: Surroundings, mark: Mark) {
       stays_in_bounds(part, around.within(reflection.move(), 0), mark)
     }
     :one_way(part, frame) => stays_in_bounds(part, around.for_one_way(frame), mark)
+    :layered(part, layer) => stays_in_bounds(part, around.in_layer(layer), mark)
   }
 }
 
