@@ -1,10 +1,17 @@
 // Short ways to write values in tests.
+import ./coat { Coat }
 import ./geometry { Line, Point }
+import ./outline { Outline }
+import ./wall { Layer, Tile }
 
 pub fn point(x: Int, y: Int) -> Point { Point { x, y } }
 
 pub fn line(x1: Int, y1: Int, x2: Int, y2: Int) -> Line {
   Line { from: point(x1, y1), to: point(x2, y2) }
+}
+
+pub fn coat_of(layer: Layer, lines: [Line], is_one_way: Bool = false) -> Coat {
+  Coat { layer, tile: Tile { outline: Outline.of(lines), is_one_way } }
 }
 
 pub table LineEnd     | written: Str {

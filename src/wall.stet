@@ -1,7 +1,7 @@
 // Cuts the lines of a wall into the outlines of its tiles.
 part proofs/wall
 
-import ./geometry { Bounds, Line, Point, draws }
+import ./geometry { Bounds, Line, Point }
 import ./outline { Outline }
 import ./picture { Dot, Mark, Share, Span, is_in_band, is_inside, stretch }
 
@@ -77,6 +77,24 @@ fn copies_in_band(low: Int, high: Int, stride: Int, count: Positive, length: Int
 // A tile is one-way if any part of a one-way motif is on it.
 pub data Tile { outline: Outline, is_one_way: Bool = false }
 
+// The steps of a line that have some length on a tile, measured from the tile's corner.
+pub data Piece { line: Line, is_one_way: Bool, layer: Layer }
+
+pub spec fn has_piece(pieces: [Piece], mark: Mark) -> Bool {
+  any piece in pieces {
+    piece.is_one_way == mark.is_one_way
+      and piece.layer == mark.layer
+      and piece.line.span().has(mark.line)
+  }
+}
+
+pub fn Tile.of(pieces: [Piece]) -> Tile {
+  Tile {
+    outline: Outline.of(pieces.map(piece => piece.line)),
+    is_one_way: pieces.any(piece => piece.is_one_way),
+  }
+}
+
 // The top left corner of a tile, given its position in reading order.
 pub spec fn Wall.corner(self, at: Int) -> Dot {
   Dot { x: at % @columns * @side, y: at / @columns * @side }
@@ -101,27 +119,32 @@ pub spec fn Wall.shows_one_way(self, marks: [Mark], at: Int) -> Bool {
   any mark in marks { mark.is_one_way and @touches(mark.line, at) }
 }
 
-spec fn is_cut(wall: Wall, marks: [Mark], at: Int, pieces: [Line], is_one_way: Bool) -> Bool {
+// Whether the pieces have just the steps that the marks put on this tile, each marked as its line
+// is.
+pub spec fn is_cut(wall: Wall, marks: [Mark], at: Int, pieces: [Piece]) -> Bool {
   opaque
-  (every step: Span { draws(pieces, step) == wall.shows(marks, at, step) })
-    and is_one_way == wall.shows_one_way(marks, at)
+  every step: Mark {
+    has_piece(pieces, step) == any mark in marks {
+      mark.is_one_way == step.is_one_way
+        and mark.layer == step.layer
+        and wall.puts(mark.line, at, step.line)
+    }
+  }
 }
 
 // Collects the pieces of lines that fall on each tile.
 pub type Cutter {
   pub readonly wall: Wall,
-  pieces: List<List<Line>>,
-  is_one_way: List<Bool>,
+  pieces: List<List<Piece>>,
   pub readonly marks: ProofOnly<List<Mark>> = proof_only([]),  // All that it has been given.
 }
-  claim @pieces.size == @wall.columns * @wall.rows, @is_one_way.size == @pieces.size
-  claim every at in 0..@pieces.size { is_cut(@wall, @marks, at, @pieces[at], @is_one_way[at]) }
+  claim @pieces.size == @wall.columns * @wall.rows
+  claim every at in 0..@pieces.size { is_cut(@wall, @marks, at, @pieces[at]) }
 
 pub fn Cutter.new(wall: Wall) -> Cutter {
   claim result.wall == wall, result.marks.is_empty()
 
-  count = wall.columns * wall.rows
-  Cutter { wall, pieces: List.filled(count, List<Line>()), is_one_way: List.filled(count, false) }
+  Cutter { wall, pieces: List.filled(wall.columns * wall.rows, List<Piece>()) }
 }
 
 // A line along a joint goes on the tiles at both sides. Any part that's off the wall is left out.
@@ -134,30 +157,31 @@ pub fn Cutter.cut(edit self, line: Line, is_one_way: Bool, layer: Layer = unname
   (first_column, end_column) = tiles_touching(left, right, side, @wall.columns)
   proof columns_suffice(@wall, mark.line, first_column, end_column)
   for column in first_column..end_column {
-    invariant is_cut_up_to(@wall, @marks, mark, @pieces, @is_one_way, column, 0)
+    invariant is_cut_up_to(@wall, @marks, mark, @pieces, column, 0)
 
     (top, bottom) = heights(line, max(left, column * side), min(right, (column + 1) * side))
     (first_row, end_row) = tiles_touching(top, bottom, side, @wall.rows)
     proof rows_suffice(@wall, mark.line, column, top, bottom, first_row, end_row)
     for row in first_row..end_row {
       // The line has been added to the earlier columns, and to the rows above in this one.
-      invariant is_cut_up_to(@wall, @marks, mark, @pieces, @is_one_way, column, row)
+      invariant is_cut_up_to(@wall, @marks, mark, @pieces, column, row)
 
       to_tile = Point { x: -column * side, y: -row * side }
       found = piece_on_tile(line.shifted(to_tile), side)
-      proof cuts_tile(@wall, @marks, mark, @pieces, @is_one_way, column, row, found)
+      proof cuts_tile(@wall, @marks, mark, @pieces, column, row, found)
       piece = found else continue
-      at = row * @wall.columns + column
-      @pieces[at].push(piece)
-      if is_one_way { @is_one_way[at] = true }
+      @pieces[row * @wall.columns + column].push(Piece { line: piece, is_one_way, layer })
     }
   }
 
-  proof cuts_wall(@wall, @marks, mark, @pieces, @is_one_way, end_column)
+  proof cuts_wall(@wall, @marks, mark, @pieces, end_column)
   @marks = proof_only(@marks + [mark])
 }
 
-// The tiles in reading order.
+// The pieces on each tile, in reading order.
+pub fn Cutter.into_pieces(take self) -> List<List<Piece>> { take @pieces }
+
+// The tiles in reading order, with all their layers in one outline.
 pub fn Cutter.tiles(take self) -> List<Tile> {
   claim result.size == @wall.columns * @wall.rows
 
@@ -169,7 +193,7 @@ pub fn Cutter.tiles(take self) -> List<Tile> {
   // It's one-way if a one-way line has some length on it, and only then.
   claim every at, tile in result { tile.is_one_way == @wall.shows_one_way(@marks, at) }
 
-  spec (wall, marks, is_one_way) = (@wall, @marks, @is_one_way)
+  spec (wall, marks) = (@wall, @marks)
   var tiles = List<Tile>()
   for at, pieces in take @pieces {
     invariant tiles.size == at
@@ -177,7 +201,7 @@ pub fn Cutter.tiles(take self) -> List<Tile> {
       every step: Span { tile.outline.has(step) == wall.shows(marks, i, step) }
     }
 
-    tiles.push(Tile { outline: Outline.of(pieces), is_one_way: @is_one_way[at] })
+    tiles.push(Tile.of(pieces))
   }
 
   tiles

@@ -39,3 +39,10 @@ test "only the tiles that a one-way line is on are one-way" {
   cutter.cut(line(0, 2, 12, 2), false)
   expect cutter.tiles().map(tile => tile.is_one_way) == [true, true, false]
 }
+
+test "a piece keeps its line's layer" {
+  var cutter = Cutter.new(Wall { side: 4, columns: 2, rows: 1 })
+  cutter.cut(line(2, 1, 8, 1), true, 5)
+  cutter.cut(line(0, 2, 3, 2), false)
+  expect cutter.into_pieces().map(pieces => pieces.map(piece => Int(piece.layer))) == [[5, 0], [5]]
+}

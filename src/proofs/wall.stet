@@ -282,39 +282,33 @@ spec fn is_cut_up_to(
   wall: Wall,
   marks: [Mark],
   mark: Mark,
-  pieces: [List<Line>],
-  is_one_way: [Bool],
+  pieces: [List<Piece>],
   column: Int,
   row: Int,
 ) -> Bool {
-  pieces.size == wall.columns * wall.rows
-    and is_one_way.size == pieces.size
-    and every at in 0..pieces.size {
-      if wall.touches(mark.line, at) and (at % wall.columns, at / wall.columns) < (column, row) {
-        is_cut(wall, marks + [mark], at, pieces[at], is_one_way[at])
-      } else {
-        is_cut(wall, marks, at, pieces[at], is_one_way[at])
-      }
+  pieces.size == wall.columns * wall.rows and every at in 0..pieces.size {
+    if wall.touches(mark.line, at) and (at % wall.columns, at / wall.columns) < (column, row) {
+      is_cut(wall, marks + [mark], at, pieces[at])
+    } else {
+      is_cut(wall, marks, at, pieces[at])
     }
+  }
 }
 
-proof fn adds_piece(
-  wall: Wall,
-  marks: [Mark],
-  mark: Mark,
-  at: Int,
-  pieces: [Line],
-  is_one_way: Bool,
-  found: Line?,
-) {
-  require is_cut(wall, marks, at, pieces, is_one_way)
+proof fn adds_piece(wall: Wall, marks: [Mark], mark: Mark, at: Int, pieces: [Piece], found: Line?) {
+  require is_cut(wall, marks, at, pieces)
   require every step: Span {
     (found is some(piece) and piece.span().has(step)) == wall.puts(mark.line, at, step)
   }
 
   claim wall.touches(mark.line, at) == (found is not none)
   claim if found is some(piece) {
-    is_cut(wall, marks + [mark], at, pieces + [piece], is_one_way or mark.is_one_way)
+    is_cut(
+      wall,
+      marks + [mark],
+      at,
+      pieces + [Piece { line: piece, is_one_way: mark.is_one_way, layer: mark.layer }],
+    )
   }
 
   piece = found else return
@@ -325,14 +319,13 @@ proof fn cuts_tile(
   wall: Wall,
   marks: [Mark],
   mark: Mark,
-  pieces: [List<Line>],
-  is_one_way: [Bool],
+  pieces: [List<Piece>],
   column: Int,
   row: Int,
   found: Line?,
 ) {
   require 0 <= column < wall.columns, 0 <= row < wall.rows
-  require is_cut_up_to(wall, marks, mark, pieces, is_one_way, column, row)
+  require is_cut_up_to(wall, marks, mark, pieces, column, row)
 
   spec local = mark.line.shifted(Dot { x: -column * wall.side, y: -row * wall.side })
 
@@ -345,28 +338,26 @@ proof fn cuts_tile(
   claim 0 <= at < pieces.size, at % wall.columns == column, at / wall.columns == row
   claim wall.touches(mark.line, at) == (found is not none)
   claim if found is some(piece) {
-    is_cut(wall, marks + [mark], at, pieces[at] + [piece], is_one_way[at] or mark.is_one_way)
+    is_cut(
+      wall,
+      marks + [mark],
+      at,
+      pieces[at] + [Piece { line: piece, is_one_way: mark.is_one_way, layer: mark.layer }],
+    )
   }
 
   claim every other in 0..pieces.size {
     if other % wall.columns == column and other / wall.columns == row { other == at }
   }
 
-  adds_piece(wall, marks, mark, at, pieces[at], is_one_way[at], found)
+  adds_piece(wall, marks, mark, at, pieces[at], found)
 }
 
-proof fn cuts_wall(
-  wall: Wall,
-  marks: [Mark],
-  mark: Mark,
-  pieces: [List<Line>],
-  is_one_way: [Bool],
-  end: Int,
-) {
-  require is_cut_up_to(wall, marks, mark, pieces, is_one_way, end, 0)
+proof fn cuts_wall(wall: Wall, marks: [Mark], mark: Mark, pieces: [List<Piece>], end: Int) {
+  require is_cut_up_to(wall, marks, mark, pieces, end, 0)
   require every at in 0..pieces.size {
     if wall.touches(mark.line, at) { at % wall.columns < end }
   }
 
-  claim every at in 0..pieces.size { is_cut(wall, marks + [mark], at, pieces[at], is_one_way[at]) }
+  claim every at in 0..pieces.size { is_cut(wall, marks + [mark], at, pieces[at]) }
 }
