@@ -1,0 +1,56 @@
+import ./geometry { Pose, Turns }
+import ./helpers { coat_of, line }
+
+const side = 6
+
+// A flag on a pole, which no turn makes into its mirror image.
+fn flag(layer: Layer, pose: Pose, is_one_way: Bool = false) -> Coat {
+  coat_of(
+    layer,
+    Outline.of([line(1, 1, 1, 5), line(1, 1, 3, 2)]).posed(pose, side).lines(),
+    is_one_way,
+  )
+}
+
+fn dash(layer: Layer, length: Int, is_one_way: Bool = false) -> Coat {
+  coat_of(layer, [line(0, 1, length, 1)], is_one_way)
+}
+
+fn lay(stencil: Size, turns: Turns, is_flipped: Bool = false) -> Setting {
+  Setting { stencil, pose: Pose { turns, is_flipped } }
+}
+
+const mirrored = Pose { is_flipped: true }
+
+test "stencils for lettering come first, then they go by layer, then in reading order" {
+  stacks: List<List<Coat>> = [
+    [dash(1, 1), dash(2, 2)],
+    [dash(1, 3)],
+    [dash(0, 2), dash(3, 4, true)],
+  ]
+  expect make_plan(stacks, side).stencils
+    == [4, 2, 1, 3].map(length => dash(0, length).tile.outline)
+}
+
+test "lettering is laid face up, but another outline on its tile may be face down" {
+  made = make_plan([[flag(0, mirrored), flag(1, Pose {}, true)]], side)
+  expect made.kinds == [[lay(0, 0, true), lay(0, 0)]]
+}
+
+test "a kind is laid face up if a later tile of it has lettering" {
+  stacks: List<List<Coat>> = [
+    [flag(0, Pose {}, true)],
+    [flag(0, mirrored)],
+    [flag(1, Pose { ..mirrored, turns: 1 }, true)],
+  ]
+  made = make_plan(stacks, side)
+  expect made.kinds == [[lay(0, 0)], [lay(1, 3)]]
+  expect made.placings[2] == Placing { kind: 1, turns: 1 }
+}
+
+test "a stencil that's laid twice on a tile counts twice" {
+  pair: List<Coat> = [flag(0, Pose {}), flag(1, Pose { turns: 1 })]
+  made = make_plan([pair, [], [flag(0, mirrored)], pair], side)
+  expect made.tile_counts() == [2, 1]
+  expect made.batches() == [Batch { face_up: 4, face_down: 1 }]
+}
