@@ -1,9 +1,11 @@
 // Turns a design into a plan: expands it, cuts it into tiles and groups them.
 part proofs/compiler
 
+import ./coat
 import ./design { Design, Drawing }
 import ./figure { Limit, Surroundings }
 import ./geometry { Line }
+import ./layered { LayeredPlan }
 import ./picture { Mark, Span }
 import ./plan { Plan }
 import ./wall { Cutter, Tile, Wall }
@@ -44,6 +46,7 @@ spec fn leaves_wall(drawing: Drawing, wall: Wall) -> Bool {
   }
 }
 
+// Paints each tile through one stencil, as if the design had no layers.
 pub fn compile(design: Design) -> Plan {
   claim if succeeds { reproduces(result, design) and result.fits(design.wall.side) }
 
@@ -72,6 +75,29 @@ pub fn compile(design: Design) -> Plan {
     }
   }
 
+  cutter = cut_up(design)
+  spec marks = cutter.marks
+  tiles = cutter.tiles()
+  proof cuts_design(design, marks, tiles)
+  proof tiles_fit(design, tiles)
+  made = plan.make_plan(tiles, design.wall.side)
+  prove every other: Plan {
+    reproduces(other, design) == other.is_right_for(tiles, design.wall.side)
+  } by {
+    right_plans_reproduce(other, design, tiles)
+  }
+
+  made
+}
+
+// Paints each tile through a stencil for each of its layers.
+pub fn compile_layers(design: Design) -> LayeredPlan {
+  var stacks = List<List<coat.Coat>>()
+  for pieces in take cut_up(design).into_pieces() { stacks.push(coat.stack(pieces)) }
+  layered.make_plan(stacks, design.wall.side)
+}
+
+fn cut_up(design: Design) -> Cutter {
   var cutter = Cutter.new(design.wall)
   limit = Limit { wall: design.wall, is_trimmed: design.is_trimmed }
   for at, drawing in design.drawings {
@@ -89,18 +115,7 @@ pub fn compile(design: Design) -> Plan {
     }
   }
 
-  spec marks = cutter.marks
-  tiles = cutter.tiles()
-  proof cuts_design(design, marks, tiles)
-  proof tiles_fit(design, tiles)
-  made = plan.make_plan(tiles, design.wall.side)
-  prove every other: Plan {
-    reproduces(other, design) == other.is_right_for(tiles, design.wall.side)
-  } by {
-    right_plans_reproduce(other, design, tiles)
-  }
-
-  made
+  cutter
 }
 
 fn off_wall(line: Line, wall: Wall) -> Text {

@@ -11,6 +11,11 @@ pub data LayeredPlan {
   placings: List<Placing?>,  // There's one for each tile, in reading order. A blank tile's is none.
 }
 
+// Whether the stencils can be clipped for printing.
+pub spec fn LayeredPlan.fits(self, side: Int) -> Bool {
+  every stencil in @stencils { stencil.fits(side) }
+}
+
 // `stacks` has the coats of each tile, in reading order.
 pub fn make_plan(stacks: [List<Coat>], side: Positive) -> LayeredPlan {
   tiles = in_layer_order(stacks)

@@ -1,4 +1,4 @@
-// stencils [DESIGN] [--sheets FILE] [--tile-mm N]
+// stencils [DESIGN] [--sheets FILE] [--tile-mm N] [--flat]
 //
 // Exits with 1 for a mistake in the design, with 2 for a wrong command line or a design that can't
 // be read, and with 3 if output was lost.
@@ -18,6 +18,7 @@ data Options {
   design: cli.File?,        // the design, which is read from standard input if it's left out
   sheets: cli.File?,        // also save a web page to print, with the wall and true-size stencils
   tile_mm: Positive = 130,  // the width of a real tile on those sheets, in millimetres
+  flat: Bool,               // ignore the design's layers, and paint each tile through one stencil
 }
 
 Options is cli.Cli { design as "DESIGN", sheets as "--sheets FILE" }
@@ -55,6 +56,12 @@ fn run(options: Options) {
 
   parsed = design.parse(text)
   plan = compiler.compile(parsed)
+  layered = if parsed.has_layers and not options.flat {
+    compiler.compile_layers(parsed)
+  } else {
+    none
+  }
+
   if options.sheets is some(file) {
     page = sheets.page(parsed.wall, plan, options.tile_mm)
     io.save(file.path(), page.text()) catch e { fail Failure.write_failed("{e}") }
@@ -63,7 +70,12 @@ fn run(options: Options) {
     }
   }
 
-  io.with_stdout(print => print(report.text(parsed.wall, plan))) catch e {
+  printed = match layered {
+    some(layers) => report.layered_text(parsed.wall, layers, plan.stencils.size)
+    none => report.text(parsed.wall, plan)
+  }
+
+  io.with_stdout(print => print(printed)) catch e {
     fail Failure.write_failed("the output is incomplete: {e}")
   }
 }

@@ -232,3 +232,122 @@ test "a design that isn't UTF-8 is refused" with scenarios {
     }
   })
 }
+
+const delft: Str = embed "../examples/delft.wall"
+
+test "three pictures with two styles of corner take five stencils" with scenarios {
+  stdout = """
+    Wall of 3 by 2: 5 stencils, 6 tiles to paint, 0 left blank
+    Without layers it takes 6 stencils.
+    Outlines run from 0,0 at a tile's top left to 8,8.
+
+    Stencil 1: lay 2 times
+      2,5 to 6,5
+      4,2 to 6,5
+
+    Stencil 2: lay 2 times
+      3,6 to 4,3
+      4,3 to 5,6
+
+    Stencil 3: lay 2 times
+      2,4 to 4,5
+      4,5 to 5,3
+
+    Stencil 4: lay 3 times
+      0,1 to 1,0
+      0,7 to 1,8
+      7,0 to 8,1
+      7,8 to 8,7
+
+    Stencil 5: lay 3 times
+      0,0 to 1,1
+      0,8 to 1,7
+      7,1 to 8,0
+      7,7 to 8,8
+
+    Kind A: paint 1 tile through 1^ + 4^
+    Kind B: paint 1 tile through 2^ + 4^
+    Kind C: paint 1 tile through 3^ + 4^
+    Kind D: paint 1 tile through 1^ + 5^
+    Kind E: paint 1 tile through 2^ + 5^
+    Kind F: paint 1 tile through 3^ + 5^
+
+    Setting plan, facing the wall
+      A^  B^  C^
+      D^  E^  F^
+
+    Paint each kind of tile through all of its stencils. Each has its number, then f if it's face down
+    (turned over from left to right), then where the edge that was on top points: ^ > v or <.
+    The plan shows each tile's kind, then where the tile's top edge points. A dot is a blank tile.
+
+    """
+  with_tool(() => {
+    write_file("delft.wall", delft)
+    expect run_command("delft.wall --sheets delft.html") == CommandResult { stdout }
+  })
+}
+
+test "--flat paints each tile through one stencil" with scenarios {
+  stdout = """
+    Wall of 3 by 2: 6 stencils, 6 tiles to paint, 0 left blank
+    Outlines run from 0,0 at a tile's top left to 8,8.
+
+    Stencil 1: paint 1 tile
+      0,1 to 1,0
+      0,7 to 1,8
+      2,5 to 6,5
+      4,2 to 6,5
+      7,0 to 8,1
+      7,8 to 8,7
+
+    Stencil 2: paint 1 tile
+      0,1 to 1,0
+      0,7 to 1,8
+      3,6 to 4,3
+      4,3 to 5,6
+      7,0 to 8,1
+      7,8 to 8,7
+
+    Stencil 3: paint 1 tile
+      0,1 to 1,0
+      0,7 to 1,8
+      2,4 to 4,5
+      4,5 to 5,3
+      7,0 to 8,1
+      7,8 to 8,7
+
+    Stencil 4: paint 1 tile
+      0,0 to 1,1
+      0,8 to 1,7
+      2,5 to 6,5
+      4,2 to 6,5
+      7,1 to 8,0
+      7,7 to 8,8
+
+    Stencil 5: paint 1 tile
+      0,0 to 1,1
+      0,8 to 1,7
+      3,6 to 4,3
+      4,3 to 5,6
+      7,1 to 8,0
+      7,7 to 8,8
+
+    Stencil 6: paint 1 tile
+      0,0 to 1,1
+      0,8 to 1,7
+      2,4 to 4,5
+      4,5 to 5,3
+      7,1 to 8,0
+      7,7 to 8,8
+
+    Setting plan, facing the wall
+      1^  2^  3^
+      4^  5^  6^
+
+    {report.key}
+
+    """
+  with_tool(() => {
+    expect run_command("--flat", input: delft) == CommandResult { stdout }
+  })
+}

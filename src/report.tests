@@ -32,3 +32,8 @@ test "the report has the outlines, the numbers to paint and the setting plan" {
 
     """
 }
+
+test "kinds are named A to Z, then AA, AB and so on" {
+  expect [0, 25, 26, 27, 51, 52, 701, 702].map(kind => kind_name(kind)).join(" ")
+    == "A Z AA AB AZ BA ZZ AAA"
+}

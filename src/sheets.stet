@@ -46,7 +46,7 @@ pub fn page(wall: Wall, plan: Plan, tile_mm: Positive) -> Html {
     <!DOCTYPE html>
     <html lang="en"><head><meta charset="utf-8"/><title>Stencils</title>{style}</head><body>
     <h1>Setting plan</h1>
-    <p>{report.summary(wall, plan)}.</p>
+    <p>{report.summary(wall, plan.stencils.size, plan.settings)}.</p>
     {wall_picture(wall, plan, tile_mm)}
     <p>{report.key}</p>
     {stencils}</body></html>
