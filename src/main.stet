@@ -63,7 +63,11 @@ fn run(options: Options) {
   }
 
   if options.sheets is some(file) {
-    page = sheets.page(parsed.wall, plan, options.tile_mm)
+    page = match layered {
+      some(layers) => sheets.layered_page(parsed.wall, layers, options.tile_mm)
+      none => sheets.page(parsed.wall, plan, options.tile_mm)
+    }
+
     io.save(file.path(), page.text()) catch e { fail Failure.write_failed("{e}") }
     if not plan.stencils.is_empty() and sheets.paper_warning(options.tile_mm) is some(warning) {
       Log.line("stencils: {system.unquoted_line(warning)}")

@@ -284,6 +284,7 @@ test "three pictures with two styles of corner take five stencils" with scenario
   with_tool(() => {
     write_file("delft.wall", delft)
     expect run_command("delft.wall --sheets delft.html") == CommandResult { stdout }
+    expect read_file("delft.html") is some(page) and page.count("Kind ") == 6
   })
 }
 
@@ -662,4 +663,13 @@ test "a layer in an unused motif changes the report, and a blank wall has no kin
 
     """
   with_tool(() => { expect run_command("", input) == CommandResult { stdout } })
+}
+
+test "--flat saves the sheets that the design has without its layers" with scenarios {
+  bare = delft.replace("layer corners\n", "").trim_suffix("end\n")
+  with_tool(() => {
+    expect run_command("--flat --sheets flat.html", delft)
+      == run_command("--sheets bare.html", bare)
+    expect read_file("flat.html") is some(page) and read_file("bare.html") == page
+  })
 }

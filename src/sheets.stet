@@ -1,10 +1,11 @@
-// Draws a plan as a page to print: the wall, and then each stencil at its true size.
+// Draws a plan as a page to print: the wall, any kinds of tile, and each stencil at its true size.
 // All lengths in the drawings are millimetres.
 import markup
 import ./exact { Spot }
-import ./geometry { Point, Pose }
+import ./geometry { Motion, Point, Pose, Turns }
+import ./layered { LayeredPlan }
 import ./outline { Outline }
-import ./plan { Plan }
+import ./plan { Plan, Setting }
 import ./report
 import ./wall { Positive, Wall }
 
@@ -13,6 +14,9 @@ const margin = 12
 
 // The widest sheet that fits on A4, inside a printer's margins.
 const max_a4_width = 190
+
+// The width of a kind's picture.
+const kind_mm = 25
 
 const style: Html = """
   <style>
@@ -36,22 +40,67 @@ pub fn paper_warning(tile_mm: Positive) -> Text? {
 pub fn page(wall: Wall, plan: Plan, tile_mm: Positive) -> Html {
   proved require plan.fits(wall.side)
 
-  var stencils = List<Html>()
-  for at, batch in plan.batches() {
-    path = path_of(plan.stencils[at], wall.side, tile_mm)
-    stencils.push(stencil_sheet(at, report.heading(at, batch), path, tile_mm))
+  batches = plan.batches()
+  stencils =
+    stencil_sheets(plan.stencils, wall.side, tile_mm, at => report.heading(at, batches[at]))
+  picture = wall_picture(wall, tile_mm, (at, corner) => {
+    setting = try plan.settings[at]
+    (laid_stencil(setting, corner, tile_mm), report.label(setting))
+  })
+
+  summary = report.summary(wall, plan.stencils.size, plan.settings)
+  document(summary, picture, report.key, [], stencils)
+}
+
+pub fn layered_page(wall: Wall, plan: LayeredPlan, tile_mm: Positive) -> Html {
+  proved require plan.fits(wall.side)
+
+  batches = plan.batches()
+  stencils =
+    stencil_sheets(plan.stencils, wall.side, tile_mm, at => report.layered_heading(at, batches[at]))
+  picture = wall_picture(wall, tile_mm, (at, corner) => {
+    placing = try plan.placings[at]
+    tile = finished_tile(plan.kinds[placing.kind], placing.turns, corner, tile_mm)
+    (tile, report.layered_label(placing))
+  })
+
+  var kinds = List<Html>()
+  for kind, count in plan.tile_counts() {
+    settings = plan.kinds[kind]
+    kinds.push(kind_picture(report.kind_line(kind, count, settings), settings, tile_mm))
   }
 
+  summary = report.summary(wall, plan.stencils.size, plan.placings)
+  document(summary, picture, report.layered_key, kinds, stencils)
+}
+
+fn document(summary: Str, wall: Html, key: Str, kinds: [Html], stencils: [Html]) -> Html {
   """
     <!DOCTYPE html>
     <html lang="en"><head><meta charset="utf-8"/><title>Stencils</title>{style}</head><body>
     <h1>Setting plan</h1>
-    <p>{report.summary(wall, plan.stencils.size, plan.settings)}.</p>
-    {wall_picture(wall, plan, tile_mm)}
-    <p>{report.key}</p>
-    {stencils}</body></html>
+    <p>{summary}.</p>
+    {wall}
+    <p>{key}</p>
+    {kinds}{stencils}</body></html>
 
     """
+}
+
+fn stencil_sheets(
+  stencils: [Outline],
+  side: Int,
+  tile_mm: Positive,
+  heading_for: fn(Size) -> Text,
+) -> List<Html> {
+  proved require every stencil in stencils { stencil.fits(side) }
+
+  var sheets = List<Html>()
+  for at, stencil in stencils {
+    sheets.push(stencil_sheet(at, heading_for(at), path_of(stencil, side, tile_mm), tile_mm))
+  }
+
+  sheets
 }
 
 fn path_of(outline: Outline, side: Int, tile_mm: Int) -> Text {
@@ -88,15 +137,16 @@ fn stencil_sheet(stencil: Size, heading: Str, path: Str, tile_mm: Positive) -> H
     """
 }
 
-fn wall_picture(wall: Wall, plan: Plan, tile_mm: Int) -> Html {
+// `painted` gives the outlines and the label of the tile at a position and a corner, unless it's
+// blank.
+fn wall_picture(wall: Wall, tile_mm: Int, painted: fn(Int, Point) -> (Html, Text)?) -> Html {
   var grounds = List<Html>(), outlines = List<Html>(), labels = List<Html>()
-  for at, slot in plan.settings {
+  for at in 0..wall.columns * wall.rows {
     (x, y) = (at % wall.columns * tile_mm, at / wall.columns * tile_mm)
     grounds.push("<rect x='{x}' y='{y}' width='{tile_mm}' height='{tile_mm}'/>\n")
-    setting = slot else continue
-    transform = matrix(setting.pose, Point { x, y }, tile_mm)
-    outlines.push("<use href='#s{setting.stencil + 1}' transform='{transform}'/>\n")
-    labels.push("<text x='{x}' y='{y}' dx='0.2em' dy='1em'>{report.label(slot)}</text>\n")
+    (tile, label) = painted(at, Point { x, y }) else continue
+    outlines.push(tile)
+    labels.push("<text x='{x}' y='{y}' dx='0.2em' dy='1em'>{label}</text>\n")
   }
 
   size = F64(tile_mm)
@@ -107,6 +157,32 @@ fn wall_picture(wall: Wall, plan: Plan, tile_mm: Int) -> Html {
     <g fill="#b3401e" stroke="#fbfaf4" stroke-width="{size / 25.0}" paint-order="stroke" font-size="{size / 5.0}">{labels}</g>
     </svg>
     """
+}
+
+fn kind_picture(caption: Str, settings: [Setting], tile_mm: Int) -> Html {
+  size = F64(tile_mm)
+  """
+    <p class="kind"><svg width="{kind_mm}mm" height="{kind_mm}mm" viewBox="0 0 {tile_mm} {tile_mm}" style="vertical-align: middle">
+    <rect width="{tile_mm}" height="{tile_mm}" fill="#fbfaf4" stroke="#bbb" stroke-width="{size / 50.0}"/>
+    <g stroke="#1d3f8f" stroke-width="{size / 50.0}" stroke-linecap="round">{finished_tile(settings, 0, geometry.origin, tile_mm)}</g>
+    </svg> {caption}</p>
+
+    """
+}
+
+// A tile that's painted through all of these stencils, and then turned and put at `corner`.
+fn finished_tile(settings: [Setting], turns: Turns, corner: Point, tile_mm: Int) -> Html {
+  turning = Motion { pose: Pose { turns } }
+  coats = settings.map(setting => {
+    pose = turning.after(Motion { pose: setting.pose }).pose
+    laid_stencil(Setting { ..setting, pose }, corner, tile_mm)
+  })
+
+  "{coats}"
+}
+
+fn laid_stencil(setting: Setting, corner: Point, tile_mm: Int) -> Html {
+  "<use href='#s{setting.stencil + 1}' transform='{matrix(setting.pose, corner, tile_mm)}'/>\n"
 }
 
 // The SVG transform that poses a tile and puts it at `corner`.

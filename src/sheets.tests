@@ -1,5 +1,5 @@
 import ./helpers { line }
-import ./plan { Setting }
+import ./kinds { Placing }
 
 fn sample_page() -> Text {
   plan = Plan {
@@ -29,4 +29,39 @@ test "the wall's picture lays each stencil as planned" {
   expect text.contains("<use href='#s1' transform='matrix(0 1 -1 0 100 100)'/>")
   expect text.contains("<use href='#s1' transform='matrix(0 1 1 0 100 100)'/>")
   expect text.contains("<text x='100' y='100' dx='0.2em' dy='1em'>1f&lt;</text>")
+}
+
+fn layered_sample() -> Text {
+  plan = LayeredPlan {
+    stencils: [Outline.of([line(1, 0, 5, 2)]), Outline.of([line(0, 1, 2, 1)])],
+    kinds: [
+      [
+        Setting { stencil: 0, pose: Pose {} },
+        Setting { stencil: 1, pose: Pose { turns: 1, is_flipped: true } },
+      ],
+    ],
+    placings: [Placing { kind: 0, turns: 0 }, none, Placing { kind: 0, turns: 1 }],
+  }
+
+  layered_page(Wall { side: 4, columns: 3, rows: 1 }, plan, 100).text()
+}
+
+test "a layered wall's picture turns all of a kind's stencils together" {
+  text = layered_sample()
+  expect text.contains("""
+    <use href='#s1' transform='matrix(0 1 -1 0 300 0)'/>
+    <use href='#s2' transform='matrix(1 0 0 -1 200 100)'/>
+    """)
+  expect text.contains("<text x='200' y='0' dx='0.2em' dy='1em'>A&gt;</text>")
+}
+
+test "each kind's line has a picture of its tile, before the stencils" {
+  (front, some(stencils)) = layered_sample().cut_text("<section>") else panic("no stencils")
+  (_, some(kind)) = front.cut_text(`<p class="kind">`) else panic("no kinds")
+  expect kind.contains("""
+    <use href='#s1' transform='matrix(1 0 0 1 0 0)'/>
+    <use href='#s2' transform='matrix(0 -1 -1 0 100 100)'/>
+    """)
+  expect kind.ends_with("</svg> Kind A: paint 2 tiles through 1^ + 2f&gt;</p>\n")
+  expect stencils.contains("<h2>Stencil 2: lay 2 times, 0 face up and 2 face down</h2>")
 }
