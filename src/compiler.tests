@@ -1,10 +1,11 @@
 // Compares whole reports and sheets with the model.
 import ./helpers { LineEnds, with_line_ends }
-import ./model { Drawn, Ends, check_report, check_sheets }
+import ./model { Drawn, Ends, check_layered_report, check_report, check_sheets }
 import ./report
 import ./sheets
 import ./sketch {
   Axis, Count, Length, Motif, Quarters, Shift, Side, Sketch, Small, Step, line_statement,
+  without_layers,
 }
 
 fn report_for(text: Str) -> Text {
@@ -12,7 +13,7 @@ fn report_for(text: Str) -> Text {
   report.text(parsed.wall, compile(parsed))
 }
 
-// Returns the report.
+// Checks the design both with its layers and as --flat has it. Returns the report for --flat.
 fn check_outputs(
   text: Str,
   lines: [Drawn],
@@ -26,6 +27,21 @@ fn check_outputs(
   printed = report.text(parsed.wall, made)
   check_report(printed, lines, side, columns, rows)
   check_sheets(sheets.page(parsed.wall, made, tile_mm).text(), printed, lines, side, tile_mm)
+  if parsed.has_layers {
+    expect report_for(without_layers(text)) == printed
+
+    layers = compile_layers(parsed)
+    listed = report.layered_text(parsed.wall, layers, made.stencils.size)
+    check_layered_report(listed, text, lines, side, columns, rows)
+    check_sheets(
+      sheets.layered_page(parsed.wall, layers, tile_mm).text(),
+      listed,
+      lines,
+      side,
+      tile_mm,
+    )
+  }
+
   printed
 }
 
@@ -228,6 +244,7 @@ test "any border agrees with the model" (
   size: (Count, Count),
   copies: (Count, Count),
   inset: Inset,
+  layer: Count?,
   side: Side,
 ) {
   set_time_limit(120s)
@@ -245,6 +262,7 @@ test "any border agrees with the model" (
   columns = (copies.0 * length + 2 * (depth + inset)).ceil_div(side)
   rows = (copies.1 * length + 2 * (depth + inset)).ceil_div(side)
   if drawing.border(motif, corner_motif, inset, (columns * side, rows * side)) {
+    if layer is some(number) { drawing.apply(:layer(number)) }
     check_sketch(drawing, columns, rows)
   } else {
     text = drawing.text(columns, rows, true)
@@ -471,4 +489,81 @@ test "a line that leaves the wall is blamed on the outermost statement that isn'
   posts = "layer posts\nline 1,1 1,3\nend\n"
   expect mistake_in("{heading}repeat 3\n{posts}end\nend").line_number == 5
   expect mistake_in("{heading}layer posts\nline 1,1 1,5\nend\nend").line_number == 6
+}
+
+// One of a few shapes, in some pose on a tile, in a layer or in none.
+data Dab { shape: Count, turns: Quarters, is_flipped: Bool, is_one_way: Bool, layer: Count? }
+
+type Dabs = List<Dab> where 1 <= it.size <= 3
+
+// A tile that's dabbed like one of the patterns, then turned, with its layers shuffled.
+data Variation {
+  pattern: Count,
+  turns: Quarters,
+  is_flipped: Bool,
+  shuffle: Count,
+  swaps_lettering: Bool,
+}
+
+type Variations = List<Variation> where it.size <= 6
+
+// The shapes have two hands, one hand, and the symmetry of a half turn.
+const shapes: [Ends; 3] = [(0, 1, 2, 1), (1, 1, 3, 1), (1, 0, 3, 4)]
+
+fn posed_ends(ends: Ends, turns: Int, is_flipped: Bool) -> Ends {
+  (x1, y1, x2, y2) = ends
+  if is_flipped { return posed_ends((4 - x1, y1, 4 - x2, y2), turns, false) }
+  if turns == 0 { ends } else { posed_ends((4 - y1, x1, 4 - y2, x2), turns - 1, false) }
+}
+
+// Sketches seldom give two tiles the same outlines in other layers, or with other lettering.
+test "tiles that are nearly alike get the kinds and stencils of the model" (
+  patterns: [Dabs; 3],
+  variations: Variations,
+) {
+  set_time_limit(120s)
+  var text = "tile 4\nwall 6 by 1\nmotif unused\nlayer l2\nline 0,0 1,1\nend # layer\nend\n"
+  var lines = List<Drawn>()
+  for column, variation in variations {
+    for dab in patterns[variation.pattern - 1] {
+      own = posed_ends(shapes[dab.shape - 1], dab.turns, dab.is_flipped)
+      (x1, y1, x2, y2) = posed_ends(own, variation.turns, variation.is_flipped)
+      drawn = Drawn {
+        ends: (x1 + 4 * column, y1, x2 + 4 * column, y2),
+        is_one_way: dab.is_one_way != variation.swaps_lettering,
+        layer: if dab.layer is some(number) { "l{(number + variation.shuffle) % 3}" } else { "" },
+      }
+
+      name = "m{lines.size}"
+      text.add(
+        "motif {name}{if drawn.is_one_way { " one-way" } else { "" }}\n{line_statement(drawn.ends)}end\n"
+      )
+      text.add(
+        if drawn.layer == "" {
+          "place {name}\n"
+        } else {
+          "layer {drawn.layer}\nplace {name}\nend # layer\n"
+        }
+      )
+      lines.push(drawn)
+    }
+  }
+
+  _ = check_outputs(text, lines, 4, 6, 1)
+}
+
+test "any two designs in layers agree with the model" (
+  first: FewSteps,
+  second: FewSteps,
+  layers: (Count, Count),
+  side: Side,
+) {
+  set_time_limit(120s)
+  var drawing = Sketch(side)
+  drawing.draw(2, 3, first)
+  drawing.apply(:layer(layers.0))
+  drawing.draw(0, 5, second)
+  drawing.apply(:layer(layers.1))
+  drawing.draw(1, 1, [])
+  check_sketch(drawing, 4, 4)
 }

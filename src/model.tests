@@ -6,8 +6,8 @@ const scale = 27_720
 
 pub type Ends = (Int, Int, Int, Int)
 
-// A line of the design, in grid units.
-pub data Drawn { ends: Ends, is_one_way: Bool = false }
+// A line of the design, in grid units. The unnamed layer's name is empty.
+pub data Drawn { ends: Ends, is_one_way: Bool = false, layer: Text = "" }
 
 // Breaks a scaled line wherever it crosses a line of the grid. Lines that cover the same stretch
 // break into the same crumbs, so a sorted list of crumbs says what a tile looks like.
@@ -91,6 +91,18 @@ fn read_labels(paragraphs: [Str]) -> List<List<Str>> {
   paragraphs[paragraphs.size - 2].lines()[1..].map(row => row.words().list())
 }
 
+fn turns_in(label: Str) -> Int {
+  "^>v<".find(label[label.size - 1]) else panic("{label} has no arrow")
+}
+
+fn stencil_in(label: Str) -> Int { number(label[..label.size - 1].trim_suffix("f")) - 1 }
+
+// What's painted through a stencil that's laid as a label such as 2f> says.
+fn laid(stencils: [Stencil], label: Str, side: Int) -> List<Ends> {
+  lines = stencils[stencil_in(label)].lines
+  turned(if label.contains("f") { flipped(lines, side) } else { lines }, turns_in(label), side)
+}
+
 // Checks every rule about a report, given the lines that its design should expand to.
 pub fn check_report(report: Str, design: [Drawn], side: Int, columns: Int, rows: Int) {
   paragraphs = report.split_text("\n\n")
@@ -108,12 +120,9 @@ pub fn check_report(report: Str, design: [Drawn], side: Int, columns: Int, rows:
       expect (label == ".") == tile.is_empty()
       if tile.is_empty() { continue }
 
-      turns = "^>v<".find(label[label.size - 1]) else panic("{label} has no arrow")
-      is_flipped = label.contains("f")
-      at = number(label[..label.size - 1].trim_suffix("f")) - 1
+      (at, is_flipped) = (stencil_in(label), label.contains("f"))
+      expect laid(stencils, label, side) == tile
       edit stencil = stencils[at]
-      painted = if is_flipped { flipped(stencil.lines, side) } else { copy stencil.lines }
-      expect turned(painted, turns, side) == tile
       if is_flipped { stencil.face_down += 1 } else { stencil.face_up += 1 }
 
       hand = least_turning(tile, side)
@@ -128,12 +137,158 @@ pub fn check_report(report: Str, design: [Drawn], side: Int, columns: Int, rows:
   }
 
   expect stencils.size == one_way_hands.values().sum(hands => max(hands.size, 1))
+  check_headings(stencils, "paint", "tile")
+}
+
+fn check_headings(stencils: [Stencil], verb: Str, noun: Str) {
   for at, stencil in stencils {
     (up, down) = (stencil.face_up, stencil.face_down)
     faces = if down == 0 { "" } else { ", {up} face up and {down} face down" }
     expect stencil.heading
-      == "Stencil {at + 1}: paint {(up + down).with_noun("tile", "tiles")}{faces}"
+      == "Stencil {at + 1}: {verb} {(up + down).with_noun(noun, "{noun}s")}{faces}"
   }
+}
+
+// What one layer has on a tile. `layer` is its place in the order.
+data Coat { layer: Int, lines: List<Ends>, is_one_way: Bool }
+
+fn layers_in(text: Str) -> List<Text> {
+  var names: List<Text> = [""]
+  for line in text.lines() {
+    if line.strip_prefix("layer ") is some(name) { names.push_unique(name) }
+  }
+
+  names
+}
+
+fn coats_on(design: [Drawn], layers: [Text], column: Int, row: Int, side: Int) -> List<Coat> {
+  var coats = List<Coat>()
+  for layer, name in layers {
+    own = design.filter(drawn => drawn.layer == name)
+    lines = wanted(own, column, row, side)
+    if lines.is_empty() { continue }
+    is_one_way = not wanted(own.filter(drawn => drawn.is_one_way), column, row, side).is_empty()
+    if edit coats.first_where(coat => coat.lines == lines) is some(earlier) {
+      earlier.is_one_way = earlier.is_one_way or is_one_way
+    } else {
+      coats.push(Coat { layer, lines, is_one_way })
+    }
+  }
+
+  coats
+}
+
+// The first stencil that paints these lines, face up if any will, and with the smallest turn.
+fn best_label(stencils: [Stencil], lines: [Ends], may_flip: Bool, side: Int) -> Text? {
+  for face in ["", "f"].first_items(if may_flip { 2 } else { 1 }) {
+    for id in 1..=stencils.size {
+      for arrow in "^>v<".chars {
+        if laid(stencils, "{id}{face}{arrow}", side) == lines { return "{id}{face}{arrow}" }
+      }
+    }
+  }
+
+  none
+}
+
+// Checks that each stencil is needed, and is drawn as the first outline that needs it.
+fn check_numbering(stencils: [Stencil], tiles: [List<Coat>], side: Int) {
+  var needed = 0
+  for coat in tiles.flat_map(coats => coats).sorted_by(coat => (not coat.is_one_way, coat.layer)) {
+    if best_label(stencils[..needed], coat.lines, not coat.is_one_way, side) is none {
+      expect picture(stencils[needed].lines) == coat.lines
+      needed += 1
+    }
+  }
+
+  expect needed == stencils.size
+}
+
+fn kind_lines(report: Str) -> List<Str> { report.lines().filter(line => line.starts_with("Kind ")) }
+
+// The labels of the stencils that a kind's line lists.
+fn labels_in(kind_line: Str) -> List<Str> {
+  (kind_line.cut_text(" through ").1 else panic("{kind_line} has no stencils")).split_text(" + ")
+}
+
+fn kind_name(kind: Int) -> Text {
+  letters = "ABCDEFGHIJKLMNOPQRSTUVWXYZ".char_list().map(letter => "{letter}")
+  (letters + letters.flat_map(first => letters.map(second => "{first}{second}")))[kind]
+}
+
+// The first kind, and the smallest turn, that takes all of the kind's outlines to those of a tile.
+fn find_kind(kinds: [List<List<Ends>>], coats: [Coat], side: Int) -> (Int, Int)? {
+  for kind, outlines in kinds {
+    for turns in 0..4 {
+      if Set.of(outlines.map(lines => turned(lines, turns, side)))
+          == Set.of(coats.map(coat => coat.lines)) {
+        return (kind, turns)
+      }
+    }
+  }
+
+  none
+}
+
+// Checks every rule about the report for a design with layers, whose text gives their order.
+pub fn check_layered_report(
+  report: Str,
+  text: Str,
+  design: [Drawn],
+  side: Int,
+  columns: Int,
+  rows: Int,
+) {
+  paragraphs = report.split_text("\n\n")
+  var stencils = read_stencils(paragraphs)
+  (labels, listed) = (read_labels(paragraphs), kind_lines(report))
+  expect labels.size == rows and labels.all(row => row.size == columns)
+
+  layers = layers_in(text)
+  tiles =
+    List.filled_by(columns * rows, at => coats_on(design, layers, at % columns, at / columns, side))
+  check_numbering(stencils, tiles, side)
+
+  var kinds = List<List<List<Ends>>>(), counts = List.filled(listed.size, 0)
+  for at, coats in tiles {
+    label = labels[at / columns][at % columns]
+    expect (label == ".") == coats.is_empty()
+    if coats.is_empty() { continue }
+
+    if find_kind(kinds, coats, side) is none {
+      expect labels_in(listed[kinds.size]).join(" ")
+        == coats.map(coat => best_label(stencils, coat.lines, true, side) else "none").join(" ")
+      kinds.push(coats.map(coat => coat.lines))
+    }
+
+    (kind, turns) = find_kind(kinds, coats, side) else panic("a tile is of its own kind")
+    expect label == "{kind_name(kind)}{"^>v<"[turns..turns + 1]}"
+    counts[kind] += 1
+
+    // Paint the tile as its kind is listed, and set it as planned.
+    var painted = List<Ends>()
+    for each in labels_in(listed[kind]) {
+      lines = turned(laid(stencils, each, side), turns, side)
+      painted.extend(lines)
+      edit stencil = stencils[stencil_in(each)]
+      if each.contains("f") { stencil.face_down += 1 } else { stencil.face_up += 1 }
+      expect not (each.contains("f") and coats.any(coat => coat.is_one_way and coat.lines == lines))
+    }
+
+    expect picture(painted) == wanted(design, at % columns, at / columns, side)
+  }
+
+  expect kinds.size == listed.size
+  for kind, line in listed {
+    expect line.starts_with(
+      "Kind {kind_name(kind)}: paint {counts[kind].with_noun("tile", "tiles")} through "
+    )
+  }
+
+  check_headings(stencils, "lay", "time")
+  expect report.starts_with(
+    "Wall of {columns} by {rows}: {stencils.size.with_noun("stencil", "stencils")}, {counts.sum().with_noun("tile", "tiles")} to paint, {tiles.size - counts.sum()} left blank\n"
+  )
 }
 
 // The text from each `opening` up to the next `closing`.
@@ -188,6 +343,7 @@ fn hundredths(text: Str) -> Int {
 pub fn check_sheets(page: Str, report: Str, design: [Drawn], side: Int, tile_mm: Int) {
   paragraphs = report.split_text("\n\n")
   (stencils, labels) = (read_stencils(paragraphs), read_labels(paragraphs))
+  listed = kind_lines(report)
   sheets = all_between(page, "<section>", "</section>")
   expect page.contains("<p>{report.lines()[0]}.</p>")
   expect sheets.size == stencils.size
@@ -206,28 +362,66 @@ pub fn check_sheets(page: Str, report: Str, design: [Drawn], side: Int, tile_mm:
       if label == "." { continue }
 
       shown = only_between(wall, "<text {corner}", "</text>").cut('>').1 else panic("no label")
-      expect shown.replace("&lt;", "<").replace("&gt;", ">") == label
+      expect unescaped(shown) == label
 
-      // Lay the stencil as a browser would, and measure from this tile's corner.
-      use = uses.pop() else panic("tile {column},{row} isn't drawn")
-      id = number(only_between(use, "href='#s", "'"))
-      m = only_between(use, "matrix(", ")").words().map(each => number(each))
-      right = exactly((m[4] - column * tile_mm) * side * scale, tile_mm)
-      down = exactly((m[5] - row * tile_mm) * side * scale, tile_mm)
-      laid = stencils[id - 1].lines.map(
-        ((x1, y1, x2, y2)) => (
-          m[0] * x1 + m[2] * y1 + right,
-          m[1] * x1 + m[3] * y1 + down,
-          m[0] * x2 + m[2] * y2 + right,
-          m[1] * x2 + m[3] * y2 + down,
-        )
-      )
+      // A plain plan's label is the tile's one stencil, and a layered plan's is its kind.
+      kind = listed.first_where(line => line.starts_with("Kind {label[..label.size - 1]}:"))
+      var painted = List<Ends>()
+      for each in if kind is some(line) { labels_in(line) } else { [label] } {
+        use = uses.pop() else panic("tile {column},{row} isn't drawn")
+        painted.extend(drawn_by(use, each, stencils, (column, row), side, tile_mm))
+      }
 
-      expect picture(laid) == wanted(design, column, row, side)
-      expect (m[0] * m[3] < m[1] * m[2]) == label.contains("f")
+      expect picture(painted) == wanted(design, column, row, side)
     }
   }
 
   expect uses.is_empty()
-  expect wall.count("<text ") == wall.count("<use ")
+  expect wall.count("<text ") == labels.sum(row => row.count(label => label != "."))
+
+  pictures = all_between(page.cut_text("<section>").0, `<p class="kind">`, "</p>")
+  expect pictures.size == listed.size
+  for at, shown in pictures {
+    check_kind_picture(shown, listed[at], stencils, side, tile_mm)
+  }
+}
+
+fn unescaped(html: Str) -> Text { html.replace("&lt;", "<").replace("&gt;", ">") }
+
+// Lays a stencil as a browser would, and measures from the corner of the tile in this column and
+// row. It has to be the stencil and the face that the label gives.
+fn drawn_by(
+  use: Str,
+  label: Str,
+  stencils: [Stencil],
+  tile: (Int, Int),
+  side: Int,
+  tile_mm: Int,
+) -> List<Ends> {
+  id = number(only_between(use, "href='#s", "'"))
+  m = only_between(use, "matrix(", ")").words().map(each => number(each))
+  expect id - 1 == stencil_in(label)
+  expect (m[0] * m[3] < m[1] * m[2]) == label.contains("f")
+  right = exactly((m[4] - tile.0 * tile_mm) * side * scale, tile_mm)
+  down = exactly((m[5] - tile.1 * tile_mm) * side * scale, tile_mm)
+  stencils[id - 1].lines.map(
+    ((x1, y1, x2, y2)) => (
+      m[0] * x1 + m[2] * y1 + right,
+      m[1] * x1 + m[3] * y1 + down,
+      m[0] * x2 + m[2] * y2 + right,
+      m[1] * x2 + m[3] * y2 + down,
+    )
+  )
+}
+
+// Checks that a kind's picture shows one whole tile, with each stencil laid as its line says.
+fn check_kind_picture(shown: Str, kind_line: Str, stencils: [Stencil], side: Int, tile_mm: Int) {
+  expect unescaped(shown).ends_with("</svg> {kind_line}")
+  expect only_between(shown, `viewBox="`, `"`) == "0 0 {tile_mm} {tile_mm}"
+  (uses, labels) = (all_between(shown, "<use ", "/>"), labels_in(kind_line))
+  expect uses.size == labels.size
+  for at, label in labels {
+    expect picture(drawn_by(uses[at], label, stencils, (0, 0), side, tile_mm))
+      == laid(stencils, label, side)
+  }
 }

@@ -23,12 +23,19 @@ pub type Step =
   | repeat(Count, step: (Shift, Shift)?)
   | grid(Count, rows: Count, step: (Shift, Shift)?)
   | mirror(x: Axis?, y: Axis?)
+  | layer(Count)
 
 // A mirror treats each piece as a whole. A one-way motif is one piece, and if it has a size,
-// `frame` is a diagonal of its frame.
-pub data Piece { lines: List<Ends>, is_one_way: Bool = false, frame: Ends? = none }
+// `frame` is a diagonal of its frame. `layers` has the name of each line's layer.
+pub data Piece {
+  lines: List<Ends>,
+  layers: List<Text> = [""],
+  is_one_way: Bool = false,
+  frame: Ends? = none,
+}
 
-// A statement that's outside any block, with all that's inside it.
+// A statement that's outside any block but layers, with all that's inside it. A layer's first and
+// last lines are each one too, with no pieces.
 data Statement { text: Text, pieces: List<Piece> }
 
 pub data Motif { name: Text, width: Int, height: Int, pieces: List<Piece> }
@@ -96,7 +103,8 @@ pub fn Sketch.end_motif(edit self, size: (Length, Length)?, is_one_way: Bool) ->
   var pieces = @pieces()
   if is_one_way {
     frame: Ends? = if size is none { none } else { (0, 0, width, height) }
-    pieces = [Piece { lines: pieces.flat_map(each => each.lines), is_one_way, frame }]
+    layers = pieces.flat_map(each => each.layers)
+    pieces = [Piece { lines: pieces.flat_map(each => each.lines), layers, is_one_way, frame }]
   }
 
   @statements.clear()
@@ -150,6 +158,16 @@ pub fn Sketch.apply(edit self, step: Step) {
 
       @wrap(opening, pieces)
     }
+    :layer(number) => {
+      for edit statement in @statements {
+        for edit piece in statement.pieces {
+          piece.layers = piece.layers.map(name => if name == "" { "l{number}" } else { name })
+        }
+      }
+
+      @statements.insert(0, Statement { text: "layer l{number}\n", pieces: [] })
+      @statements.push(Statement { text: "end # layer\n", pieces: [] })
+    }
   }
 }
 
@@ -196,7 +214,16 @@ pub fn Sketch.text(self, columns: Int, rows: Int, is_trimmed: Bool) -> Text {
 }
 
 pub fn Sketch.lines(self) -> List<Drawn> {
-  @pieces().flat_map(piece => piece.lines.map(ends => Drawn { ends, is_one_way: piece.is_one_way }))
+  @pieces().flat_map(piece => List.filled_by(piece.lines.size, at => Drawn {
+    ends: piece.lines[at],
+    is_one_way: piece.is_one_way,
+    layer: piece.layers[at],
+  }))
+}
+
+// Removes each "layer" line and its "end" from a sketch's text.
+pub fn without_layers(text: Str) -> Text {
+  text.lines().filter(line => not line.contains("layer")).join("\n")
 }
 
 // The first statement that draws off the wall, by its line number, and the lines that stick out.
