@@ -48,3 +48,36 @@ end
 END
 "$PROGRAM" trimmed.wall > out
 grep -qxF 'Wall of 3 by 2: 1 stencil, 6 tiles to paint, 0 left blank' out
+
+# The largest wall, with a layer over all of it and 20,000 layers that are each on one tile.
+{
+  printf 'tile 4\nwall 1000 by 1000\nlayer ground\nrepeat 1000 by 1000\nline 1,1 2,3\nend\nend\n'
+  awk 'BEGIN {
+    for (n = 0; n < 20000; n++) {
+      x = n % 1000 * 4
+      y = int(n / 1000) * 4
+      print "layer dash" n "\nline " x + 1 "," y + 1 " " x + 3 "," y + 1 "\nend"
+    }
+  }'
+} > layers.wall
+"$PROGRAM" layers.wall --sheets layers.html > out
+grep -qxF 'Stencil 1: lay 1,000,000 times' out
+grep -qxF 'Kind A: paint 20,000 tiles through 1^ + 2^' out
+grep -qxF 'Kind B: paint 980,000 tiles through 1^' out
+[ "$(grep -c '<use ' layers.html)" = 1020003 ]
+
+# Each of 250,000 tiles is a kind of its own: its column gives it one outline, and its row another.
+{
+  printf 'tile 2000\nwall 500 by 500\n'
+  awk 'BEGIN {
+    for (n = 0; n < 500; n++) {
+      at = n * 2000
+      print "repeat 500 step 0,2000\nline " at + 1 ",1 " at + n + 2 ",1\nend"
+      print "layer rows\nrepeat 500\nline 1," at + 2 " " n + 2 "," at + 2 "\nend\nend"
+    }
+  }'
+} > kinds.wall
+"$PROGRAM" kinds.wall > out
+grep -qxF 'Wall of 500 by 500: 1,000 stencils, 250,000 tiles to paint, 0 left blank' out
+grep -qxF 'Without layers it takes 250,000 stencils.' out
+grep -qxF 'Kind NEUJ: paint 1 tile through 500^ + 1000^' out
