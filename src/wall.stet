@@ -88,7 +88,14 @@ pub spec fn has_piece(pieces: [Piece], mark: Mark) -> Bool {
   }
 }
 
+pub spec fn any_piece_has(pieces: [Piece], step: Span) -> Bool {
+  any piece in pieces { piece.line.span().has(step) }
+}
+
 pub fn Tile.of(pieces: [Piece]) -> Tile {
+  claim every step: Span { result.outline.has(step) == any_piece_has(pieces, step) }
+  claim result.is_one_way == any piece in pieces { piece.is_one_way }
+
   Tile {
     outline: Outline.of(pieces.map(piece => piece.line)),
     is_one_way: pieces.any(piece => piece.is_one_way),
@@ -179,7 +186,12 @@ pub fn Cutter.cut(edit self, line: Line, is_one_way: Bool, layer: Layer = unname
 }
 
 // The pieces on each tile, in reading order.
-pub fn Cutter.into_pieces(take self) -> List<List<Piece>> { take @pieces }
+pub fn Cutter.into_pieces(take self) -> List<List<Piece>> {
+  claim result.size == @wall.columns * @wall.rows
+  claim every at, pieces in result { is_cut(@wall, @marks, at, pieces) }
+
+  take @pieces
+}
 
 // The tiles in reading order, with all their layers in one outline.
 pub fn Cutter.tiles(take self) -> List<Tile> {
@@ -201,6 +213,9 @@ pub fn Cutter.tiles(take self) -> List<Tile> {
       every step: Span { tile.outline.has(step) == wall.shows(marks, i, step) }
     }
 
+    invariant every i, tile in tiles { tile.is_one_way == wall.shows_one_way(marks, i) }
+
+    proof pieces_show(wall, marks, at, pieces)
     tiles.push(Tile.of(pieces))
   }
 

@@ -361,3 +361,39 @@ proof fn cuts_wall(wall: Wall, marks: [Mark], mark: Mark, pieces: [List<Piece>],
 
   claim every at in 0..pieces.size { is_cut(wall, marks + [mark], at, pieces[at]) }
 }
+
+// Taken together, a tile's pieces have the steps of all the layers.
+proof fn pieces_show(wall: Wall, marks: [Mark], at: Int, pieces: [Piece]) {
+  require is_cut(wall, marks, at, pieces)
+  claim every step: Span { any_piece_has(pieces, step) == wall.shows(marks, at, step) }
+  claim (any piece in pieces { piece.is_one_way }) == wall.shows_one_way(marks, at)
+
+  prove every piece in pieces {
+    every step: Span {
+      if piece.line.span().has(step) { wall.shows(marks, at, step) }
+    }
+  } by {
+    has_mark(wall, marks, at, pieces, piece, step)
+  }
+
+  prove every piece in pieces {
+    if piece.is_one_way { wall.shows_one_way(marks, at) }
+  } by {
+    has_mark(wall, marks, at, pieces, piece, picture.first_step(piece.line.span()))
+  }
+
+  prove every mark in marks {
+    every step: Span {
+      if wall.puts(mark.line, at, step) { has_piece(pieces, Mark { ..mark, line: step }) }
+    }
+  }
+}
+
+proof fn has_mark(wall: Wall, marks: [Mark], at: Int, pieces: [Piece], piece: Piece, step: Span) {
+  require is_cut(wall, marks, at, pieces), pieces.has(piece), piece.line.span().has(step)
+  claim any mark in marks {
+    mark.is_one_way == piece.is_one_way and wall.puts(mark.line, at, step)
+  }
+
+  prove has_piece(pieces, Mark { line: step, is_one_way: piece.is_one_way, layer: piece.layer })
+}
