@@ -13,7 +13,7 @@ pub data Setting { stencil: Size, pose: Pose }
 pub data Plan { stencils: List<Outline>, settings: List<Setting?> }
 
 // Whether the setting makes exactly this outline.
-spec fn paints(stencils: [Outline], setting: Setting, outline: Outline, side: Int) -> Bool {
+pub spec fn paints(stencils: [Outline], setting: Setting, outline: Outline, side: Int) -> Bool {
   setting.stencil < stencils.size and stencils[setting.stencil].lays_as(setting.pose, side, outline)
 }
 
@@ -37,7 +37,7 @@ pub spec fn Plan.fits(self, side: Int) -> Bool {
 }
 
 // Whether some turn of the stencil, with the given face up, makes this outline.
-spec fn can_paint(stencil: Outline, is_flipped: Bool, outline: Outline, side: Int) -> Bool {
+pub spec fn can_paint(stencil: Outline, is_flipped: Bool, outline: Outline, side: Int) -> Bool {
   any turns in 0..4 { stencil.lays_as(Pose { turns, is_flipped }, side, outline) }
 }
 
@@ -76,7 +76,7 @@ pub spec fn are_tile_outlines(stencils: [Outline], tiles: [Tile]) -> Bool {
 }
 
 // A stencil is only laid face down if none would do face up.
-spec fn flips_only_if_needed(
+pub spec fn flips_only_if_needed(
   stencils: [Outline],
   settings: [Setting?],
   tiles: [Tile],

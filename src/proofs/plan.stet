@@ -6,12 +6,19 @@ proof fn can_paint_by(stencil: Outline, pose: Pose, tile: Outline, side: Int) {
   claim can_paint(stencil, pose.is_flipped, tile, side)
 }
 
-proof fn paints_back(a: Outline, is_flipped: Bool, b: Outline, side: Int) {
+pub proof fn paints_back(a: Outline, is_flipped: Bool, b: Outline, side: Int) {
   require can_paint(a, is_flipped, b, side)
   claim can_paint(b, is_flipped, a, side)
 }
 
-proof fn paints_twice(a: Outline, first: Bool, b: Outline, second: Bool, c: Outline, side: Int) {
+pub proof fn paints_twice(
+  a: Outline,
+  first: Bool,
+  b: Outline,
+  second: Bool,
+  c: Outline,
+  side: Int,
+) {
   require can_paint(a, first, b, side), can_paint(b, second, c, side)
   claim can_paint(a, first != second, c, side)
 
