@@ -1,14 +1,16 @@
 // Turns a design into a plan: expands it, cuts it into tiles and groups them.
 part proofs/compiler
 
-import ./coat
+import ./coat { Coat }
 import ./design { Design, Drawing }
 import ./figure { Limit, Surroundings }
 import ./geometry { Line }
+import ./kinds
 import ./layered { LayeredPlan }
+import ./outline { Outline }
 import ./picture { Mark, Span }
 import ./plan { Plan }
-import ./wall { Cutter, Tile, Wall }
+import ./wall { Cutter, Layer, Piece, Tile, Wall }
 import ./words { Mistake }
 
 // Whether following the plan gives each tile what the design has there, and nothing else.
@@ -90,14 +92,106 @@ pub fn compile(design: Design) -> Plan {
   made
 }
 
+// Whether a tile has one coat for each outline that the design's layers have there. It's lettering
+// if any of those layers has lettering on the tile.
+spec fn are_coats_of(coats: [Coat], design: Design, at: Int) -> Bool {
+  opaque
+  coat.are_distinct(coats)
+    and (every layer: Layer, step: Span {
+      if design.wants_in(layer, at, step) {
+        any each in coats { design.has_outline(layer, at, each.tile.outline) }
+      }
+    })
+    and every each in coats {
+      not each.tile.outline.is_blank()
+        and design.has_outline(each.layer, at, each.tile.outline)
+        and each.tile.is_one_way == any layer: Layer {
+          design.has_one_way_in(layer, at) and design.has_outline(layer, at, each.tile.outline)
+        }
+    }
+}
+
+spec fn are_stacks_of(stacks: [List<Coat>], design: Design) -> Bool {
+  stacks.size == design.wall.columns * design.wall.rows
+    and every at, coats in stacks { are_coats_of(coats, design, at) }
+}
+
 // Paints each tile through a stencil for each of its layers.
 pub fn compile_layers(design: Design) -> LayeredPlan {
-  var stacks = List<List<coat.Coat>>()
-  for pieces in take cut_up(design).into_pieces() { stacks.push(coat.stack(pieces)) }
-  layered.make_plan(stacks, design.wall.side)
+  spec side = design.wall.side
+
+  // Layers never change the picture. Each tile gets just the steps that `compile` gives it.
+  claim if succeeds {
+    result.fits(side)
+      and result.placings.size == design.wall.columns * design.wall.rows
+      and every at in 0..result.placings.size {
+        every step: Span { result.shows(at, step, side) == design.wants(at, step) }
+      }
+  }
+
+  // Each layer's outline goes through one stencil, and face up if it has lettering. No kind is
+  // spare, or another one turned, and no fewer stencils would do.
+  claim if succeeds {
+    any stacks: List<List<Coat>> {
+      are_stacks_of(stacks, design)
+        and result.is_right_for(stacks, side)
+        and result.has_no_spare_kind(stacks, side)
+        and kinds.share_kinds(result.placings, stacks, side)
+        and every other: List<Outline> {
+          if layered.are_enough(other, stacks, side) { result.stencils.size <= other.size }
+        }
+    }
+  }
+
+  // It refuses just the designs that `compile` does.
+  claim fails
+    == (not design.is_trimmed
+      and any drawing in design.drawings { leaves_wall(drawing, design.wall) })
+
+  stacks = stack_up(design, cut_up(design))
+  proof stacks_fit(design, stacks)
+  made = layered.make_plan(stacks, design.wall.side)
+  prove every at in 0..stacks.size {
+    every step: Span { made.shows(at, step, side) == design.wants(at, step) }
+  } by {
+    layered.shows_coats(made, at, stacks[at], step, side)
+    coats_have_steps(design, at, stacks[at], step)
+  }
+
+  made
+}
+
+// The coats of each tile, in reading order.
+fn stack_up(design: Design, take cutter: Cutter) -> List<List<Coat>> {
+  proved require cutter.wall == design.wall, has_marks_of(cutter.marks, design)
+  claim are_stacks_of(result, design)
+
+  spec marks = cutter.marks
+  var stacks = List<List<Coat>>()
+  for at, pieces in take cutter.into_pieces() {
+    invariant stacks.size == at
+    invariant every i, coats in stacks { are_coats_of(coats, design, i) }
+
+    coats = coat.stack(pieces)
+    proof stacks_design(design, marks, at, pieces, coats)
+    stacks.push(coats)
+  }
+
+  stacks
+}
+
+// Whether these are the design's marks, apart from any that are clear of the wall.
+spec fn has_marks_of(marks: [Mark], design: Design) -> Bool {
+  every mark: Mark {
+    design.wall.is_clear_of(mark.line) or marks.has(mark) == design.draws(mark)
+  }
 }
 
 fn cut_up(design: Design) -> Cutter {
+  claim if succeeds {
+    result.wall == design.wall and has_marks_of(result.marks, design)
+  }
+
   var cutter = Cutter.new(design.wall)
   limit = Limit { wall: design.wall, is_trimmed: design.is_trimmed }
   for at, drawing in design.drawings {

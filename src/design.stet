@@ -3,6 +3,7 @@ import ./border
 import ./figure { Figure, Surroundings }
 import ./geometry { Bounds, Line, Motion, Point, Pose }
 import ./motif { Motif }
+import ./outline { Outline }
 import ./picture { Mark, Span }
 import ./wall { Layer, Positive, Wall, max_coordinate }
 import ./words { Mistake, Words }
@@ -34,6 +35,27 @@ pub spec fn Design.has_one_way_on(self, at: Int) -> Bool {
   any mark: Mark {
     @draws(mark) and mark.is_one_way and @wall.touches(mark.line, at)
   }
+}
+
+// The same, for the lines of one layer.
+pub spec fn Design.wants_in(self, layer: Layer, at: Int, step: Span) -> Bool {
+  opaque
+  any mark: Mark {
+    @draws(mark) and mark.layer == layer and @wall.puts(mark.line, at, step)
+  }
+}
+
+pub spec fn Design.has_one_way_in(self, layer: Layer, at: Int) -> Bool {
+  opaque
+  any mark: Mark {
+    @draws(mark) and mark.layer == layer and mark.is_one_way and @wall.touches(mark.line, at)
+  }
+}
+
+// Whether this is all that the layer has on the tile, and no more.
+pub spec fn Design.has_outline(self, layer: Layer, at: Int, outline: Outline) -> Bool {
+  opaque
+  every step: Span { outline.has(step) == @wants_in(layer, at, step) }
 }
 
 // Some editors start a file with a byte-order mark.

@@ -5,7 +5,7 @@ import ./coat { Coat }
 import ./geometry { Pose, Turns }
 import ./kinds { Kinds, Placing }
 import ./outline { Outline }
-import ./picture
+import ./picture { Span }
 import ./plan { Batch, Plan, Setting, can_paint, paints }
 import ./wall { Layer, Positive, Tile }
 
@@ -18,6 +18,27 @@ pub data LayeredPlan {
 // Whether the stencils can be clipped for printing.
 pub spec fn LayeredPlan.fits(self, side: Int) -> Bool {
   every stencil in @stencils { stencil.fits(side) }
+}
+
+// Whether this step is on a tile that has been painted as its kind is listed, and set as planned.
+pub spec fn LayeredPlan.shows(self, at: Int, step: Span, side: Int) -> Bool {
+  some(some(placing)) = @placings.get(at) else return false
+  kind = @kinds.get(placing.kind) else return false
+  any setting in kind { lays_step(@stencils, setting, placing.turns, step, side) }
+}
+
+spec fn lays_step(
+  stencils: [Outline],
+  setting: Setting,
+  turns: Turns,
+  step: Span,
+  side: Int,
+) -> Bool {
+  opaque
+  setting.stencil < stencils.size and any own: Span {
+    stencils[setting.stencil].has(own)
+      and own.laid(setting.pose, side).laid(Pose { turns }, side) == step
+  }
 }
 
 // Whether the setting makes exactly this outline, once its tile has been turned.

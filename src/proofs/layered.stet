@@ -211,3 +211,44 @@ proof fn sets_each_tile(
     }
   }
 }
+
+proof fn gives_steps(
+  stencils: [Outline],
+  setting: Setting,
+  turns: Turns,
+  given: Outline,
+  step: Span,
+  side: Int,
+) {
+  require gives(stencils, setting, turns, given, side)
+  claim lays_step(stencils, setting, turns, step, side) == given.has(step)
+
+  (stencil, pose) = (stencils[setting.stencil], picture.combined(setting.pose, Pose { turns }))
+  unfold stencil.lays_as(pose, side, given)
+  prove every own: Span {
+    own.laid(setting.pose, side).laid(Pose { turns }, side) == own.laid(pose, side)
+  }
+
+  source = step.laid(picture.undoing(pose), side)
+  prove source.laid(pose, side) == step
+  prove stencil.has(source) == given.has(step)
+}
+
+// A tile that comes out right has the steps of its coats, and no others.
+pub proof fn shows_coats(made: LayeredPlan, at: Int, coats: [Coat], step: Span, side: Int) {
+  require 0 <= at < made.placings.size, made.sets(made.placings[at], coats, side)
+  claim made.shows(at, step, side) == any coat in coats { coat.tile.outline.has(step) }
+
+  placing = made.placings[at] else return
+  kind = made.kinds[placing.kind]
+  unfold suits(made.stencils, kind, placing.turns, coats, side)
+  prove every setting in kind {
+    every coat in coats {
+      if gives(made.stencils, setting, placing.turns, coat.tile.outline, side) {
+        lays_step(made.stencils, setting, placing.turns, step, side) == coat.tile.outline.has(step)
+      }
+    }
+  } by {
+    gives_steps(made.stencils, setting, placing.turns, coat.tile.outline, step, side)
+  }
+}
