@@ -169,9 +169,6 @@ fn stack_up(design: Design, take cutter: Cutter) -> List<List<Coat>> {
   spec marks = cutter.marks
   var stacks = List<List<Coat>>()
   for at, pieces in take cutter.into_pieces() {
-    invariant stacks.size == at
-    invariant every i, coats in stacks { are_coats_of(coats, design, i) }
-
     coats = coat.stack(pieces)
     proof stacks_design(design, marks, at, pieces, coats)
     stacks.push(coats)

@@ -139,6 +139,8 @@ pub fn find(stacks: [List<Coat>], side: Positive) -> Kinds {
   for at, coats in stacks {
     invariant placings.size == at, are_upright(first_tiles, placings)
     invariant every i in 0..at { is_placed(placings[i], stacks[i], first_tiles, stacks, side) }
+
+    // A kind is only added if its key isn't known, so it's no earlier one turned.
     invariant are_apart(first_tiles, stacks, side)
     invariant numbering.knows_kinds(known, first_tiles, stacks, side)
 

@@ -202,8 +202,6 @@ fn settings_by_outline(tiles: [Tile], shared: Plan) -> Map<Outline, Setting> {
 
   var settings = Map<Outline, Setting>()
   for at, tile in tiles {
-    invariant are_settings_in(settings, shared, tiles[..at])
-
     settings[tile.outline] = shared.settings[at] else panic("no coat is blank")
   }
 
@@ -256,7 +254,6 @@ pub fn LayeredPlan.batches(self) -> List<Batch> {
 
   var batches = List.filled(@stencils.size, Batch {})
   for at, slot in @placings {
-    invariant batches.size == @stencils.size
     invariant every stencil, batch in batches {
       batch.face_up == @uses_in(@placings[..at], stencil, false)
         and batch.face_down == @uses_in(@placings[..at], stencil, true)

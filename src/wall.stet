@@ -213,8 +213,6 @@ pub fn Cutter.tiles(take self) -> List<Tile> {
       every step: Span { tile.outline.has(step) == wall.shows(marks, i, step) }
     }
 
-    invariant every i, tile in tiles { tile.is_one_way == wall.shows_one_way(marks, i) }
-
     proof pieces_show(wall, marks, at, pieces)
     tiles.push(Tile.of(pieces))
   }

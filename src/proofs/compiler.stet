@@ -56,8 +56,6 @@ proof fn has_piece_of(design: Design, marks: [Mark], at: Int, pieces: [Piece], s
   prove every line: Span {
     if design.wall.puts(line, at, step.line) { design.wall.touches(line, at) }
   }
-
-  unfold wall.is_cut(design.wall, marks, at, pieces)
 }
 
 proof fn has_layer_of(design: Design, at: Int, pieces: [Piece], layer: Layer) {
@@ -115,22 +113,17 @@ proof fn stacks_design(design: Design, marks: [Mark], at: Int, pieces: [Piece], 
   prove every layer: Layer, own: Outline {
     coat.is_outline_of(own, pieces, layer) == design.has_outline(layer, at, own)
   }
-
-  unfold coat.is_stack_of(coats, pieces)
 }
 
 proof fn coats_have_steps(design: Design, at: Int, coats: [Coat], step: Span) {
   require are_coats_of(coats, design, at)
   claim (any each in coats { each.tile.outline.has(step) }) == design.wants(at, step)
 
-  unfold are_coats_of(coats, design, at)
   prove every mark: Mark {
     if design.draws(mark) and design.wall.puts(mark.line, at, step) {
       design.wants_in(mark.layer, at, step)
     }
   }
-
-  prove design.wants(at, step) == any layer: Layer { design.wants_in(layer, at, step) }
 }
 
 proof fn stacks_fit(design: Design, stacks: [List<Coat>]) {
@@ -143,16 +136,5 @@ proof fn stacks_fit(design: Design, stacks: [List<Coat>]) {
     }
   } by {
     unfold are_coats_of(coats, design, at)
-    prove every step: Span {
-      if each.tile.outline.has(step) { step.is_on_tile(design.wall.side) }
-    } by {
-      coats_have_steps(design, at, coats, step)
-      unfold design.wants(at, step)
-      prove every mark: Mark {
-        if design.wall.puts(mark.line, at, step) { step.is_on_tile(design.wall.side) }
-      } by {
-        unfold design.wall.puts(mark.line, at, step)
-      }
-    }
   }
 }

@@ -115,10 +115,7 @@ proof fn has_one_key(
     has_one_number(numbering, m, n, coat, turns, side)
   }
 
-  prove every number in a { b.has(number) }
   prove every number in b { a.has(number) }
-
-  same_members_sorted(a, b, (first, second) => first < second)
 }
 
 proof fn number_tells_turn(
@@ -132,13 +129,6 @@ proof fn number_tells_turn(
   require numbering.is_number(number, to, 0, side)
   claim numbering.is_number(number, from, turns, side)
     == from.tile.outline.lays_as(Pose { turns }, side, to.tile.outline)
-
-  outline.lays_as_itself(to.tile.outline, side)
-  prove every own, _ in numbering.numbers {
-    if to.tile.outline.lays_as(geometry.upright, side, own) { own == to.tile.outline }
-  } by {
-    outline.lays_as_only_one(to.tile.outline, geometry.upright, side, own, to.tile.outline)
-  }
 }
 
 proof fn key_tells_turn(
@@ -169,16 +159,6 @@ proof fn key_tells_turn(
 proof fn turns_back(a: [Coat], turns: Turns, b: [Coat], side: Int) {
   require turns_into(a, turns, b, side)
   claim turns_into(b, (4 - turns) % 4, a, side)
-
-  prove every from in a {
-    every to in b {
-      if from.tile.outline.lays_as(Pose { turns }, side, to.tile.outline) {
-        to.tile.outline.lays_as(Pose { turns: (4 - turns) % 4 }, side, from.tile.outline)
-      }
-    }
-  } by {
-    outline.lays_back(from.tile.outline, Pose { turns }, side, to.tile.outline)
-  }
 }
 
 proof fn turns_twice(a: [Coat], first: Turns, b: [Coat], second: Turns, c: [Coat], side: Int) {
@@ -189,8 +169,6 @@ proof fn turns_twice(a: [Coat], first: Turns, b: [Coat], second: Turns, c: [Coat
     (Pose { turns: first }, Pose { turns: second }, Pose { turns: (first + second) % 4 })
   prove every x: Outline, y: Outline, z: Outline {
     if x.lays_as(p, side, y) and y.lays_as(q, side, z) { x.lays_as(both, side, z) }
-  } by {
-    outline.lays_twice(x, p, y, q, z, side)
   }
 }
 
@@ -228,8 +206,6 @@ proof fn pair_shares(
   require is_placed(slots.0, a, first_tiles, stacks, side),
     is_placed(slots.1, b, first_tiles, stacks, side)
   claim slots.0?.kind == slots.1?.kind
-
-  prove a.is_empty() == b.is_empty() by { unfold turns_into(a, turns, b, side) }
 
   (some(p), some(q)) = slots else return
 

@@ -50,14 +50,6 @@ proof fn lays_each_coat(
   claim if are_printable(stacks, side) {
     every stencil in shared.stencils { stencil.fits(side) }
   }
-
-  prove every at, tile in tiles {
-    any stencil in shared.stencils { serves(stencil, tile, side) }
-  } by {
-    if shared.settings[at] is some(setting) {
-      prove serves(shared.stencils[setting.stencil], tile, side)
-    }
-  }
 }
 
 // A way to paint the tile through one of these stencils, if there is one.
@@ -134,7 +126,6 @@ proof fn turns_coat(
   (own, turn) = (stencils[setting.stencil], Pose { turns })
   if first.lays_as(turn, side, tile.outline) {
     outline.lays_twice(own, setting.pose, first, turn, tile.outline, side)
-    plan.paints_back(first, false, tile.outline, side)
     prove every stencil in stencils {
       if can_paint(stencil, false, tile.outline, side) { can_paint(stencil, false, first, side) }
     } by {
@@ -143,7 +134,6 @@ proof fn turns_coat(
   }
 
   if gives(stencils, setting, turns, tile.outline, side) {
-    outline.lays_back(own, setting.pose, side, first)
     outline.lays_twice(
       first,
       picture.undoing(setting.pose),
@@ -181,8 +171,6 @@ proof fn turns_kind(
   } by {
     turns_coat(stencils, setting, first[i].tile.outline, turns, coat.tile, side)
   }
-
-  unfold kinds.turns_into(first, turns, coats, side)
 }
 
 proof fn sets_each_tile(
@@ -203,7 +191,6 @@ proof fn sets_each_tile(
   require are_enough(made.stencils, stacks, side)
   claim made.is_right_for(stacks, side), made.has_no_spare_kind(stacks, side)
 
-  prove every kind, at in first_tiles { lists(made.stencils, made.kinds[kind], stacks[at], side) }
   prove every at, coats in stacks { made.sets(made.placings[at], coats, side) } by {
     if made.placings[at] is some(placing) {
       first = stacks[first_tiles[placing.kind]]
@@ -224,14 +211,12 @@ proof fn gives_steps(
   claim lays_step(stencils, setting, turns, step, side) == given.has(step)
 
   (stencil, pose) = (stencils[setting.stencil], picture.combined(setting.pose, Pose { turns }))
-  unfold stencil.lays_as(pose, side, given)
   prove every own: Span {
     own.laid(setting.pose, side).laid(Pose { turns }, side) == own.laid(pose, side)
   }
 
   source = step.laid(picture.undoing(pose), side)
   prove source.laid(pose, side) == step
-  prove stencil.has(source) == given.has(step)
 }
 
 // A tile that comes out right has the steps of its coats, and no others.
@@ -241,7 +226,6 @@ pub proof fn shows_coats(made: LayeredPlan, at: Int, coats: [Coat], step: Span, 
 
   placing = made.placings[at] else return
   kind = made.kinds[placing.kind]
-  unfold suits(made.stencils, kind, placing.turns, coats, side)
   prove every setting in kind {
     every coat in coats {
       if gives(made.stencils, setting, placing.turns, coat.tile.outline, side) {
