@@ -31,4 +31,4 @@ None.
 - `--sheets` takes a file for a design if its first statement starts with `tile`, and then stops with exit code 2. That includes a file where a lone CR, U+2028 or U+2029 cuts a comment above `tile` in two, though the second half is then a mistake.
 - The warning that a sheet needs paper larger than A4 is only given once stencils have been saved, so a blank wall gets none.
 - Only one mistake is reported. It's the first that's found on reading down the design, or if there's none, the first line that leaves the wall. That line is blamed on the outermost statement, other than a `layer`, that draws it. A missing `end` is only found at the bottom, and is blamed on the innermost block that's still open.
-- Numbers and coordinates stay within 1,000,000,000 of 0, so that the arithmetic is exact, and motifs nest up to about 1,500 deep. Layers don't count toward that depth. A wall that has too many tiles and is also too long is refused for its tiles. Only memory limits the number of lines: a million tiles, with twelve lines each, take about 1 GB. Running out ends the program with exit code 102.
+- Numbers and coordinates stay within 1,000,000,000 of 0, so that the arithmetic is exact, and motifs nest up to about 1,500 deep. Layers don't count toward that depth. A wall that has too many tiles and is also too long is refused for its tiles. Only memory limits the number of lines: a million tiles, with twelve lines each, take about 1 GB, and a million kinds of ten stencils each take about 4 GB with `--sheets`. Running out ends the program with exit code 102.
