@@ -60,6 +60,7 @@ fn joined(strokes: [Stroke]) -> List<Stroke> {
 
   var done = List<Stroke>()
   sorted = strokes.sorted_by(each => (each.track, each.from))
+  done.reserve(track_count(sorted))
   for index, stroke in sorted {
     invariant is_tidy(done)
     invariant if done.last() is some(last) {
@@ -80,6 +81,15 @@ fn joined(strokes: [Stroke]) -> List<Stroke> {
   }
 
   done
+}
+
+fn track_count(sorted: [Stroke]) -> Size {
+  var count = 0
+  for at, stroke in sorted {
+    if at == 0 or sorted[at - 1].track != stroke.track { count += 1 }
+  }
+
+  count
 }
 
 // Its coordinates are measured from the tile's top left corner.
