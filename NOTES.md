@@ -1,7 +1,7 @@
 # Notes
 
 ## Open questions about the spec
-None.
+- May a stencil from my drawer be laid face down to paint lettering? The ticket for `have` says "either side up", but rule 3 says that lettering is never painted face down. Rule 3 is kept, so if I only own the mirror image of a letter, I'm told to prick the letter. Plain tiles that match it, turned or flipped, then share that new stencil (rules 2 and 4), and mine isn't listed.
 
 ## Rules that must always hold
 1. When I place the stencils as planned, I get every line of my design, exactly, and no other line.
@@ -13,14 +13,18 @@ None.
 7. Saving the sheets never destroys a design of mine.
 8. My design gives the same plan, or blames the same line, whether its lines end in LF, CR LF, a lone CR, U+2028 or U+2029.
 9. Layers never change my picture. When I paint the kinds as listed and set them as planned, I get exactly the lines that `--flat` gives, and no lettering is flipped.
+10. I'm never told to prick a stencil when one that I have would do. For lettering, it has to do face up.
+11. `have` never changes my picture, or the number of tiles to paint.
+12. A design with no `have` keeps the report and sheets that it had before there was `have`.
 
 ## Other rules
-- Stencils are numbered in reading order of their first tile, with those for one-way tiles first. A stencil is drawn as that tile appears on the wall.
-- With layers, stencils for lettering come first, then they go by layer, then in reading order. A stencil is drawn as the first outline in that order that needs it.
+- Stencils are numbered in reading order of their first tile, with those for one-way tiles first. A stencil to prick is drawn as that tile appears on the wall.
+- With layers, stencils for lettering come first, then they go by layer, then in reading order. A stencil to prick is drawn as the first outline in that order that needs it.
+- One of my own stencils takes the number of the one that it saves, and is drawn as I own it. If several would do, the first `have` wins, even if it has to go face down and a later one wouldn't.
 - If identical outlines on a tile are laid once and any of them has lettering, the one that's laid counts as lettering, in the earliest of their layers.
 - A layer is first mentioned where its first `layer` line stands in the text, even if that's in a motif that's placed later, or never.
 - A stencil is laid face up whenever that will do, with the smallest turn.
-- One-way tiles that mirror each other, such as b and d, get a stencil each. A tile with no one-way motif may use a lettering stencil face down, if that's what its outline is.
+- One-way tiles that mirror each other, such as b and d, get a stencil each. A tile with no one-way motif may use a lettering stencil face down, even one from my drawer, if that's what its outline is.
 - A symmetric letter still keeps its tile face up, so a T with an ornament beside it needs a second stencil for its mirror image.
 - A line along a joint goes on both tiles. One that only touches a tile at one point leaves nothing on it.
 - Inside a one-way motif, `mirror` and `flip` still reflect its own plain lines, since that's how it's drawn.
@@ -29,6 +33,6 @@ None.
 - A border with no `corner` leaves its corners empty.
 - These are refused as likely slips: an empty block, a line from a point to itself, a repeat whose copies coincide, and two motifs with one name.
 - `--sheets` takes a file for a design if its first statement starts with `tile`, and then stops with exit code 2. That includes a file where a lone CR, U+2028 or U+2029 cuts a comment above `tile` in two, though the second half is then a mistake.
-- The warning that a sheet needs paper larger than A4 is only given once stencils have been saved, so a blank wall gets none.
-- Only one mistake is reported. It's the first that's found on reading down the design, or if there's none, the first line that leaves the wall. That line is blamed on the outermost statement, other than a `layer`, that draws it. A missing `end` is only found at the bottom, and is blamed on the innermost block that's still open.
+- The warning that a sheet needs paper larger than A4 is only given once stencils have been saved, so a blank wall gets none. It's given for stencils that I have, too.
+- Only one mistake is reported. It's the first that's found on reading down the design, or if there's none, the first line that leaves the wall. That line is blamed on the outermost statement, other than a `layer`, that draws it. A `have` that leaves nothing on its tile is found on reading down. A missing `end` is only found at the bottom, and is blamed on the innermost block that's still open.
 - Numbers and coordinates stay within 1,000,000,000 of 0, so that the arithmetic is exact, and motifs nest up to about 1,500 deep. Layers don't count toward that depth. A wall that has too many tiles and is also too long is refused for its tiles. Only memory limits the number of lines: a million tiles, with twelve lines each, take about 1 GB, and a million kinds of ten stencils each take about 4 GB with `--sheets`. Running out ends the program with exit code 102.
