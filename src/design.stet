@@ -1,5 +1,6 @@
 // Parses the text of a design. README.md describes the language.
 import ./border
+import ./drawer { Drawer }
 import ./figure { Figure, Surroundings }
 import ./geometry { Bounds, Line, Motion, Point, Pose }
 import ./motif { Motif }
@@ -18,6 +19,7 @@ pub data Design {
   is_trimmed: Bool,  // Whether lines may run off the wall.
   drawings: List<Drawing> = [],
   has_layers: Bool = false,  // Whether it has a "layer" statement, even one that's never drawn.
+  drawer: Drawer = Drawer(),
 }
 
 pub spec fn Design.draws(self, mark: Mark) -> Bool {
@@ -172,6 +174,8 @@ fn Parser.parse_statement(edit self, take statement: Words) {
     @open(parse_mirror(edit statement), statement.line_number)
   } else if statement.eat("layer") {
     @open_layer(statement.name("layer"), statement.line_number)
+  } else if statement.eat("have") {
+    @parse_have(edit statement)
   } else if statement.eat("end") {
     if @innermost_layer() is some(open) {
       if @part_count == open.parts_before { fail empty_block(open.line_number) }
@@ -181,7 +185,7 @@ fn Parser.parse_statement(edit self, take statement: Words) {
       @close(block)
     }
   } else {
-    fail statement.expected("line, place, border, motif, repeat, mirror, layer or end")
+    fail statement.expected("line, place, border, motif, repeat, mirror, layer, have or end")
   }
 
   statement.finish()
@@ -257,8 +261,10 @@ fn Parser.close(edit self, take block: Block) {
 
 fn Parser.one_tile(self) -> Point { Point { x: @design.wall.side, y: @design.wall.side } }
 
+fn Parser.is_in_block(self) -> Bool { not @blocks.is_empty() or not @open_layers.is_empty() }
+
 fn Parser.parse_motif(self, edit statement: Words) -> Opening {
-  if not @blocks.is_empty() or not @open_layers.is_empty() {
+  if @is_in_block() {
     fail statement.mistake("a motif can't start inside a block. Is an \"end\" missing?")
   }
 
@@ -282,10 +288,28 @@ fn Parser.parse_motif(self, edit statement: Words) -> Opening {
   :motif(name, size, is_one_way)
 }
 
-// A motif can only be used after its "end", so none can contain itself.
 fn Parser.named_motif(self, edit statement: Words) -> Motif {
   name = statement.name("motif")
+  @motif_called(name, statement)
+}
+
+// A motif can only be used after its "end", so none can contain itself.
+fn Parser.motif_called(self, name: Str, statement: Words) -> Motif {
   @motifs.get(name) else fail statement.mistake("no motif called \"{name}\" ends above this line")
+}
+
+fn Parser.parse_have(edit self, edit statement: Words) {
+  if @is_in_block() {
+    fail statement.mistake("\"have\" can't be inside a block. Is an \"end\" missing?")
+  }
+
+  name = statement.name("motif")
+  stencil = @motif_called(name, statement).stencil(@design.wall.side)
+  if stencil.is_blank() {
+    fail statement.mistake("\"{name}\" leaves nothing on the top left tile, so it makes no stencil")
+  }
+
+  @design.drawer.add(name, stencil)
 }
 
 fn Parser.parse_place(self, edit statement: Words) -> Figure {

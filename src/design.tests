@@ -279,3 +279,44 @@ test "layers never make a design too deep" {
   expect layers_drawn("{nested}layer b\n{dash}end\n{"end\nend\n".repeat(1499)}") == [2]
   expect layers_drawn("{"layer a\n".repeat(5000)}{dash}{"end\n".repeat(5000)}") == [1]
 }
+
+// The name that these statements give to the stencil with these lines.
+fn name_in(statements: Str, lines: [Line]) -> Text? {
+  parse("tile 10\nwall 4 by 3\n{statements}").drawer.name_of(Outline.of(lines))
+}
+
+test "a have draws nothing, and a stencil keeps the name of its first have" {
+  statements = "{tick}motif twin\nplace tick\nend\nhave twin\nhave tick\nhave twin"
+  expect drawn(statements) == []
+  expect name_in(statements, [line(1, 2, 3, 2)]) == "twin"
+  expect name_in(tick, [line(1, 2, 3, 2)]) is none
+}
+
+test "a stencil that I have is what's on the top left tile, whatever the frame and the layers" {
+  lines = "line -5,1 15,1\nlayer a\nline 10,0 10,20\nend\nline 11,2 13,2\n"
+  motif = "motif m{each("", " size 3 by 30", " one-way", " size 3 by 30 one-way")}\n{lines}end\n"
+  expect name_in("{motif}have m", [line(0, 1, 10, 1), line(10, 0, 10, 10)]) == "m"
+}
+
+// Visiting every copy would run past the time limit.
+test "a have takes no time over copies that are off its tile" {
+  field = "motif field\nrepeat 99999999 by 99999999\nplace tick\nend\nend\n"
+  expect name_in("{tick}{field}have field", [line(1, 2, 3, 2)]) == "field"
+}
+
+test "mistakes in a have" {
+  expect mistake_among("have") == "3: expected a motif's name, but found the end of the line"
+  expect mistake_among("have tick\n{tick}") == `3: no motif called "tick" ends above this line`
+  expect mistake_among("{tick}have tick flip")
+    == `6: expected the end of the line, but found "flip"`
+  for opening in ["motif m", "repeat 2", "mirror x 5", "layer a"] {
+    expect mistake_among("{tick}{opening}\nplace tick\nhave tick\nend")
+      == `8: "have" can't be inside a block. Is an "end" missing?`
+  }
+
+  // These miss the tile, or touch it at one point. The slip below them isn't reached.
+  for ends in ["11,2 13,2", "10,2 13,2", "9,11 11,9", "-3,2 -1,2"] {
+    expect mistake_among("motif far\nline {ends}\nend\nhave far\ncircle")
+      == `6: "far" leaves nothing on the top left tile, so it makes no stencil`
+  }
+}

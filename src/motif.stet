@@ -1,6 +1,8 @@
 // A figure that has been given a name, so that it can be placed.
-import ./figure { Figure }
+import ./figure { Figure, Limit }
 import ./geometry { Point, Pose }
+import ./outline { Outline }
+import ./wall { Cutter, Positive, Wall }
 
 // `size` is the frame that the motif is turned and flipped in. Its lines may reach beyond it.
 pub data Motif { figure: Figure, size: Point, is_one_way: Bool }
@@ -8,4 +10,15 @@ pub data Motif { figure: Figure, size: Point, is_one_way: Bool }
 // Poses the motif's frame, and puts its top left corner at `at`.
 pub fn Motif.placed(self, pose: Pose, at: Point) -> Figure {
   @figure.moved(geometry.pose_frame(@size, pose, at))
+}
+
+// All that it draws on the top left tile, in any layer, when it's neither moved nor turned.
+pub fn Motif.stencil(self, side: Positive) -> Outline {
+  one_tile = Wall { side, columns: 1, rows: 1 }
+  var cutter = Cutter.new(one_tile)
+  @figure.expand(edit cutter, Limit { wall: one_tile, is_trimmed: true }) catch _ {
+    panic("a trimmed wall refuses no line")
+  }
+
+  cutter.tiles()[0].outline
 }
