@@ -82,7 +82,7 @@ pub fn compile(design: Design) -> Plan {
   tiles = cutter.tiles()
   proof cuts_design(design, marks, tiles)
   proof tiles_fit(design, tiles)
-  made = plan.make_plan(tiles, design.wall.side)
+  made = plan.make_plan(tiles, design.wall.side, design.drawer)
   prove every other: Plan {
     reproduces(other, design) == other.is_right_for(tiles, design.wall.side)
   } by {
@@ -150,7 +150,7 @@ pub fn compile_layers(design: Design) -> LayeredPlan {
 
   stacks = stack_up(design, cut_up(design))
   proof stacks_fit(design, stacks)
-  made = layered.make_plan(stacks, design.wall.side)
+  made = layered.make_plan(stacks, design.wall.side, design.drawer)
   prove every at in 0..stacks.size {
     every step: Span { made.shows(at, step, side) == design.wants(at, step) }
   } by {

@@ -1,5 +1,6 @@
 // Short ways to write values in tests.
 import ./coat { Coat }
+import ./drawer { Drawer }
 import ./geometry { Line, Point }
 import ./outline { Outline }
 import ./wall { Layer, Tile }
@@ -12,6 +13,13 @@ pub fn line(x1: Int, y1: Int, x2: Int, y2: Int) -> Line {
 
 pub fn coat_of(layer: Layer, lines: [Line], is_one_way: Bool = false) -> Coat {
   Coat { layer, tile: Tile { outline: Outline.of(lines), is_one_way } }
+}
+
+// The stencils are called m0, m1 and so on.
+pub fn drawer_of(stencils: [Outline]) -> Drawer {
+  var made = Drawer()
+  for at, stencil in stencils { made.add("m{at}", stencil) }
+  made
 }
 
 pub table LineEnd     | written: Str {

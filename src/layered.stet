@@ -2,6 +2,7 @@
 part proofs/layered
 
 import ./coat { Coat }
+import ./drawer { Drawer }
 import ./geometry { Pose, Turns }
 import ./kinds { Kinds, Placing }
 import ./outline { Outline }
@@ -135,7 +136,7 @@ pub spec fn are_printable(stacks: [List<Coat>], side: Int) -> Bool {
 }
 
 // `stacks` has the coats of each tile, in reading order.
-pub fn make_plan(stacks: [List<Coat>], side: Positive) -> LayeredPlan {
+pub fn make_plan(stacks: [List<Coat>], side: Positive, drawer: Drawer = Drawer()) -> LayeredPlan {
   claim result.is_right_for(stacks, side)
   claim result.has_no_spare_kind(stacks, side)
   claim kinds.share_kinds(result.placings, stacks, side)
@@ -148,7 +149,7 @@ pub fn make_plan(stacks: [List<Coat>], side: Positive) -> LayeredPlan {
   }
 
   tiles = in_layer_order(stacks)
-  shared = plan.make_plan(tiles, side)
+  shared = plan.make_plan(tiles, side, drawer)
   settings = settings_by_outline(tiles, shared)
   proof lays_each_coat(settings, shared, tiles, stacks, side)
   prove every other: List<Outline> {

@@ -1,5 +1,5 @@
 import ./geometry { Pose, Turns }
-import ./helpers { coat_of, line }
+import ./helpers { coat_of, drawer_of, line }
 
 const side = 6
 
@@ -53,4 +53,11 @@ test "a stencil that's laid twice on a tile counts twice" {
   made = make_plan([pair, [], [flag(0, mirrored)], pair], side)
   expect made.tile_counts() == [2, 1]
   expect made.batches() == [Batch { face_up: 4, face_down: 1 }]
+}
+
+test "a kind only lays one of mine face down if none of its tiles has lettering" {
+  is_one_way = each(false, true)
+  stacks: List<List<Coat>> = [[flag(0, Pose {})], [flag(1, Pose { turns: 1 }, is_one_way)]]
+  made = make_plan(stacks, side, drawer_of([flag(0, mirrored).tile.outline]))
+  expect made.kinds == [[if is_one_way { lay(0, 3) } else { lay(0, 0, true) }]]
 }

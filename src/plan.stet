@@ -1,6 +1,7 @@
 // Finds which tiles can share a stencil, and how each one is set.
 part proofs/plan
 
+import ./drawer { Drawer }
 import ./geometry { Pose, Turns }
 import ./outline { Outline, lays_as_itself }
 import ./picture
@@ -114,7 +115,7 @@ spec fn should_share(a: Outline, b: Outline, tiles: [Tile], side: Int) -> Bool {
       and not (looks_one_way(a, tiles, side) and looks_one_way(b, tiles, side)))
 }
 
-// The stencils that have been pricked so far, and every outline that they can paint.
+// The stencils that have been chosen so far, and every outline that they can paint.
 type Rack {
   side: Positive,
   stencils: List<Outline> = [],
@@ -136,8 +137,9 @@ type Rack {
     }
   }
 
-// Returns a way to paint the tile, and adds a stencil only if none in the rack will do.
-fn Rack.setting_for(edit self, tile: Tile) -> Setting {
+// Returns a way to paint the tile, and adds a stencil only if none in the rack will do. That one
+// comes from the drawer if it can.
+fn Rack.setting_for(edit self, tile: Tile, drawer: Drawer) -> Setting {
   proved require not tile.outline.is_blank()
   claim suits(@stencils, result, tile, @side)
   claim @side == old @side
@@ -157,11 +159,19 @@ fn Rack.setting_for(edit self, tile: Tile) -> Setting {
     }
   }
 
-  if @face_up.get(tile.outline) is some(setting) { return setting }
-  if not tile.is_one_way and @face_down.get(tile.outline) is some(setting) { return setting }
+  if @find(tile) is some(setting) { return setting }
+  @add(drawer.stencil_for(tile, @side) else tile.outline)
+  @find(tile) else panic("the stencil that was added for a tile paints it")
+}
 
+fn Rack.find(self, tile: Tile) -> Setting? {
+  if @face_up.get(tile.outline) is some(setting) { return setting }
+  if tile.is_one_way { none } else { @face_down.get(tile.outline) }
+}
+
+fn Rack.add(edit self, added: Outline) {
   stencil = @stencils.size
-  @stencils.push(tile.outline)
+  @stencils.push(added)
 
   // A symmetric outline fits in several ways. The smallest turn is stored last, so that it's kept.
   for turns in reverse 0..4 {
@@ -169,13 +179,13 @@ fn Rack.setting_for(edit self, tile: Tile) -> Setting {
     invariant every outline, _ in old @face_down { @face_down.has(outline) }
     invariant every done in turns..4 {
       every outline: Outline {
-        if tile.outline.lays_as(Pose { turns: done }, @side, outline) { @face_up.has(outline) }
+        if added.lays_as(Pose { turns: done }, @side, outline) { @face_up.has(outline) }
       }
     }
 
     invariant every done in turns..4 {
       every outline: Outline {
-        if tile.outline.lays_as(Pose { turns: done, is_flipped: true }, @side, outline) {
+        if added.lays_as(Pose { turns: done, is_flipped: true }, @side, outline) {
           @face_down.has(outline)
         }
       }
@@ -183,15 +193,12 @@ fn Rack.setting_for(edit self, tile: Tile) -> Setting {
 
     turned = Pose { turns }
     flipped = Pose { turns, is_flipped: true }
-    @face_up[tile.outline.posed(turned, @side)] = Setting { stencil, pose: turned }
-    @face_down[tile.outline.posed(flipped, @side)] = Setting { stencil, pose: flipped }
+    @face_up[added.posed(turned, @side)] = Setting { stencil, pose: turned }
+    @face_down[added.posed(flipped, @side)] = Setting { stencil, pose: flipped }
   }
-
-  proof lays_as_itself(tile.outline, @side)
-  Setting { stencil, pose: geometry.upright }
 }
 
-pub fn make_plan(tiles: [Tile], side: Positive) -> Plan {
+pub fn make_plan(tiles: [Tile], side: Positive, drawer: Drawer = Drawer()) -> Plan {
   claim result.is_right_for(tiles, side)
   claim has_no_spare(result.stencils, tiles, side)
   claim are_all_used(result.stencils.size, result.settings)
@@ -222,7 +229,9 @@ pub fn make_plan(tiles: [Tile], side: Positive) -> Plan {
       }
     }
 
-    if tile.is_one_way and not tile.outline.is_blank() { settings[at] = rack.setting_for(tile) }
+    if tile.is_one_way and not tile.outline.is_blank() {
+      settings[at] = rack.setting_for(tile, drawer)
+    }
   }
 
   for at, tile in tiles {
@@ -240,7 +249,9 @@ pub fn make_plan(tiles: [Tile], side: Positive) -> Plan {
     }
 
     proof rack_stays_apart(rack.stencils, settings, tiles, tile.outline, side)
-    if not tile.is_one_way and not tile.outline.is_blank() { settings[at] = rack.setting_for(tile) }
+    if not tile.is_one_way and not tile.outline.is_blank() {
+      settings[at] = rack.setting_for(tile, drawer)
+    }
   }
 
   plan = Plan { stencils: take rack.stencils, settings }

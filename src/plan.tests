@@ -1,4 +1,4 @@
-import ./helpers { line }
+import ./helpers { drawer_of, line }
 
 const side = 6
 
@@ -47,4 +47,39 @@ test "a one-way tile decides which face is up, even if it comes last" {
   plan = make_plan(tiles, side)
   expect plan == Plan { stencils: [flag()], settings: [set(0, 0, true), set(0, 0), set(0, 0)] }
   expect plan.batches() == [Batch { face_up: 2, face_down: 1 }]
+}
+
+test "a stencil that I have keeps its drawing, and takes the new one's number" (pose: Pose) {
+  (dash, unused) = (Outline.of([line(1, 1, 2, 1)]), Outline.of([line(1, 1, 3, 1)]))
+  tiles = [Tile { outline: dash }, Tile { outline: flag(pose) }]
+  expect make_plan(tiles, side, drawer_of([unused, flag()]))
+    == Plan { stencils: [dash, flag()], settings: [set(0, 0), Setting { stencil: 1, pose }] }
+}
+
+test "the first stencil that I have wins, even if a later one would do face up" {
+  expect make_plan([Tile { outline: flag() }], side, drawer_of([mirrored_flag(), flag()]))
+    == Plan { stencils: [mirrored_flag()], settings: [set(0, 0, true)] }
+}
+
+test "a stencil that I have is turned rather than flipped, and as little as it can be" {
+  (falling, rising) = (Outline.of([line(0, 0, 6, 6)]), Outline.of([line(0, 6, 6, 0)]))
+  expect make_plan([Tile { outline: rising }], side, drawer_of([falling])).settings == [set(0, 1)]
+}
+
+test "a stencil that I have is never laid face down for lettering, and matching tiles still share" {
+  tiles = [Tile { outline: mirrored_flag() }, Tile { outline: flag(), is_one_way: true }]
+  expect make_plan(tiles, side, drawer_of([mirrored_flag()]))
+    == Plan { stencils: [flag()], settings: [set(0, 0, true), set(0, 0)] }
+
+  upside_down = flag(Pose { turns: 2 })
+  expect make_plan(tiles, side, drawer_of([mirrored_flag(), upside_down]))
+    == Plan { stencils: [upside_down], settings: [set(0, 2, true), set(0, 2)] }
+}
+
+test "if I have b, I still prick d" {
+  tiles = [mirrored_flag(), flag()].map(outline => Tile { outline, is_one_way: true })
+  expect make_plan(tiles, side, drawer_of([flag(Pose { turns: 1 })])) == Plan {
+    stencils: [mirrored_flag(), flag(Pose { turns: 1 })],
+    settings: [set(0, 0), set(1, 3)],
+  }
 }
