@@ -10,7 +10,7 @@ import ./sketch {
 
 fn report_for(text: Str) -> Text {
   parsed = design.parse(text)
-  report.text(parsed.wall, compile(parsed))
+  report.text(parsed.wall, compile(parsed), parsed.drawer)
 }
 
 // Checks the design both with its layers and as --flat has it. Returns the report for --flat.
@@ -24,17 +24,23 @@ fn check_outputs(
 ) -> Text {
   parsed = design.parse(text)
   made = compile(parsed)
-  printed = report.text(parsed.wall, made)
+  printed = report.text(parsed.wall, made, parsed.drawer)
   check_report(printed, lines, side, columns, rows)
-  check_sheets(sheets.page(parsed.wall, made, tile_mm).text(), printed, lines, side, tile_mm)
+  check_sheets(
+    sheets.page(parsed.wall, made, parsed.drawer, tile_mm).text(),
+    printed,
+    lines,
+    side,
+    tile_mm,
+  )
   if parsed.has_layers {
     expect report_for(without_layers(text)) == printed
 
     layers = compile_layers(parsed)
-    listed = report.layered_text(parsed.wall, layers, made.stencils.size)
+    listed = report.layered_text(parsed.wall, layers, made.stencils, parsed.drawer)
     check_layered_report(listed, text, lines, side, columns, rows)
     check_sheets(
-      sheets.layered_page(parsed.wall, layers, tile_mm).text(),
+      sheets.layered_page(parsed.wall, layers, parsed.drawer, tile_mm).text(),
       listed,
       lines,
       side,

@@ -21,6 +21,10 @@ pub fn Drawer.add(edit self, name: Str, stencil: Outline) {
 // This is none for a stencil that has to be pricked.
 pub fn Drawer.name_of(self, stencil: Outline) -> Text? { @haves.get(stencil)?.name }
 
+pub fn Drawer.count_to_prick(self, stencils: [Outline]) -> Int {
+  stencils.count(stencil => not @haves.has(stencil))
+}
+
 // The first stencil that can paint the tile. It has to do so face up if the tile is one-way.
 pub fn Drawer.stencil_for(self, tile: Tile, side: Positive) -> Outline? {
   if @is_empty() { return none }

@@ -64,8 +64,8 @@ fn run(options: Options) {
 
   if options.sheets is some(file) {
     page = match layered {
-      some(layers) => sheets.layered_page(parsed.wall, layers, options.tile_mm)
-      none => sheets.page(parsed.wall, plan, options.tile_mm)
+      some(layers) => sheets.layered_page(parsed.wall, layers, parsed.drawer, options.tile_mm)
+      none => sheets.page(parsed.wall, plan, parsed.drawer, options.tile_mm)
     }
 
     io.save(file.path(), page.text()) catch e { fail Failure.write_failed("{e}") }
@@ -75,8 +75,8 @@ fn run(options: Options) {
   }
 
   printed = match layered {
-    some(layers) => report.layered_text(parsed.wall, layers, plan.stencils.size)
-    none => report.text(parsed.wall, plan)
+    some(layers) => report.layered_text(parsed.wall, layers, plan.stencils, parsed.drawer)
+    none => report.text(parsed.wall, plan, parsed.drawer)
   }
 
   io.with_stdout(print => print(printed)) catch e {

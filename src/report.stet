@@ -1,4 +1,5 @@
 // Writes a plan as text.
+import ./drawer { Drawer }
 import ./exact
 import ./kinds { Placing }
 import ./layered { LayeredPlan }
@@ -39,22 +40,33 @@ fn kind_name(kind: Size) -> Text {
 }
 
 // There's a slot for each tile, which is none if the tile is blank.
-pub fn summary<T>(wall: Wall, stencil_count: Int, slots: [T?]) -> Text {
+pub fn summary<T>(wall: Wall, stencils: [Outline], slots: [T?], drawer: Drawer) -> Text {
   blank = slots.count(slot => slot is none)
   painted = (slots.size - blank).with_noun("tile", "tiles")
-  stencils = stencil_count.with_noun("stencil", "stencils")
+  needed = stencil_count(stencils, drawer)
   size = "{wall.columns} by {wall.rows}"
-  "Wall of {size}: {stencils}, {painted} to paint, {blank.with_commas()} left blank"
+  "Wall of {size}: {needed}, {painted} to paint, {blank.with_commas()} left blank"
 }
 
-pub fn heading(stencil: Size, batch: Batch) -> Text {
+fn stencil_count(stencils: [Outline], drawer: Drawer) -> Text {
+  total = stencils.size.with_noun("stencil", "stencils")
+  if drawer.is_empty() { return total }
+  "{total} ({drawer.count_to_prick(stencils).with_commas()} to prick)"
+}
+
+// `name` is none unless the stencil is in the drawer.
+fn title(stencil: Size, name: Text?) -> Text {
+  if name is some(own) { "Stencil {stencil + 1} (have {own})" } else { "Stencil {stencil + 1}" }
+}
+
+pub fn heading(stencil: Size, name: Text?, batch: Batch) -> Text {
   tiles = (batch.face_up + batch.face_down).with_noun("tile", "tiles")
-  "Stencil {stencil + 1}: paint {tiles}{faces(batch)}"
+  "{title(stencil, name)}: paint {tiles}{faces(batch)}"
 }
 
-pub fn layered_heading(stencil: Size, batch: Batch) -> Text {
+pub fn layered_heading(stencil: Size, name: Text?, batch: Batch) -> Text {
   times = (batch.face_up + batch.face_down).with_noun("time", "times")
-  "Stencil {stencil + 1}: lay {times}{faces(batch)}"
+  "{title(stencil, name)}: lay {times}{faces(batch)}"
 }
 
 fn faces(batch: Batch) -> Text {
@@ -67,25 +79,31 @@ pub fn kind_line(kind: Size, tile_count: Int, settings: [Setting]) -> Text {
   "Kind {kind_name(kind)}: paint {tile_count.with_noun("tile", "tiles")} through {stencils}"
 }
 
-pub fn text(wall: Wall, plan: Plan) -> Text {
+pub fn text(wall: Wall, plan: Plan, drawer: Drawer) -> Text {
   proved require plan.fits(wall.side)
 
-  var out = "{summary(wall, plan.stencils.size, plan.settings)}\n"
+  var out = "{summary(wall, plan.stencils, plan.settings, drawer)}\n"
   batches = plan.batches()
-  add_stencils(edit out, plan.stencils, wall.side, at => heading(at, batches[at]))
+  add_stencils(edit out, plan.stencils, wall.side, at => {
+    heading(at, drawer.name_of(plan.stencils[at]), batches[at])
+  })
+
   add_setting_plan(edit out, plan.settings.map(slot => label(slot)), wall.columns)
   out.add("\n{key}\n")
   out
 }
 
-// `flat_count` is the number of stencils that the design takes without its layers.
-pub fn layered_text(wall: Wall, plan: LayeredPlan, flat_count: Int) -> Text {
+// `flat` has the stencils that the design takes without its layers.
+pub fn layered_text(wall: Wall, plan: LayeredPlan, flat: [Outline], drawer: Drawer) -> Text {
   proved require plan.fits(wall.side)
 
-  var out = "{summary(wall, plan.stencils.size, plan.placings)}\n"
-  out.add("Without layers it takes {flat_count.with_noun("stencil", "stencils")}.\n")
+  var out = "{summary(wall, plan.stencils, plan.placings, drawer)}\n"
+  out.add("Without layers it takes {stencil_count(flat, drawer)}.\n")
   batches = plan.batches()
-  add_stencils(edit out, plan.stencils, wall.side, at => layered_heading(at, batches[at]))
+  add_stencils(edit out, plan.stencils, wall.side, at => {
+    layered_heading(at, drawer.name_of(plan.stencils[at]), batches[at])
+  })
+
   if not plan.kinds.is_empty() { out.add("\n") }
   for kind, count in plan.tile_counts() { out.add("{kind_line(kind, count, plan.kinds[kind])}\n") }
   add_setting_plan(edit out, plan.placings.map(slot => layered_label(slot)), wall.columns)

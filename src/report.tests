@@ -13,7 +13,7 @@ test "the report has the outlines, the numbers to paint and the setting plan" {
     ],
   }
 
-  expect text(Wall { side: 4, columns: 2, rows: 2 }, plan) == """
+  expect text(Wall { side: 4, columns: 2, rows: 2 }, plan, Drawer()) == """
     Wall of 2 by 2: 2 stencils, 3 tiles to paint, 1 left blank
     Outlines run from 0,0 at a tile's top left to 4,4.
 

@@ -1,6 +1,7 @@
 // Draws a plan as a page to print: the wall, any kinds of tile, and each stencil at its true size.
 // All lengths in the drawings are millimetres.
 import markup
+import ./drawer { Drawer }
 import ./exact { Spot }
 import ./geometry { Motion, Point, Pose, Turns }
 import ./layered { LayeredPlan }
@@ -37,27 +38,31 @@ pub fn paper_warning(tile_mm: Positive) -> Text? {
   "each sheet is {width} mm wide, so it needs paper larger than A4"
 }
 
-pub fn page(wall: Wall, plan: Plan, tile_mm: Positive) -> Html {
+pub fn page(wall: Wall, plan: Plan, drawer: Drawer, tile_mm: Positive) -> Html {
   proved require plan.fits(wall.side)
 
   batches = plan.batches()
-  stencils =
-    stencil_sheets(plan.stencils, wall.side, tile_mm, at => report.heading(at, batches[at]))
+  stencils = stencil_sheets(plan.stencils, drawer, wall.side, tile_mm, (at, name) => {
+    report.heading(at, name, batches[at])
+  })
+
   picture = wall_picture(wall, tile_mm, (at, corner) => {
     setting = try plan.settings[at]
     (laid_stencil(setting, corner, tile_mm), report.label(setting))
   })
 
-  summary = report.summary(wall, plan.stencils.size, plan.settings)
+  summary = report.summary(wall, plan.stencils, plan.settings, drawer)
   document(summary, picture, report.key, [], stencils)
 }
 
-pub fn layered_page(wall: Wall, plan: LayeredPlan, tile_mm: Positive) -> Html {
+pub fn layered_page(wall: Wall, plan: LayeredPlan, drawer: Drawer, tile_mm: Positive) -> Html {
   proved require plan.fits(wall.side)
 
   batches = plan.batches()
-  stencils =
-    stencil_sheets(plan.stencils, wall.side, tile_mm, at => report.layered_heading(at, batches[at]))
+  stencils = stencil_sheets(plan.stencils, drawer, wall.side, tile_mm, (at, name) => {
+    report.layered_heading(at, name, batches[at])
+  })
+
   picture = wall_picture(wall, tile_mm, (at, corner) => {
     placing = try plan.placings[at]
     tile = finished_tile(plan.kinds[placing.kind], placing.turns, corner, tile_mm)
@@ -70,7 +75,7 @@ pub fn layered_page(wall: Wall, plan: LayeredPlan, tile_mm: Positive) -> Html {
     kinds.push(kind_picture(report.kind_line(kind, count, settings), settings, tile_mm))
   }
 
-  summary = report.summary(wall, plan.stencils.size, plan.placings)
+  summary = report.summary(wall, plan.stencils, plan.placings, drawer)
   document(summary, picture, report.layered_key, kinds, stencils)
 }
 
@@ -89,15 +94,19 @@ fn document(summary: Str, wall: Html, key: Str, kinds: [Html], stencils: [Html])
 
 fn stencil_sheets(
   stencils: [Outline],
+  drawer: Drawer,
   side: Int,
   tile_mm: Positive,
-  heading_for: fn(Size) -> Text,
+  heading_for: fn(Size, Text?) -> Text,
 ) -> List<Html> {
   proved require every stencil in stencils { stencil.fits(side) }
 
   var sheets = List<Html>()
   for at, stencil in stencils {
-    sheets.push(stencil_sheet(at, heading_for(at), path_of(stencil, side, tile_mm), tile_mm))
+    name = drawer.name_of(stencil)
+    task = if name is none { "Prick the blue lines." } else { "You have this one." }
+    path = path_of(stencil, side, tile_mm)
+    sheets.push(stencil_sheet(at, heading_for(at, name), task, path, tile_mm))
   }
 
   sheets
@@ -117,7 +126,7 @@ fn position(spot: Spot, scale: F64) -> Text {
 }
 
 // The wall's picture reuses the path by its id, so it shows what these stencils really paint.
-fn stencil_sheet(stencil: Size, heading: Str, path: Str, tile_mm: Positive) -> Html {
+fn stencil_sheet(stencil: Size, heading: Str, task: Str, path: Str, tile_mm: Positive) -> Html {
   paper = sheet_width(tile_mm)
   warning: Html = if paper_warning(tile_mm) is some(text) {
     " <strong>Warning: {text}.</strong>"
@@ -127,7 +136,7 @@ fn stencil_sheet(stencil: Size, heading: Str, path: Str, tile_mm: Positive) -> H
 
   """
     <section><h2>{heading}</h2>
-    <p>Print at 100%, so that the square is {tile_mm} mm wide. Prick the blue lines.{warning}</p>
+    <p>Print at 100%, so that the square is {tile_mm} mm wide. {task}{warning}</p>
     <svg width="{paper}mm" height="{paper}mm" viewBox="{-margin} {-margin} {paper} {paper}">
     <text x="{tile_mm / 2}" y="-4" font-size="5" text-anchor="middle">top of {stencil + 1}</text>
     <rect width="{tile_mm}" height="{tile_mm}" fill="none" stroke="#bbb" stroke-width="0.2"/>

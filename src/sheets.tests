@@ -12,7 +12,7 @@ fn sample_page() -> Text {
     ],
   }
 
-  page(Wall { side: 4, columns: 2, rows: 2 }, plan, 100).text()
+  page(Wall { side: 4, columns: 2, rows: 2 }, plan, Drawer(), 100).text()
 }
 
 test "a stencil is drawn clipped, at its true size" {
@@ -43,7 +43,7 @@ fn layered_sample() -> Text {
     placings: [Placing { kind: 0, turns: 0 }, none, Placing { kind: 0, turns: 1 }],
   }
 
-  layered_page(Wall { side: 4, columns: 3, rows: 1 }, plan, 100).text()
+  layered_page(Wall { side: 4, columns: 3, rows: 1 }, plan, Drawer(), 100).text()
 }
 
 test "a layered wall's picture turns all of a kind's stencils together" {
