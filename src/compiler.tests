@@ -1,6 +1,6 @@
 // Compares whole reports and sheets with the model.
 import ./helpers { LineEnds, with_line_ends }
-import ./model { Drawn, Ends, check_layered_report, check_report, check_sheets }
+import ./model { Drawn, Ends, Have, check_layered_report, check_report, check_sheets }
 import ./report
 import ./sheets
 import ./sketch {
@@ -21,11 +21,12 @@ fn check_outputs(
   columns: Int,
   rows: Int,
   tile_mm: Int = 130,
+  haves: [Have] = [],
 ) -> Text {
   parsed = design.parse(text)
   made = compile(parsed)
   printed = report.text(parsed.wall, made, parsed.drawer)
-  check_report(printed, lines, side, columns, rows)
+  check_report(printed, lines, haves, side, columns, rows)
   check_sheets(
     sheets.page(parsed.wall, made, parsed.drawer, tile_mm).text(),
     printed,
@@ -38,7 +39,9 @@ fn check_outputs(
 
     layers = compile_layers(parsed)
     listed = report.layered_text(parsed.wall, layers, made.stencils, parsed.drawer)
-    check_layered_report(listed, text, lines, side, columns, rows)
+    check_layered_report(listed, text, lines, haves, side, columns, rows)
+    flat_count = printed.cut_text(": ").1?.cut_text(", ").0 else panic("no summary")
+    expect listed.lines()[1] == "Without layers it takes {flat_count}."
     check_sheets(
       sheets.layered_page(parsed.wall, layers, parsed.drawer, tile_mm).text(),
       listed,
@@ -81,7 +84,8 @@ test "any lines agree with the model" (lines: Lines, side: Side, tile_mm: Millim
 // Without "trim", a design gives the same report, unless a line leaves the wall.
 fn check_sketch(drawing: Sketch, columns: Int, rows: Int) {
   trimmed = drawing.text(columns, rows, true)
-  printed = check_outputs(trimmed, drawing.lines(), drawing.side, columns, rows)
+  printed =
+    check_outputs(trimmed, drawing.lines(), drawing.side, columns, rows, haves: drawing.haves)
 
   untrimmed = drawing.text(columns, rows, false)
   (line_number, strays) = drawing.first_stray(columns, rows) else {
@@ -117,6 +121,7 @@ table Slip      | statement: Str {
   unknown_motif | "place nothing"
   no_copies     | "repeat 0"
   no_axis       | "mirror"
+  unknown_have  | "have nothing"
   too_far       | "line 0,0 1000000001,0"
 }
 
@@ -522,18 +527,40 @@ fn posed_ends(ends: Ends, turns: Int, is_flipped: Bool) -> Ends {
   if turns == 0 { ends } else { posed_ends((4 - y1, x1, 4 - y2, x2), turns - 1, false) }
 }
 
+// A stencil in the drawer: all of a pattern or just one of its dabs, in some pose.
+data Keepsake { pattern: Count, dab: Count?, turns: Quarters, is_flipped: Bool }
+
+type Keepsakes = List<Keepsake> where it.size <= 6
+
+fn Dab.ends(self, turns: Int, is_flipped: Bool) -> Ends {
+  posed_ends(posed_ends(shapes[@shape - 1], @turns, @is_flipped), turns, is_flipped)
+}
+
 // Sketches seldom give two tiles the same outlines in other layers, or with other lettering.
 test "tiles that are nearly alike get the kinds and stencils of the model" (
   patterns: [Dabs; 3],
   variations: Variations,
 ) {
   set_time_limit(120s)
+  check_dabs(patterns, variations, [])
+}
+
+// Nor do they often have several stencils that would do, or the mirror image of some lettering.
+test "a drawer of stencils that are nearly alike is used as the model uses it" (
+  patterns: [Dabs; 3],
+  variations: Variations,
+  keepsakes: Keepsakes,
+) {
+  set_time_limit(120s)
+  check_dabs(patterns, variations, keepsakes)
+}
+
+fn check_dabs(patterns: [Dabs; 3], variations: [Variation], keepsakes: [Keepsake]) {
   var text = "tile 4\nwall 6 by 1\nmotif unused\nlayer l2\nline 0,0 1,1\nend # layer\nend\n"
   var lines = List<Drawn>()
   for column, variation in variations {
     for dab in patterns[variation.pattern - 1] {
-      own = posed_ends(shapes[dab.shape - 1], dab.turns, dab.is_flipped)
-      (x1, y1, x2, y2) = posed_ends(own, variation.turns, variation.is_flipped)
+      (x1, y1, x2, y2) = dab.ends(variation.turns, variation.is_flipped)
       drawn = Drawn {
         ends: (x1 + 4 * column, y1, x2 + 4 * column, y2),
         is_one_way: dab.is_one_way != variation.swaps_lettering,
@@ -555,7 +582,23 @@ test "tiles that are nearly alike get the kinds and stencils of the model" (
     }
   }
 
-  _ = check_outputs(text, lines, 4, 6, 1)
+  var haves = List<Have>()
+  for at, keepsake in keepsakes {
+    pattern = patterns[keepsake.pattern - 1]
+    dabs: List<Dab> = if keepsake.dab is some(number) {
+      [pattern[number % pattern.size]]
+    } else {
+      pattern
+    }
+
+    kept = dabs.map(dab => Drawn { ends: dab.ends(keepsake.turns, keepsake.is_flipped) })
+    text.add(
+      "motif k{at}\n{kept.map(drawn => line_statement(drawn.ends)).join("")}end\nhave k{at}\n"
+    )
+    haves.push(Have { name: "k{at}", lines: kept })
+  }
+
+  _ = check_outputs(text, lines, 4, 6, 1, haves: haves)
 }
 
 test "any two designs in layers agree with the model" (

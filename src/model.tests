@@ -9,6 +9,9 @@ pub type Ends = (Int, Int, Int, Int)
 // A line of the design, in grid units. The unnamed layer's name is empty.
 pub data Drawn { ends: Ends, is_one_way: Bool = false, layer: Text = "" }
 
+// A "have" statement, with the lines that placing its motif would draw.
+pub data Have { name: Text, lines: List<Drawn> }
+
 // Breaks a scaled line wherever it crosses a line of the grid. Lines that cover the same stretch
 // break into the same crumbs, so a sorted list of crumbs says what a tile looks like.
 fn crumbs(ends: Ends) -> List<Ends> {
@@ -55,7 +58,7 @@ fn least_turning(lines: [Ends], side: Int) -> List<Ends> {
 }
 
 // What the design wants on one tile.
-fn wanted(design: [Drawn], column: Int, row: Int, side: Int) -> List<Ends> {
+pub fn wanted(design: [Drawn], column: Int, row: Int, side: Int) -> List<Ends> {
   (left, top) = (column * side, row * side)
   local = design.map(drawn => {
     (x1, y1, x2, y2) = drawn.ends
@@ -72,7 +75,13 @@ fn scaled(fraction: Str) -> Int {
   exactly(number(above) * scale, number(below else "1"))
 }
 
-data Stencil { heading: Text, lines: List<Ends> = [], face_up: Int = 0, face_down: Int = 0 }
+data Stencil {
+  heading: Text,
+  lines: List<Ends> = [],
+  have: Text? = none,  // The name that the model expects it to have.
+  face_up: Int = 0,
+  face_down: Int = 0,
+}
 
 fn read_stencils(paragraphs: [Str]) -> List<Stencil> {
   paragraphs.filter(paragraph => paragraph.starts_with("Stencil ")).map(paragraph => {
@@ -104,11 +113,23 @@ fn laid(stencils: [Stencil], label: Str, side: Int) -> List<Ends> {
 }
 
 // Checks every rule about a report, given the lines that its design should expand to.
-pub fn check_report(report: Str, design: [Drawn], side: Int, columns: Int, rows: Int) {
+pub fn check_report(
+  report: Str,
+  design: [Drawn],
+  haves: [Have],
+  side: Int,
+  columns: Int,
+  rows: Int,
+) {
   paragraphs = report.split_text("\n\n")
   var stencils = read_stencils(paragraphs)
   labels = read_labels(paragraphs)
   expect labels.size == rows and labels.all(row => row.size == columns)
+
+  flat = design.map(drawn => Drawn { ..drawn, layer: "" })
+  tiles =
+    List.filled_by(columns * rows, at => coats_on(flat, [""], at % columns, at / columns, side))
+  check_numbering(edit stencils, tiles, haves, side)
 
   // A family is the pictures that match after turning or flipping. It has one hand or two.
   var one_way_hands = Map<List<Ends>, Set<List<Ends>>>()
@@ -122,6 +143,8 @@ pub fn check_report(report: Str, design: [Drawn], side: Int, columns: Int, rows:
 
       (at, is_flipped) = (stencil_in(label), label.contains("f"))
       expect laid(stencils, label, side) == tile
+      expect best_label(stencils[at..at + 1], tile, true, side)
+        == "1{label.trim_prefix("{at + 1}")}"
       edit stencil = stencils[at]
       if is_flipped { stencil.face_down += 1 } else { stencil.face_up += 1 }
 
@@ -138,14 +161,35 @@ pub fn check_report(report: Str, design: [Drawn], side: Int, columns: Int, rows:
 
   expect stencils.size == one_way_hands.values().sum(hands => max(hands.size, 1))
   check_headings(stencils, "paint", "tile")
+  check_summary(report, stencils, haves, tiles.count(coats => not coats.is_empty()), columns, rows)
+}
+
+fn check_summary(
+  report: Str,
+  stencils: [Stencil],
+  haves: [Have],
+  painted: Int,
+  columns: Int,
+  rows: Int,
+) {
+  to_prick = if haves.is_empty() {
+    ""
+  } else {
+    " ({stencils.count(each => each.have is none)} to prick)"
+  }
+
+  expect report.starts_with(
+    "Wall of {columns} by {rows}: {stencils.size.with_noun("stencil", "stencils")}{to_prick}, {painted.with_noun("tile", "tiles")} to paint, {(columns * rows - painted).with_commas()} left blank\n"
+  )
 }
 
 fn check_headings(stencils: [Stencil], verb: Str, noun: Str) {
   for at, stencil in stencils {
     (up, down) = (stencil.face_up, stencil.face_down)
     faces = if down == 0 { "" } else { ", {up} face up and {down} face down" }
+    have = if stencil.have is some(name) { " (have {name})" } else { "" }
     expect stencil.heading
-      == "Stencil {at + 1}: {verb} {(up + down).with_noun(noun, "{noun}s")}{faces}"
+      == "Stencil {at + 1}{have}: {verb} {(up + down).with_noun(noun, "{noun}s")}{faces}"
   }
 }
 
@@ -191,12 +235,23 @@ fn best_label(stencils: [Stencil], lines: [Ends], may_flip: Bool, side: Int) -> 
   none
 }
 
-// Checks that each stencil is needed, and is drawn as the first outline that needs it.
-fn check_numbering(stencils: [Stencil], tiles: [List<Coat>], side: Int) {
+// Checks that each stencil is needed, and is drawn as the first outline that needs it, or as the
+// first of mine that gives that outline. Notes which of mine that is.
+fn check_numbering(edit stencils: List<Stencil>, tiles: [List<Coat>], haves: [Have], side: Int) {
+  mine = haves.map(have => Stencil {
+    heading: "",
+    lines: wanted(have.lines, 0, 0, side),
+    have: have.name,
+  })
+
   var needed = 0
   for coat in tiles.flat_map(coats => coats).sorted_by(coat => (not coat.is_one_way, coat.layer)) {
     if best_label(stencils[..needed], coat.lines, not coat.is_one_way, side) is none {
-      expect picture(stencils[needed].lines) == coat.lines
+      own = mine.first_where(
+        each => best_label([each], coat.lines, not coat.is_one_way, side) is not none
+      )
+      expect picture(stencils[needed].lines) == (own?.lines else coat.lines)
+      stencils[needed].have = own?.have
       needed += 1
     }
   }
@@ -235,6 +290,7 @@ pub fn check_layered_report(
   report: Str,
   text: Str,
   design: [Drawn],
+  haves: [Have],
   side: Int,
   columns: Int,
   rows: Int,
@@ -247,7 +303,7 @@ pub fn check_layered_report(
   layers = layers_in(text)
   tiles =
     List.filled_by(columns * rows, at => coats_on(design, layers, at % columns, at / columns, side))
-  check_numbering(stencils, tiles, side)
+  check_numbering(edit stencils, tiles, haves, side)
 
   var kinds = List<List<List<Ends>>>(), counts = List.filled(listed.size, 0)
   for at, coats in tiles {
@@ -286,9 +342,7 @@ pub fn check_layered_report(
   }
 
   check_headings(stencils, "lay", "time")
-  expect report.starts_with(
-    "Wall of {columns} by {rows}: {stencils.size.with_noun("stencil", "stencils")}, {counts.sum().with_noun("tile", "tiles")} to paint, {tiles.size - counts.sum()} left blank\n"
-  )
+  check_summary(report, stencils, haves, counts.sum(), columns, rows)
 }
 
 // The text from each `opening` up to the next `closing`.
@@ -306,6 +360,9 @@ fn only_between(text: Str, opening: Str, closing: Str) -> Str {
 fn check_sheet(sheet: Str, stencil: Stencil, id: Int, side: Int, tile_mm: Int) {
   expect only_between(sheet, "<h2>", "</h2>") == stencil.heading
   expect only_between(sheet, ">top of ", "<") == "{id}"
+  is_mine = stencil.heading.contains("(have ")
+  expect sheet.contains("You have this one.") == is_mine
+  expect sheet.contains("Prick the blue lines.") != is_mine
 
   // One unit of the drawing is a millimetre, and the tile's whole square is on the paper.
   paper = number(only_between(sheet, `<svg width="`, "mm"))

@@ -1,6 +1,6 @@
 // Builds a design step by step, both as text and as the lines that it should draw. It expands from
 // the inside out, and shares no code with the program.
-import ./model { Drawn, Ends }
+import ./model { Drawn, Ends, Have, wanted }
 
 pub type Side = Int where 1 <= it <= 4
 pub type Small = Int where 0 <= it <= 6
@@ -24,6 +24,7 @@ pub type Step =
   | grid(Count, rows: Count, step: (Shift, Shift)?)
   | mirror(x: Axis?, y: Axis?)
   | layer(Count)
+  | have
 
 // A mirror treats each piece as a whole. A one-way motif is one piece, and if it has a size,
 // `frame` is a diagonal of its frame. `layers` has the name of each line's layer.
@@ -40,7 +41,12 @@ data Statement { text: Text, pieces: List<Piece> }
 
 pub data Motif { name: Text, width: Int, height: Int, pieces: List<Piece> }
 
-pub type Sketch { pub readonly side: Int, motifs: Text = "", statements: List<Statement> = [] }
+pub type Sketch {
+  pub readonly side: Int,
+  pub readonly haves: List<Have> = [],
+  motifs: Text = "",  // The "have" statements go here too, since they can't be in a block.
+  statements: List<Statement> = [],
+}
 
 pub fn line_statement(ends: Ends) -> Text { "line {ends.0},{ends.1} {ends.2},{ends.3}\n" }
 
@@ -167,6 +173,14 @@ pub fn Sketch.apply(edit self, step: Step) {
 
       @statements.insert(0, Statement { text: "layer l{number}\n", pieces: [] })
       @statements.push(Statement { text: "end # layer\n", pieces: [] })
+    }
+    :have => {
+      lines = @lines()
+      if wanted(lines, 0, 0, @side).is_empty() { return }
+      motif = @end_motif(none, false)
+      @motifs.add("have {motif.name}\n")
+      @haves.push(Have { name: motif.name, lines })
+      @statements.push(Statement { text: "place {motif.name}\n", pieces: motif.pieces })
     }
   }
 }
