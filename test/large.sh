@@ -81,3 +81,16 @@ grep -qxF 'Kind B: paint 980,000 tiles through 1^' out
 grep -qxF 'Wall of 500 by 500: 1,000 stencils, 250,000 tiles to paint, 0 left blank' out
 grep -qxF 'Without layers it takes 250,000 stencils.' out
 grep -qxF 'Kind NEUJ: paint 1 tile through 500^ + 1000^' out
+
+# The sloping line again, with 100,000 stencils in the drawer. The first is the whole slope, cut off
+# at its first tile. Each of the others is the slope slid along by one more tile.
+{
+  printf 'tile 7\nwall 100000 by 1\nmotif slope\nline 0,0 700000,7\nend\nplace slope\n'
+  awk 'BEGIN {
+    for (n = 0; n < 100000; n++) print "motif s" n "\nplace slope at " (-7 * n) ",0\nend\nhave s" n
+  }'
+} > drawer.wall
+"$PROGRAM" drawer.wall --sheets drawer.html > out
+grep -qxF 'Wall of 100000 by 1: 50,000 stencils (0 to prick), 100,000 tiles to paint, 0 left blank' out
+grep -qxF 'Stencil 50000 (have s49999): paint 2 tiles' out
+[ "$(grep -c 'You have this one' drawer.html)" = 50000 ]
