@@ -59,6 +59,15 @@ pub fn compile(design: Design) -> Plan {
     }
   }
 
+  // Nor has any fewer to prick, so none is pricked where one from the drawer would do.
+  claim if succeeds {
+    every other: Plan {
+      if reproduces(other, design) {
+        design.drawer.missing_count(result.stencils) <= design.drawer.missing_count(other.stencils)
+      }
+    }
+  }
+
   claim if succeeds {
     any tiles: List<Tile> {
       are_tiles_of(tiles, design) and result.shares_stencils(tiles, design.wall.side)
@@ -83,6 +92,7 @@ pub fn compile(design: Design) -> Plan {
   proof cuts_design(design, marks, tiles)
   proof tiles_fit(design, tiles)
   made = plan.make_plan(tiles, design.wall.side, design.drawer)
+  proof plan.chosen_stencils_fit(made.stencils, tiles, design.drawer, design.wall.side)
   prove every other: Plan {
     reproduces(other, design) == other.is_right_for(tiles, design.wall.side)
   } by {
@@ -130,7 +140,7 @@ pub fn compile_layers(design: Design) -> LayeredPlan {
   }
 
   // Each layer's outline goes through one stencil, and face up if it has lettering. No kind is
-  // spare, or another one turned, and no fewer stencils would do.
+  // spare, or another one turned, and no other stencils would be fewer, or leave fewer to prick.
   claim if succeeds {
     any stacks: List<List<Coat>> {
       are_stacks_of(stacks, design)
@@ -138,7 +148,10 @@ pub fn compile_layers(design: Design) -> LayeredPlan {
         and result.has_no_spare_kind(stacks, side)
         and kinds.share_kinds(result.placings, stacks, side)
         and every other: List<Outline> {
-          if layered.are_enough(other, stacks, side) { result.stencils.size <= other.size }
+          if layered.are_enough(other, stacks, side) {
+            result.stencils.size <= other.size
+              and design.drawer.missing_count(result.stencils) <= design.drawer.missing_count(other)
+          }
         }
     }
   }

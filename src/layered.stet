@@ -7,7 +7,7 @@ import ./geometry { Pose, Turns }
 import ./kinds { Kinds, Placing }
 import ./outline { Outline }
 import ./picture { Span }
-import ./plan { Batch, Plan, Setting, can_paint, paints }
+import ./plan { Batch, Plan, Setting, can_paint, paints, serves }
 import ./wall { Layer, Positive, Tile }
 
 pub data LayeredPlan {
@@ -112,12 +112,6 @@ pub spec fn LayeredPlan.has_no_spare_kind(self, stacks: [List<Coat>], side: Int)
   }
 }
 
-// Whether the stencil could paint the tile, without flipping any lettering.
-spec fn serves(stencil: Outline, tile: Tile, side: Int) -> Bool {
-  can_paint(stencil, false, tile.outline, side)
-    or (not tile.is_one_way and can_paint(stencil, true, tile.outline, side))
-}
-
 // Whether each coat could be painted through one of these stencils.
 pub spec fn are_enough(stencils: [Outline], stacks: [List<Coat>], side: Int) -> Bool {
   every coats in stacks {
@@ -148,14 +142,24 @@ pub fn make_plan(stacks: [List<Coat>], side: Positive, drawer: Drawer = Drawer()
     if are_enough(other, stacks, side) { result.stencils.size <= other.size }
   }
 
+  // Nor would any leave fewer to prick.
+  claim every other: List<Outline> {
+    if are_enough(other, stacks, side) {
+      drawer.missing_count(result.stencils) <= drawer.missing_count(other)
+    }
+  }
+
   tiles = in_layer_order(stacks)
   shared = plan.make_plan(tiles, side, drawer)
   settings = settings_by_outline(tiles, shared)
-  proof lays_each_coat(settings, shared, tiles, stacks, side)
+  proof lays_each_coat(settings, shared, tiles, stacks, drawer, side)
   prove every other: List<Outline> {
-    if are_enough(other, stacks, side) { shared.stencils.size <= other.size }
+    if are_enough(other, stacks, side) {
+      shared.stencils.size <= other.size
+        and drawer.missing_count(shared.stencils) <= drawer.missing_count(other)
+    }
   } by {
-    none_has_fewer(shared, other, tiles, stacks, side)
+    none_has_fewer(shared, other, tiles, stacks, drawer, side)
   }
 
   Kinds { first_tiles, placings } = kinds.find(stacks, side)

@@ -3,7 +3,7 @@ part proofs/plan
 
 import ./drawer { Drawer }
 import ./geometry { Pose, Turns }
-import ./outline { Outline, lays_as_itself }
+import ./outline { Outline }
 import ./picture
 import ./wall { Positive, Tile }
 
@@ -42,18 +42,34 @@ pub spec fn can_paint(stencil: Outline, is_flipped: Bool, outline: Outline, side
   any turns in 0..4 { stencil.lays_as(Pose { turns, is_flipped }, side, outline) }
 }
 
-spec fn is_one_way_outline(outline: Outline, tiles: [Tile]) -> Bool {
-  any tile in tiles { tile.is_one_way and tile.outline == outline }
+// Whether the stencil could paint the tile, without flipping any lettering.
+pub spec fn serves(stencil: Outline, tile: Tile, side: Int) -> Bool {
+  can_paint(stencil, false, tile.outline, side)
+    or (not tile.is_one_way and can_paint(stencil, true, tile.outline, side))
+}
+
+// Whether the stencil is one from the drawer that serves the tile, or else is the tile's own
+// outline, and nothing in the drawer would do.
+spec fn is_chosen_for(stencil: Outline, tile: Tile, drawer: Drawer, side: Int) -> Bool {
+  not tile.outline.is_blank()
+    and serves(stencil, tile, side)
+    and (drawer.has(stencil) or (stencil == tile.outline and not drawer.can_serve(tile, side)))
+}
+
+spec fn is_for_one_way(stencil: Outline, tiles: [Tile], drawer: Drawer, side: Int) -> Bool {
+  any tile in tiles {
+    tile.is_one_way and is_chosen_for(stencil, tile, drawer, side)
+  }
 }
 
 // No stencil is an earlier one turned. Nor is it one flipped, unless both are for one-way tiles.
-spec fn has_no_spare(stencils: [Outline], tiles: [Tile], side: Int) -> Bool {
+spec fn has_no_spare(stencils: [Outline], tiles: [Tile], drawer: Drawer, side: Int) -> Bool {
   every later in 0..stencils.size {
     every earlier in 0..later {
       not can_paint(stencils[earlier], false, stencils[later], side)
         and if can_paint(stencils[earlier], true, stencils[later], side) {
-          is_one_way_outline(stencils[earlier], tiles)
-            and is_one_way_outline(stencils[later], tiles)
+          is_for_one_way(stencils[earlier], tiles, drawer, side)
+            and is_for_one_way(stencils[later], tiles, drawer, side)
         } else {
           true
         }
@@ -61,18 +77,20 @@ spec fn has_no_spare(stencils: [Outline], tiles: [Tile], side: Int) -> Bool {
   }
 }
 
-// Whether each of the first `count` stencils is laid face up on some tile.
-spec fn are_all_used(count: Int, settings: [Setting?]) -> Bool {
-  every stencil in 0..count {
+// Whether each stencil is laid on some tile, and face up unless it's from the drawer.
+spec fn are_all_used(stencils: [Outline], settings: [Setting?], drawer: Drawer) -> Bool {
+  every stencil in 0..stencils.size {
     any at in 0..settings.size {
-      settings[at] is some(setting) and setting.stencil == stencil and not setting.pose.is_flipped
+      settings[at] is some(setting)
+        and setting.stencil == stencil
+        and (not setting.pose.is_flipped or drawer.has(stencils[stencil]))
     }
   }
 }
 
-pub spec fn are_tile_outlines(stencils: [Outline], tiles: [Tile]) -> Bool {
+pub spec fn are_chosen(stencils: [Outline], tiles: [Tile], drawer: Drawer, side: Int) -> Bool {
   every stencil in stencils {
-    any tile in tiles { tile.outline == stencil }
+    any tile in tiles { is_chosen_for(stencil, tile, drawer, side) }
   }
 }
 
@@ -147,29 +165,46 @@ fn Rack.setting_for(edit self, tile: Tile, drawer: Drawer) -> Setting {
     every stencil in @stencils { not can_paint(stencil, false, tile.outline, @side) }
   }
 
-  claim @stencils == old @stencils or @stencils == old @stencils + [tile.outline]
+  claim @stencils == old @stencils or @stencils == old @stencils + [@stencils[result.stencil]]
   claim if @stencils != old @stencils {
-    result.stencil == old @stencils.size and not result.pose.is_flipped
+    result.stencil == old @stencils.size
+      and is_chosen_for(@stencils[result.stencil], tile, drawer, @side)
+      and (not result.pose.is_flipped or drawer.has(@stencils[result.stencil]))
   }
 
   claim if @stencils != old @stencils {
     every stencil in old @stencils {
-      not can_paint(stencil, false, tile.outline, @side)
-        and (tile.is_one_way or not can_paint(stencil, true, tile.outline, @side))
+      not can_paint(stencil, false, @stencils[result.stencil], @side)
+        and (tile.is_one_way or not can_paint(stencil, true, @stencils[result.stencil], @side))
     }
   }
 
   if @find(tile) is some(setting) { return setting }
-  @add(drawer.stencil_for(tile, @side) else tile.outline)
+  added = drawer.stencil_for(tile, @side) else tile.outline
+  proof outline.lays_as_itself(tile.outline, @side)
+  proof is_unlike_rack(@stencils, added, tile, @side)
+  @add(added)
   @find(tile) else panic("the stencil that was added for a tile paints it")
 }
 
 fn Rack.find(self, tile: Tile) -> Setting? {
+  claim (result is not none) == any stencil in @stencils { serves(stencil, tile, @side) }
+  claim if result is some(setting) {
+    paints(@stencils, setting, tile.outline, @side)
+      and not (tile.is_one_way and setting.pose.is_flipped)
+  }
+
+  claim if result is some(setting) and setting.pose.is_flipped {
+    every stencil in @stencils { not can_paint(stencil, false, tile.outline, @side) }
+  }
+
   if @face_up.get(tile.outline) is some(setting) { return setting }
   if tile.is_one_way { none } else { @face_down.get(tile.outline) }
 }
 
 fn Rack.add(edit self, added: Outline) {
+  claim @stencils == old @stencils + [added], @side == old @side
+
   stencil = @stencils.size
   @stencils.push(added)
 
@@ -200,9 +235,9 @@ fn Rack.add(edit self, added: Outline) {
 
 pub fn make_plan(tiles: [Tile], side: Positive, drawer: Drawer = Drawer()) -> Plan {
   claim result.is_right_for(tiles, side)
-  claim has_no_spare(result.stencils, tiles, side)
-  claim are_all_used(result.stencils.size, result.settings)
-  claim are_tile_outlines(result.stencils, tiles)
+  claim has_no_spare(result.stencils, tiles, drawer, side)
+  claim are_all_used(result.stencils, result.settings, drawer)
+  claim are_chosen(result.stencils, tiles, drawer, side)
   claim flips_only_if_needed(result.stencils, result.settings, tiles, side)
   claim result.shares_stencils(tiles, side)
 
@@ -211,16 +246,23 @@ pub fn make_plan(tiles: [Tile], side: Positive, drawer: Drawer = Drawer()) -> Pl
     if other.is_right_for(tiles, side) { result.stencils.size <= other.stencils.size }
   }
 
+  // Nor has any fewer to prick.
+  claim every other: Plan {
+    if other.is_right_for(tiles, side) {
+      drawer.missing_count(result.stencils) <= drawer.missing_count(other.stencils)
+    }
+  }
+
   var rack = Rack { side }
   var settings: List<Setting?> = List.filled(tiles.size, none)
 
   // One-way tiles go first, so that they decide which face of a stencil is up. If another tile
   // took the wrong face before them, they'd need a second stencil.
   for at, tile in tiles {
-    invariant has_no_spare(rack.stencils, tiles, side)
-    invariant are_all_used(rack.stencils.size, settings)
-    invariant are_tile_outlines(rack.stencils, tiles)
-    invariant every stencil in rack.stencils { is_one_way_outline(stencil, tiles) }
+    invariant has_no_spare(rack.stencils, tiles, drawer, side)
+    invariant are_all_used(rack.stencils, settings, drawer)
+    invariant are_chosen(rack.stencils, tiles, drawer, side)
+    invariant every stencil in rack.stencils { is_for_one_way(stencil, tiles, drawer, side) }
     invariant every i in 0..tiles.size {
       if i < at and tiles[i].is_one_way {
         suits(rack.stencils, settings[i], tiles[i], side)
@@ -237,9 +279,9 @@ pub fn make_plan(tiles: [Tile], side: Positive, drawer: Drawer = Drawer()) -> Pl
   for at, tile in tiles {
     // From here on, a stencil is only added if no face of an earlier one will do.
     invariant flips_only_if_needed(rack.stencils, settings, tiles, side)
-    invariant has_no_spare(rack.stencils, tiles, side)
-    invariant are_all_used(rack.stencils.size, settings)
-    invariant are_tile_outlines(rack.stencils, tiles)
+    invariant has_no_spare(rack.stencils, tiles, drawer, side)
+    invariant are_all_used(rack.stencils, settings, drawer)
+    invariant are_chosen(rack.stencils, tiles, drawer, side)
     invariant every i in 0..tiles.size {
       if i < at or tiles[i].is_one_way {
         suits(rack.stencils, settings[i], tiles[i], side)
@@ -248,18 +290,21 @@ pub fn make_plan(tiles: [Tile], side: Positive, drawer: Drawer = Drawer()) -> Pl
       }
     }
 
-    proof rack_stays_apart(rack.stencils, settings, tiles, tile.outline, side)
+    proof rack_stays_apart(rack.stencils, settings, tiles, side)
     if not tile.is_one_way and not tile.outline.is_blank() {
       settings[at] = rack.setting_for(tile, drawer)
     }
   }
 
   plan = Plan { stencils: take rack.stencils, settings }
-  proof matching_tiles_share(plan, tiles, side)
+  proof matching_tiles_share(plan, tiles, drawer, side)
   prove every other: Plan {
-    if other.is_right_for(tiles, side) { plan.stencils.size <= other.stencils.size }
+    if other.is_right_for(tiles, side) {
+      plan.stencils.size <= other.stencils.size
+        and drawer.missing_count(plan.stencils) <= drawer.missing_count(other.stencils)
+    }
   } by {
-    none_has_fewer(plan, other, tiles, side)
+    none_has_fewer(plan, other, tiles, drawer, side)
   }
 
   plan

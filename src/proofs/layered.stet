@@ -39,16 +39,19 @@ proof fn lays_each_coat(
   shared: Plan,
   tiles: [Tile],
   stacks: [List<Coat>],
+  drawer: Drawer,
   side: Int,
 ) {
   require shared.is_right_for(tiles, side),
     plan.flips_only_if_needed(shared.stencils, shared.settings, tiles, side)
-  require plan.are_tile_outlines(shared.stencils, tiles)
+  require plan.are_chosen(shared.stencils, tiles, drawer, side)
   require are_coats_in(tiles, stacks), are_settings_in(settings, shared, tiles)
   claim every own, setting in settings { is_best(shared.stencils, setting, own, side) }
   claim are_enough(shared.stencils, stacks, side)
   claim if are_printable(stacks, side) {
     every stencil in shared.stencils { stencil.fits(side) }
+  } by {
+    plan.chosen_stencils_fit(shared.stencils, tiles, drawer, side)
   }
 }
 
@@ -85,6 +88,7 @@ proof fn none_has_fewer(
   other: List<Outline>,
   tiles: List<Tile>,
   stacks: [List<Coat>],
+  drawer: Drawer,
   side: Int,
 ) {
   require shared.is_right_for(tiles, side),
@@ -92,10 +96,14 @@ proof fn none_has_fewer(
     are_enough(other, stacks, side)
   require every at in 0..tiles.size { shared.settings[at] is not none }
   require every rival: Plan {
-    if rival.is_right_for(tiles, side) { shared.stencils.size <= rival.stencils.size }
+    if rival.is_right_for(tiles, side) {
+      shared.stencils.size <= rival.stencils.size
+        and drawer.missing_count(shared.stencils) <= drawer.missing_count(rival.stencils)
+    }
   }
 
   claim shared.stencils.size <= other.size
+  claim drawer.missing_count(shared.stencils) <= drawer.missing_count(other)
 
   made = Plan { stencils: other, settings: tiles.map(tile => setting_among(other, tile, side)) }
   prove every tile in tiles {

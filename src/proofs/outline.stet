@@ -140,3 +140,15 @@ pub proof fn lays_as_only_one(stencil: Outline, pose: Pose, side: Int, a: Outlin
   lays_back(stencil, pose, side, a)
   alike_are_equal(a, b)
 }
+
+pub proof fn fits_as_laid(stencil: Outline, pose: Pose, side: Int, painted: Outline) {
+  require stencil.lays_as(pose, side, painted), painted.fits(side)
+  claim stencil.fits(side)
+
+  prove every step: Span {
+    if stencil.has(step) { step.is_on_tile(side) }
+  } by {
+    prove painted.has(step.laid(pose, side))
+    picture.stays_on_tile(step, pose, side)
+  }
+}

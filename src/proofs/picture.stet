@@ -170,6 +170,17 @@ pub spec fn combined(first: Pose, second: Pose) -> Pose {
   Pose { turns: (second.turns + earlier) % 4, is_flipped: first.is_flipped != second.is_flipped }
 }
 
+pub proof fn stays_on_tile(step: Span, pose: Pose, side: Int) {
+  require step.laid(pose, side).is_on_tile(side)
+  claim step.is_on_tile(side)
+
+  laid = step.laid(pose, side)
+  prove every share: Share {
+    is_inside(laid.from, laid.way(), share.along, share.parts, side)
+      == is_inside(step.from, step.way(), share.along, share.parts, side)
+  }
+}
+
 pub proof fn steps_are_shifted(line: Span, step: Span, shift: Dot) {
   claim line.shifted(shift).has(step.shifted(shift)) == line.has(step)
 }
