@@ -66,14 +66,6 @@ fn Drawer.stencils_for(self, wanted: Outline, is_flipped: Bool, side: Positive) 
   // A stencil gives the outline just when the outline, laid with that face up, gives the stencil.
   prove every stencil: Outline {
     can_paint(stencil, is_flipped, wanted, side) == can_paint(wanted, is_flipped, stencil, side)
-  } by {
-    if can_paint(stencil, is_flipped, wanted, side) {
-      plan.paints_back(stencil, is_flipped, wanted, side)
-    }
-
-    if can_paint(wanted, is_flipped, stencil, side) {
-      plan.paints_back(wanted, is_flipped, stencil, side)
-    }
   }
 
   var found = List<Outline>()

@@ -148,7 +148,6 @@ pub proof fn fits_as_laid(stencil: Outline, pose: Pose, side: Int, painted: Outl
   prove every step: Span {
     if stencil.has(step) { step.is_on_tile(side) }
   } by {
-    prove painted.has(step.laid(pose, side))
     picture.stays_on_tile(step, pose, side)
   }
 }

@@ -180,13 +180,10 @@ proof fn has_counterpart(own: Outline, other: Plan, tiles: [Tile], drawer: Drawe
   claim can_paint(own, false, twin, side)
     or (can_paint(own, true, twin, side) and not is_for_one_way(own, tiles, drawer, side))
 
-  prove any tile in tiles { stands_for(tile, own, tiles, drawer, side) }
-
   at = tiles.find_where(tile => stands_for(tile, own, tiles, drawer, side)) else return
   theirs = other.settings[at] else return
   (wanted, face) = (tiles[at].outline, theirs.pose.is_flipped)
   can_paint_by(twin, theirs.pose, wanted, side)
-  paints_back(twin, face, wanted, side)
   paints_twice(own, not can_paint(own, false, wanted, side), wanted, face, twin, side)
 }
 
