@@ -1,6 +1,7 @@
 // These tests run the real main on a simulated machine.
 import server/scenarios {
-  CommandResult, check_all_or_nothing, read_file, run_command, start_command, write_file,
+  CommandResult, check_all_or_nothing, read_file, read_file_bytes, run_command, start_command,
+  write_file,
 }
 import ./helpers { LineEnds, with_line_ends }
 
@@ -158,6 +159,41 @@ test "--sheets doesn't overwrite a design whose first comment is cut in two" wit
     expect run_command("old.wall").stderr.starts_with("stencils: line 2:")
     expect run_command("roof.wall --sheets old.wall").exit_code == 2
     expect read_file("old.wall") == saved
+  })
+}
+
+const not_sheets = "stencils: --sheets only replaces earlier sheets\n"
+
+test "--sheets spares a design with a slip, motifs alone, UTF-16 and another web page"
+    with scenarios {
+  shop = """
+    <!DOCTYPE html>
+    <html lang="en"><head><meta charset="utf-8"/><title>My shop</title></head><body>
+    <p>Tiles for sale.</p>
+    </body></html>
+
+    """
+  saved: List<u8> = each(
+    concat(["Tile 4\nwall 1 by 1\nline 1,1 2,2\n"]),
+    concat(["motif tulip\n  line 2,7 3,4 6,2\nend\n"]),
+    concat([[u8(0xff), 0xfe], roof.bytes.flat_map(byte => [byte, 0])]),
+    concat([shop]),
+  )
+  with_tool(() => {
+    write_file("mine", saved)
+    expect run_command("roof.wall --sheets mine")
+      == CommandResult { exit_code: 2, stderr: not_sheets }
+    expect read_file_bytes("mine") == saved
+  })
+}
+
+// The shell leaves an empty file for `--sheets out.html > out.html`.
+test "--sheets doesn't take an empty file for earlier sheets" with scenarios {
+  with_tool(() => {
+    write_file("out.html", "")
+    expect run_command("roof.wall --sheets out.html")
+      == CommandResult { exit_code: 2, stderr: not_sheets }
+    expect read_file("out.html") == ""
   })
 }
 

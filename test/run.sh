@@ -30,6 +30,11 @@ for sheets in saved.wall link.html; do
   cmp roof.wall saved.wall
 done
 
+# The report goes to the file out, where the sheets would take its place.
+expect_exit 2 "$PROGRAM" roof.wall --sheets out
+expect_text err 'only replaces earlier sheets'
+[ ! -s out ]
+
 printf 'tile 4\nwall 2 by 1\nline 1,3\n' > broken.wall
 expect_exit 1 "$PROGRAM" broken.wall
 expect_text err 'line 3: expected'
