@@ -225,6 +225,75 @@ test "no run changes a design, whichever one it reads and however it reads it" (
   })
 }
 
+// Sheets that the first version of the program saved, for another wall.
+const earlier_sheets = """
+  <!DOCTYPE html>
+  <html lang="en"><head><meta charset="utf-8"/><title>Stencils</title><style>
+    body \{ font-family: sans-serif; \}
+    section \{ break-before: page; break-inside: avoid; \}
+    .wall \{ width: 100%; max-height: 80vh; \}
+  </style></head><body>
+  <h1>Setting plan</h1>
+  <p>Wall of 1 by 1: 1 stencil, 1 tile to paint, 0 left blank.</p>
+  <svg class="wall" viewBox="0 0 130 130">
+  <g fill="#fbfaf4" stroke="#bbb" stroke-width="1.3"><rect x='0' y='0' width='130' height='130'/>
+  </g>
+  <g stroke="#1d3f8f" stroke-width="2.6" stroke-linecap="round"><use href='#s1' transform='matrix(1 0 0 1 0 0)'/>
+  </g>
+  <g fill="#b3401e" stroke="#fbfaf4" stroke-width="5.2" paint-order="stroke" font-size="26"><text x='0' y='0' dx='0.2em' dy='1em'>1^</text>
+  </g>
+  </svg>
+  <p>Each tile shows its stencil&#39;s number, then f if it&#39;s painted with the stencil face down
+  (turned over from left to right), then where the edge that was on top points: ^ &gt; v or &lt;.
+  A dot is a blank tile.</p>
+  <section><h2>Stencil 1: paint 1 tile</h2>
+  <p>Print at 100%, so that the square is 130 mm wide. Prick the blue lines.</p>
+  <svg width="154mm" height="154mm" viewBox="-12 -12 154 154">
+  <text x="65" y="-4" font-size="5" text-anchor="middle">top of 1</text>
+  <rect width="130" height="130" fill="none" stroke="#bbb" stroke-width="0.2"/>
+  <g stroke="#1d3f8f" stroke-width="0.4" stroke-linecap="round"><path id="s1" d="M32.50 32.50L97.50 65.00"/></g>
+  </svg></section>
+  </body></html>
+
+  """
+
+// What all sheets share, before they say anything about their wall.
+const shared_opening: Text = earlier_sheets.cut_text("<p>Wall of").0
+
+// The file follows the sheets for as many bytes as `shared`, and then goes its own way.
+test "no run changes a file that doesn't begin as sheets do" (shared: u16, rest: List<u8>)
+    with scenarios {
+  saved = concat([shared_opening.bytes[..shared % shared_opening.size], rest])
+  if saved.starts_with(shared_opening) { return }
+  with_tool(() => {
+    write_file("mine", saved)
+    for input in [roof, "{roof}circle"] {
+      outcome = run_command("--sheets mine", input)
+      expect read_file_bytes("mine") == saved
+      expect outcome == CommandResult { exit_code: 2, stderr: not_sheets }
+    }
+  })
+}
+
+test "sheets of any sort replace earlier sheets of any sort" with scenarios {
+  runs = [
+    ("", roof),
+    ("--tile-mm 200", delft),
+    ("--flat", delft),
+    ("", hall),
+    ("", "tile 4\nwall 1 by 1"),
+    ("", roof),
+  ]
+  with_tool(() => {
+    write_file("old.html", earlier_sheets)
+    for at, (options, input) in runs {
+      expect run_command("--sheets old.html {options}", input)
+        == run_command("--sheets new{at}.html {options}", input)
+      expect read_file("new{at}.html") is some(page) and read_file("old.html") == page
+    }
+  })
+}
+
 test "a design with a mistake leaves the old sheets alone" with scenarios {
   with_tool(() => {
     write_file("roof.html", "old")
