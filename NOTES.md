@@ -10,7 +10,7 @@
 4. I never prick a stencil that I could have done without. For the layers as I wrote them, no plan has fewer.
 5. The numbers of tiles to paint, and the counts of kinds and stencils, are just those that the plan uses. No two kinds are one turned.
 6. If my design has a mistake, I'm told on which line, and I get no plan.
-7. Saving the sheets never destroys a design of mine.
+7. Saving the sheets never destroys a file of mine, other than earlier sheets.
 8. My design gives the same plan, or blames the same line, whether its lines end in LF, CR LF, a lone CR, U+2028 or U+2029.
 9. Layers never change my picture. When I paint the kinds as listed and set them as planned, I get exactly the lines that `--flat` gives, and no lettering is flipped.
 10. I'm never told to prick a stencil when one that I have would do. For lettering, it has to do face up.
@@ -32,7 +32,8 @@
 - With `trim`, a repeat may have far more copies than the wall needs. Those that are off the wall take no time.
 - A border with no `corner` leaves its corners empty.
 - These are refused as likely slips: an empty block, a line from a point to itself, a repeat whose copies coincide, and two motifs with one name.
-- `--sheets` takes a file for a design if its first statement starts with `tile`, and then stops with exit code 2. That includes a file where a lone CR, U+2028 or U+2029 cuts a comment above `tile` in two, though the second half is then a mistake.
+- A file counts as earlier sheets if it matches them byte for byte up to the end of the heading `Setting plan`, whatever follows. So sheets that a browser or an editor has saved again may be spared.
+- `--sheets` judges a link by what it leads to, so `--sheets /dev/stdout > out.html` is refused too. A file that can't be read is left alone, with the reason and exit code 3. A design that can't be read is reported before either.
 - The warning that a sheet needs paper larger than A4 is only given once stencils have been saved, so a blank wall gets none. It's given for stencils that I have, too.
 - Only one mistake is reported. It's the first that's found on reading down the design, or if there's none, the first line that leaves the wall. That line is blamed on the outermost statement, other than a `layer`, that draws it. A `have` that leaves nothing on its tile is found on reading down. A missing `end` is only found at the bottom, and is blamed on the innermost block that's still open.
 - Numbers and coordinates stay within 1,000,000,000 of 0, so that the arithmetic is exact, and motifs nest up to about 1,500 deep. Layers don't count toward that depth. A wall that has too many tiles and is also too long is refused for its tiles. Only memory limits the number of lines: a million tiles, with twelve lines each, take about 1 GB, and a million kinds of ten stencils each take about 4 GB with `--sheets`. Running out ends the program with exit code 102.

@@ -68,21 +68,6 @@ fn with_plain_line_ends(text: Str) -> Text {
   text.replace("\r\n", "\n").replace("\r", "\n").replace("\u{2028}", "\n").replace("\u{2029}", "\n")
 }
 
-// Whether the text starts as a design does. The rest of it may have mistakes, and so may a comment
-// at the top that a line end other than LF has cut in two.
-pub fn is_design(text: Str) -> Bool {
-  starts_with_tile(text) or starts_with_tile(with_plain_line_ends(text))
-}
-
-fn starts_with_tile(text: Str) -> Bool {
-  for at, line in lines_of(text) {
-    var statement = Words(line, at + 1)
-    if not statement.is_at_end() { return statement.eat("tile") }
-  }
-
-  false
-}
-
 pub fn parse(text: Str) -> Design {
   plain = with_plain_line_ends(text)
   lines = lines_of(plain)

@@ -31,12 +31,11 @@ fn read_design(file: cli.File?) -> Text {
   bytes.utf8() else fail Failure.cannot_start("the design has to be saved as UTF-8 text")
 }
 
-// This goes by what's in the file, since a design that comes through a pipe has no name to compare.
-fn holds_design(path: Path) -> Bool {
-  stat = io.stat(path) catch e { fail Failure.write_failed("{e}") }
-  if stat?.kind != :file { return false }  // Reading a pipe or a terminal would wait for input.
-  bytes = io.read(path) catch e { fail Failure.write_failed("{e}") }
-  design.is_design(bytes.utf8_lossy())
+// Whether there's an ordinary file here that isn't earlier sheets.
+fn must_spare(path: Path) -> Bool {
+  if io.stat(path)?.kind != :file { return false }  // Reading a pipe would wait for input.
+  start = io.open(path).read_exact(0, sheets.opening_size) else return true
+  not sheets.is_sheets(start)
 }
 
 fn run(options: Options) {
@@ -45,13 +44,16 @@ fn run(options: Options) {
   claim before io.save { compiler.compile returned _ }
   claim never uses Stdout except [io.with_stdout]
 
-  // The sheets never take the place of a design.
-  claim before io.save(path, _) { holds_design(path) returned false }
+  // The sheets only take the place of earlier sheets.
+  claim before io.save(path, _) { must_spare(path) returned false }
   claim never uses files except [files.read, io.save]
 
   text = read_design(options.design)
-  if options.sheets is some(file) and holds_design(file.path()) {
-    fail Failure.cannot_start("--sheets would overwrite a design")
+  if options.sheets is some(file) {
+    is_spared = must_spare(file.path()) catch e { fail Failure.write_failed("{e}") }
+    if is_spared {
+      fail Failure.cannot_start("--sheets only replaces earlier sheets")
+    }
   }
 
   parsed = design.parse(text)

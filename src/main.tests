@@ -127,10 +127,12 @@ test "nothing is said of A4 unless a sheet that's too wide is saved" with scenar
   })
 }
 
+const not_sheets = "stencils: --sheets only replaces earlier sheets\n"
+
 test "--sheets never overwrites the design" with scenarios {
   with_tool(() => {
     expect run_command("roof.wall --sheets ./roof.wall")
-      == CommandResult { exit_code: 2, stderr: "stencils: --sheets would overwrite a design\n" }
+      == CommandResult { exit_code: 2, stderr: not_sheets }
     expect read_file("roof.wall") == roof
   })
 }
@@ -147,7 +149,7 @@ test "--sheets doesn't overwrite a design whose lines end in a lone CR" with sce
   with_tool(() => {
     write_file("old.wall", saved)
     expect run_command("roof.wall --sheets old.wall")
-      == CommandResult { exit_code: 2, stderr: "stencils: --sheets would overwrite a design\n" }
+      == CommandResult { exit_code: 2, stderr: not_sheets }
     expect read_file("old.wall") == saved
   })
 }
@@ -161,8 +163,6 @@ test "--sheets doesn't overwrite a design whose first comment is cut in two" wit
     expect read_file("old.wall") == saved
   })
 }
-
-const not_sheets = "stencils: --sheets only replaces earlier sheets\n"
 
 test "--sheets spares a design with a slip, motifs alone, UTF-16 and another web page"
     with scenarios {
@@ -296,15 +296,15 @@ test "sheets of any sort replace earlier sheets of any sort" with scenarios {
 
 test "a design with a mistake leaves the old sheets alone" with scenarios {
   with_tool(() => {
-    write_file("roof.html", "old")
+    write_file("roof.html", earlier_sheets)
     expect run_command("--sheets roof.html", input: "{roof}line 0,0 99,0").exit_code == 1
-    expect read_file("roof.html") == "old"
+    expect read_file("roof.html") == earlier_sheets
   })
 }
 
 test "whatever fails, the sheets are the old ones or the new ones" with scenarios {
   with_tool(() => {
-    write_file("roof.html", "old")
+    write_file("roof.html", earlier_sheets)
     check_all_or_nothing("roof.wall --sheets roof.html")
   })
 }

@@ -19,13 +19,22 @@ const max_a4_width = 190
 // The width of a kind's picture.
 const kind_mm = 25
 
-const style: Html = """
-  <style>
+// Sheets have always begun like this, and it's how they're told from the painter's own files. If it
+// changes, `is_sheets` has to go on accepting this one.
+const opening: Html = """
+  <!DOCTYPE html>
+  <html lang="en"><head><meta charset="utf-8"/><title>Stencils</title><style>
     body \{ font-family: sans-serif; \}
     section \{ break-before: page; break-inside: avoid; \}
     .wall \{ width: 100%; max-height: 80vh; \}
-  </style>
+  </style></head><body>
+  <h1>Setting plan</h1>
   """
+
+// This much of a file is enough for `is_sheets`.
+pub const opening_size: Size = opening.text().size
+
+pub fn is_sheets(contents: [u8]) -> Bool { contents.starts_with(opening.text()) }
 
 fn sheet_width(tile_mm: Int) -> Int { tile_mm + 2 * margin }
 
@@ -81,9 +90,7 @@ pub fn layered_page(wall: Wall, plan: LayeredPlan, drawer: Drawer, tile_mm: Posi
 
 fn document(summary: Str, wall: Html, key: Str, kinds: [Html], stencils: [Html]) -> Html {
   """
-    <!DOCTYPE html>
-    <html lang="en"><head><meta charset="utf-8"/><title>Stencils</title>{style}</head><body>
-    <h1>Setting plan</h1>
+    {opening}
     <p>{summary}.</p>
     {wall}
     <p>{key}</p>

@@ -31,6 +31,17 @@ test "the wall's picture lays each stencil as planned" {
   expect text.contains("<text x='100' y='100' dx='0.2em' dy='1em'>1f&lt;</text>")
 }
 
+test "a page is sheets just if it's whole and unchanged up to the end of its first heading" {
+  page = sample_page().into_bytes()
+  heading_end = (page.find_bytes("</h1>") else panic("no heading")) + "</h1>".size
+  for at in 0..page.size {
+    var changed = copy page
+    changed[at] ^= 1
+    expect is_sheets(changed) == (at >= heading_end)
+    expect is_sheets(page[..at]) == (at >= heading_end)
+  }
+}
+
 fn layered_sample() -> Text {
   plan = LayeredPlan {
     stencils: [Outline.of([line(1, 0, 5, 2)]), Outline.of([line(0, 1, 2, 1)])],

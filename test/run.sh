@@ -26,7 +26,7 @@ cp roof.wall saved.wall
 ln -s saved.wall link.html
 for sheets in saved.wall link.html; do
   expect_exit 2 "$PROGRAM" --sheets "$sheets" < saved.wall
-  expect_text err 'would overwrite a design'
+  expect_text err 'only replaces earlier sheets'
   cmp roof.wall saved.wall
 done
 
