@@ -27,6 +27,17 @@ END
 "$PROGRAM" largest.wall > out
 grep -qxF 'Wall of 1000 by 1000: 1 stencil, 1,000,000 tiles to paint, 0 left blank' out
 
+# That wall and its sheets take seconds to work out, and a design is saved in their place meanwhile.
+"$PROGRAM" largest.wall --sheets new.wall > out 2> err &
+sleep 0.3
+cp repeating.wall new.wall
+code=0
+wait $! || code=$?
+cmp repeating.wall new.wall
+[ "$code" = 2 ]
+[ ! -s out ]
+grep -qxF 'stencils: --sheets only replaces earlier sheets' err
+
 # One long line crosses each of 100,000 tiles at a different height. The second half of the wall is
 # the first half upside down.
 cat > slope.wall <<'END'
