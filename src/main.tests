@@ -1,7 +1,8 @@
 // These tests run the real main on a simulated machine.
+import sim
 import server/scenarios {
-  CommandResult, check_all_or_nothing, read_file, read_file_bytes, run_command, start_command,
-  write_file,
+  CommandResult, check_all_or_nothing, check_concurrent, read_file, read_file_bytes, remove_file,
+  run_command, start_command, write_file,
 }
 import ./helpers { LineEnds, with_line_ends }
 
@@ -306,6 +307,48 @@ test "whatever fails, the sheets are the old ones or the new ones" with scenario
   with_tool(() => {
     write_file("roof.html", earlier_sheets)
     check_all_or_nothing("roof.wall --sheets roof.html")
+  })
+}
+
+type Fate = spared | replaced | saved_afterwards
+
+// Saves a file as out.html just before one of a run's file operations, and says what became of it.
+fn save_during_run(operation: Int, had_sheets: Bool, saved: Str) -> Fate {
+  if had_sheets { write_file("out.html", earlier_sheets) } else { remove_file("out.html") }
+  (outcome, save) = sim.pause_at_file_operation(
+    operation,
+    1m,
+    () => run_command("roof.wall --sheets out.html"),
+    _ => write_file("out.html", saved),
+  )
+
+  if outcome.exit_code != 0 {
+    expect outcome == CommandResult { exit_code: 2, stderr: not_sheets }
+    expect read_file("out.html") == saved
+    return :spared
+  }
+
+  expect outcome == run_command("roof.wall --sheets fresh.html")
+  if save is none or read_file("out.html") == saved { return :saved_afterwards }
+  expect read_file("out.html") == read_file("fresh.html")
+  :replaced
+}
+
+test "a file that's saved at any step of a run is spared, but for the last instant" with scenarios {
+  (had_sheets, saved) =
+    (each(false, true), each(roof, "", earlier_sheets.replace("Stencils", "Old wall")))
+  with_tool(() => {
+    fates = List.filled_by(40, at => save_during_run(at + 1, had_sheets, saved))
+    expect fates.last() == :saved_afterwards  // So no operation was left out.
+    expect fates.count(fate => fate == :replaced) <= 1
+  })
+}
+
+test "two runs may save the same sheets at once" with scenarios {
+  had_sheets = each(false, true)
+  with_tool(() => {
+    if had_sheets { write_file("out.html", earlier_sheets) }
+    check_concurrent("roof.wall --sheets out.html", "roof.wall --sheets out.html --tile-mm 150")
   })
 }
 
