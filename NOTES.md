@@ -10,7 +10,7 @@
 4. I never prick a stencil that I could have done without. For the layers as I wrote them, no plan has fewer.
 5. The numbers of tiles to paint, and the counts of kinds and stencils, are just those that the plan uses. No two kinds are one turned.
 6. If my design has a mistake, I'm told on which line, and I get no plan.
-7. Saving the sheets never destroys a file of mine, other than earlier sheets.
+7. Saving the sheets never destroys a file of mine, other than earlier sheets, even if it appears or changes during the run. README.md gives the last instant that can't be covered.
 8. My design gives the same plan, or blames the same line, whether its lines end in LF, CR LF, a lone CR, U+2028 or U+2029.
 9. Layers never change my picture. When I paint the kinds as listed and set them as planned, I get exactly the lines that `--flat` gives, and no lettering is flipped.
 10. I'm never told to prick a stencil when one that I have would do. For lettering, it has to do face up.
@@ -33,6 +33,7 @@
 - A border with no `corner` leaves its corners empty.
 - These are refused as likely slips: an empty block, a line from a point to itself, a repeat whose copies coincide, and two motifs with one name.
 - A file counts as earlier sheets if it matches them byte for byte up to the end of the heading `Setting plan`, whatever follows. So sheets that a browser or an editor has saved again may be spared.
+- If another run saves sheets to the same file meanwhile, those count as earlier sheets, so the last to finish wins.
 - `--sheets` judges a link by what it leads to, so `--sheets /dev/stdout > out.html` is refused too. A file that can't be read is left alone, with the reason and exit code 3. A design that can't be read is reported before either.
 - The warning that a sheet needs paper larger than A4 is only given once stencils have been saved, so a blank wall gets none. It's given for stencils that I have, too.
 - Only one mistake is reported. It's the first that's found on reading down the design, or if there's none, the first line that leaves the wall. That line is blamed on the outermost statement, other than a `layer`, that draws it. A `have` that leaves nothing on its tile is found on reading down. A missing `end` is only found at the bottom, and is blamed on the innermost block that's still open.

@@ -3,6 +3,7 @@
 // Exits with 1 for a mistake in the design, with 2 for a wrong command line or a design that can't
 // be read, and with 3 if output was lost.
 import cli
+import file_changes { Snapshot }
 import io
 import system
 import ./compiler
@@ -38,22 +39,54 @@ fn must_spare(path: Path) -> Bool {
   not sheets.is_sheets(start)
 }
 
+const only_sheets = "--sheets only replaces earlier sheets"
+
+// A file may appear or change at any time after `must_spare` looked. Both ways of saving an
+// ordinary file fail if that happens while the page is being written, and then it's looked at
+// again.
+fn save_sheets(path: Path, page: [u8]) {
+  // An ordinary file is only replaced if it still holds sheets.
+  claim before io.save(target, _) {
+    last io.stat(target) returned some(stat) and stat.kind != :file
+  }
+
+  claim before Snapshot.replace_if_unchanged(found) {
+    if found.bytes is some(contents) { sheets.is_sheets(contents) }
+  }
+
+  claim never uses files except [files.read, io.save, io.save_new, Snapshot.replace_if_unchanged]
+
+  loop {
+    if io.stat(path) is some(stat) and stat.kind != :file { return io.save(path, page) }
+    if io.stat_no_follow(path) is none {
+      io.save_new(path, page) catch io.Error { reason: :exists, .. } { continue }
+      return
+    }
+
+    found = file_changes.snapshot(path)
+    if found.bytes is some(contents) and not sheets.is_sheets(contents) {
+      fail Failure.cannot_start(only_sheets)
+    }
+
+    found.replace_if_unchanged(path, page) catch io.Error { reason: :changed, .. } { continue }
+    return
+  }
+}
+
 fn run(options: Options) {
   // A design with a mistake gives no plan, and leaves the old sheets alone.
   claim before io.with_stdout { compiler.compile returned _ }
-  claim before io.save { compiler.compile returned _ }
+  claim before save_sheets { compiler.compile returned _ }
   claim never uses Stdout except [io.with_stdout]
 
-  // The sheets only take the place of earlier sheets.
-  claim before io.save(path, _) { must_spare(path) returned false }
-  claim never uses files except [files.read, io.save]
+  // Only `save_sheets` changes a file, and not one that had to be spared at the start.
+  claim before save_sheets(path, _) { must_spare(path) returned false }
+  claim never uses files except [files.read, save_sheets]
 
   text = read_design(options.design)
   if options.sheets is some(file) {
     is_spared = must_spare(file.path()) catch e { fail Failure.write_failed("{e}") }
-    if is_spared {
-      fail Failure.cannot_start("--sheets only replaces earlier sheets")
-    }
+    if is_spared { fail Failure.cannot_start(only_sheets) }
   }
 
   parsed = design.parse(text)
@@ -70,7 +103,7 @@ fn run(options: Options) {
       none => sheets.page(parsed.wall, plan, parsed.drawer, options.tile_mm)
     }
 
-    io.save(file.path(), page.text()) catch e { fail Failure.write_failed("{e}") }
+    save_sheets(file.path(), page.text()) catch io.Error(e) { fail Failure.write_failed("{e}") }
     if not plan.stencils.is_empty() and sheets.paper_warning(options.tile_mm) is some(warning) {
       Log.line("stencils: {system.unquoted_line(warning)}")
     }

@@ -340,7 +340,9 @@ test "a file that's saved at any step of a run is spared, but for the last insta
   with_tool(() => {
     fates = List.filled_by(40, at => save_during_run(at + 1, had_sheets, saved))
     expect fates.last() == :saved_afterwards  // So no operation was left out.
-    expect fates.count(fate => fate == :replaced) <= 1
+
+    // The library takes five steps to rename the finished sheets over a file that it has checked.
+    expect fates.count(fate => fate == :replaced) <= if had_sheets { 5 } else { 0 }
   })
 }
 
