@@ -1068,3 +1068,48 @@ test "a motif's name is plain text on the sheets" with scenarios {
     expect read_file("roof.html") is some(page) and page.contains("(have a&lt;b&gt;&amp;c):")
   })
 }
+
+test "a # straight after a name is a mistake" with scenarios {
+  hook = "line 1,0 1,3 3,2\nend\n"
+  (statements, line_number) = each(
+    ("motif b#1 one-way\n{hook}mirror x 4\nplace b#1\nend\n", 3),
+    ("motif a\n{hook}place a#2 at 4,0\n", 6),
+    ("layer blue#1\n{hook}layer blue#2\n{hook}", 3),
+  )
+  stderr =
+    "stencils: line {line_number}: a name can't hold #, and a comment after it needs a space\n"
+  with_tool(() => {
+    expect run_command("", input: "tile 4\nwall 2 by 1\n{statements}")
+      == CommandResult { exit_code: 1, stderr }
+  })
+}
+
+test "any other # starts a comment" with scenarios {
+  input = """
+    tile 4
+    wall 3 by 1
+    motif a #1
+      line 1,0 1,3 3,2#hook
+    end#done
+    place a #2 at 8,0
+    place a at 4,0#second
+    """
+  stdout = """
+    Wall of 3 by 1: 1 stencil, 2 tiles to paint, 1 left blank
+    Outlines run from 0,0 at a tile's top left to 4,4.
+
+    Stencil 1: paint 2 tiles
+      1,0 to 1,3
+      1,3 to 3,2
+
+    Setting plan, facing the wall
+      1^  1^   .
+
+    {report.key}
+
+    """
+  with_tool(() => {
+    write_file("old.html", earlier_sheets)
+    expect run_command("--sheets old.html", input) == CommandResult { stdout }
+  })
+}
