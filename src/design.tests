@@ -320,3 +320,43 @@ test "mistakes in a have" {
       == `6: "far" leaves nothing on the top left tile, so it makes no stencil`
   }
 }
+
+// Every statement, with all of its parts. The capitals are names, and nothing else is.
+const every_statement = """
+  tile 10
+  wall 4 by 3 trim
+  motif EDGE size 10 by 10 one-way
+    line 1,2 3 , 2
+  end
+  motif KNOT
+    layer BLUE
+      place EDGE at 1,1 turn 90
+    end
+  end
+  have KNOT
+  border EDGE corner KNOT inset 0
+  repeat 2 by 2 step 1,1
+    mirror x 5.5 y 5
+      place KNOT flip
+    end
+  end
+  """
+
+fn outcome_of(text: Str) -> (Design?, Text) {
+  (parse(text) catch _ { none }, mistake_in(text))
+}
+
+test "a # anywhere is a mistake if it touches a name, and otherwise starts a comment" {
+  space = each(" ", "\t")
+  text = every_statement.replace(" ", space)
+  expect mistake_in(text) == "none"
+  for at in 1..=text.size {
+    (before, after) = (text[..at], text[at..])
+    marked = "{before}#{after}"
+    if before[at - 1] is 'A'..='Z' {
+      expect mistake_in(marked).starts_with("{before.lines().size}: a name can't hold #")
+    } else {
+      expect outcome_of(marked) == outcome_of("{before} #{after}")
+    }
+  }
+}
