@@ -16,6 +16,7 @@
 10. I'm never told to prick a stencil when one that I have would do. For lettering, it has to do face up.
 11. `have` never changes my picture, or the number of tiles to paint.
 12. A design with no `have` keeps the report and sheets that it had before there was `have`.
+13. A name never silently hides the rest of its line.
 
 ## Other rules
 - Stencils are numbered in reading order of their first tile, with those for one-way tiles first. A stencil to prick is drawn as that tile appears on the wall.

@@ -5,14 +5,23 @@ import ./wall { Positive, max_coordinate }
 // Something wrong with a design, in the painter's terms.
 pub data Mistake { line_number: Int, message: Text }
 
-pub type Words { pub readonly line_number: Int, left: Deque<Text> }
+pub type Words {
+  pub readonly line_number: Int,
+  left: Deque<Text>,
+  touches_comment: Bool,  // Whether a # comes straight after the last word.
+}
 
 // A comma is a word of its own, and # starts a comment.
 pub fn Words.new(line: Str, line_number: Int) -> Words {
   var left = Deque<Text>()
-  spaced = line.cut('#').0.replace(",", " , ")
+  (statement, comment) = line.cut('#')
+  spaced = statement.replace(",", " , ")
   for word in spaced.words() { left.push_back(word) }
-  Words { line_number, left }
+  Words {
+    line_number,
+    left,
+    touches_comment: comment is not none and statement.trim_end() == statement,
+  }
 }
 
 pub fn Words.is_at_end(self) -> Bool { @left.is_empty() }
@@ -52,11 +61,17 @@ pub fn Words.finish(self) {
 
 // Any word that starts with a letter can name a motif or a layer.
 pub fn Words.name(edit self, what: Str) -> Text {
-  @read("a {what}'s name", word => if word[0].is_letter() or word[0] >= 0x80 {
+  name = @read("a {what}'s name", word => if word[0].is_letter() or word[0] >= 0x80 {
     "{word}"
   } else {
     none
   })
+
+  if @is_at_end() and @touches_comment {
+    fail @mistake("a name can't hold #, and a comment after it needs a space")
+  }
+
+  name
 }
 
 // Reads a whole number that's at least `low`.
