@@ -1113,3 +1113,38 @@ test "any other # starts a comment" with scenarios {
     expect run_command("--sheets old.html", input) == CommandResult { stdout }
   })
 }
+
+fn two_layers(first: Str, second: Str) -> Text {
+  "tile 4\nwall 1 by 1\nlayer {first}\n  line 1,1 2,1\nend\nlayer {second}\n  line 1,2 3,3\nend\n"
+}
+
+test "a name with a no-break space after it is a mistake" with scenarios {
+  stderr = "stencils: line 6: a name can't hold U+00A0, which is a space, a control character or "
+    + "invisible\n"
+  with_tool(() => {
+    expect run_command("", input: two_layers("a", "a\u{a0}"))
+      == CommandResult { exit_code: 1, stderr }
+  })
+}
+
+test "a layer's name is the same whether or not its accents are composed" with scenarios {
+  input = two_layers("orchidee\u{eb}n", "orchideee\u{308}n")
+  stdout = """
+    Wall of 1 by 1: 1 stencil, 1 tile to paint, 0 left blank
+    Without layers it takes 1 stencil.
+    Outlines run from 0,0 at a tile's top left to 4,4.
+
+    Stencil 1: lay 1 time
+      1,1 to 2,1
+      1,2 to 3,3
+
+    Kind A: paint 1 tile through 1^
+
+    Setting plan, facing the wall
+      A^
+
+    {report.layered_key}
+
+    """
+  with_tool(() => { expect run_command("", input) == CommandResult { stdout } })
+}
