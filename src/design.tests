@@ -360,3 +360,56 @@ test "a # anywhere is a mistake if it touches a name, and otherwise starts a com
     }
   }
 }
+
+// The first and last codes of runs of characters that can't be seen. Tabs, form feeds, plain spaces
+// and line ends are left out, since they end a name.
+const unseen_runs: List<(u32, u32)> = [
+  (0x0, 0x8),
+  (0xb, 0xb),
+  (0xe, 0x1f),
+  (0x7f, 0xa0),
+  (0xad, 0xad),
+  (0x34f, 0x34f),
+  (0x61c, 0x61c),
+  (0x115f, 0x1160),
+  (0x1680, 0x1680),
+  (0x17b4, 0x17b5),
+  (0x180b, 0x180f),
+  (0x2000, 0x200f),
+  (0x202a, 0x202f),
+  (0x205f, 0x206f),
+  (0x2800, 0x2800),
+  (0x3000, 0x3000),
+  (0x3164, 0x3164),
+  (0xfe00, 0xfe0f),
+  (0xfeff, 0xfeff),
+  (0xffa0, 0xffa0),
+  (0xfff9, 0xfffc),
+  (0x13430, 0x13442),
+  (0x16fe4, 0x16fe4),
+  (0x1d159, 0x1d159),
+  (0x1d173, 0x1d17a),
+  (0xe0001, 0xe0001),
+  (0xe0020, 0xe0021),
+  (0xe0100, 0xe0101),
+]
+
+test "a character that can't be seen is a mistake anywhere in any name" {
+  text = "{every_statement}\n"
+  for at in 1..text.size {
+    if text[at - 1] is not 'A'..='Z' and text[at] is not 'A'..='Z' { continue }
+    (before, after) = (text[..at], text[at..])
+    for (first, last) in unseen_runs {
+      for code in first..=last {
+        unseen = Char.of(code) else panic("not a character")
+        expect mistake_in("{before}{unseen}{after}")
+          .starts_with("{before.lines().size}: a name can't hold U+{code.hex(4).upper_ascii()},")
+      }
+    }
+  }
+}
+
+test "a name may hold any character that can be seen, and tabs and form feeds still end it" {
+  name = each("a!~", "\u{a1}\u{ac}\u{ae}", "e\u{308}", "\u{2801}", "青", "ب", "🌷", "\u{e000}")
+  expect layers_drawn("layer {name}\t\n{dash}end\nlayer\u{c}{name}\u{c}\n{dash}end") == [1, 1]
+}
