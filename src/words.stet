@@ -1,5 +1,6 @@
 // Reads the words and numbers on one line of a design.
 import ./geometry { Point }
+import ./names
 import ./wall { Positive, max_coordinate }
 
 // Something wrong with a design, in the painter's terms.
@@ -59,8 +60,13 @@ pub fn Words.finish(self) {
   if not @is_at_end() { fail @expected("the end of the line") }
 }
 
-// Any word that starts with a letter can name a motif or a layer.
+// The name of a motif or a layer, which is a word that starts with a letter.
 pub fn Words.name(edit self, what: Str) -> Text {
+  if @left.first() is some(word) and word.char_list().first_where(names.is_unseen) is some(unseen) {
+    code = "U+{Int(unseen).hex(4).upper_ascii()}"
+    fail @mistake("a name can't hold {code}, which is a space, a control character or invisible")
+  }
+
   name = @read("a {what}'s name", word => if word[0].is_letter() or word[0] >= 0x80 {
     "{word}"
   } else {
