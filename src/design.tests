@@ -413,3 +413,58 @@ test "a name may hold any character that can be seen, and tabs and form feeds st
   name = each("a!~", "\u{a1}\u{ac}\u{ae}", "e\u{308}", "\u{2801}", "青", "ب", "🌷", "\u{e000}")
   expect layers_drawn("layer {name}\t\n{dash}end\nlayer\u{c}{name}\u{c}\n{dash}end") == [1, 1]
 }
+
+// Each row has the spellings of one name.
+const spellings: List<List<Text>> = [
+  ["e"],
+  ["\u{eb}", "e\u{308}"],
+  ["\u{cb}", "E\u{308}"],
+  ["\u{e9}", "e\u{301}"],
+  ["\u{e9}\u{e9}n", "e\u{301}\u{e9}n", "\u{e9}e\u{301}n", "e\u{301}e\u{301}n"],
+  ["\u{1ec7}", "\u{1eb9}\u{302}", "\u{ea}\u{323}", "e\u{323}\u{302}", "e\u{302}\u{323}"],
+  ["\u{1d8}", "\u{fc}\u{301}", "u\u{308}\u{301}"],
+  ["\u{fa}\u{308}", "u\u{301}\u{308}"],  // The same accents, stacked the other way.
+  ["\u{451}", "\u{435}\u{308}"],         // Cyrillic ë.
+  ["\u{958}", "\u{915}\u{93c}"],         // Devanagari qa, which NFC never composes.
+  ["ij"],
+  ["\u{133}"],  // The ligature ij.
+
+  // Unicode's normal forms would join each of these pairs, though no accent is composed.
+  ["K"],
+  ["\u{212a}"],  // The kelvin sign.
+  ["\u{3a9}\u{eb}", "\u{3a9}e\u{308}"],
+  ["\u{2126}\u{eb}", "\u{2126}e\u{308}"],  // The ohm sign.
+  ["\u{c5}", "A\u{30a}"],
+  ["\u{212b}"],  // The angstrom sign.
+  ["\u{8c48}"],
+  ["\u{f900}"],  // A second code for that ideograph.
+  ["\u{ac00}"],
+  ["\u{1100}\u{1161}"],  // The letters of that Korean syllable.
+]
+
+test "two names are one just if they differ only in how their accents are composed" {
+  for row, firsts in spellings {
+    for other_row, seconds in spellings {
+      for first in firsts {
+        for second in seconds { check_names(first, second, row == other_row) }
+      }
+    }
+  }
+}
+
+fn check_names(first: Str, second: Str, are_one: Bool) {
+  expect layers_drawn("layer {first}\n{dash}end\nlayer {second}\n{dash}end")
+    == if are_one { [1, 1] } else { [1, 2] }
+
+  motif = "motif {first}\n{dash}end\n"
+  expect mistake_among("{motif}motif {second}\n{dash}end")
+    == if are_one { "6: there's already a motif called \"{second}\"" } else { "none" }
+  for statement in ["place", "have", "border", "border {first} corner"] {
+    expect mistake_among("{motif}{statement} {second}")
+      == if are_one { "none" } else { "6: no motif called \"{second}\" ends above this line" }
+  }
+
+  if are_one {
+    expect name_in("{motif}have {second}", [line(0, 0, 1, 0)]) == second
+  }
+}
