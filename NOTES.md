@@ -15,8 +15,9 @@
 9. Layers never change my picture. When I paint the kinds as listed and set them as planned, I get exactly the lines that `--flat` gives, and no lettering is flipped.
 10. I'm never told to prick a stencil when one that I have would do. For lettering, it has to do face up.
 11. `have` never changes my picture, or the number of tiles to paint.
-12. A design with no `have` keeps the report and sheets that it had before there was `have`.
+12. A design with no `have` keeps the report and sheets that it had before there was `have`, as far as rule 14 allows.
 13. A name never silently hides the rest of its line.
+14. The rules for names may refuse a design, but one that's accepted keeps the report and sheets that it had before them, apart from names with combining accents.
 
 ## Other rules
 - Stencils are numbered in reading order of their first tile, with those for one-way tiles first. A stencil to prick is drawn as that tile appears on the wall.
@@ -34,6 +35,7 @@
 - A border with no `corner` leaves its corners empty.
 - These are refused as likely slips: an empty block, a line from a point to itself, a repeat whose copies coincide, and two motifs with one name.
 - A tab or a form feed ends a name, as a plain space does. Invisible characters include all of Unicode's format characters, joiners and variation selectors, even inside an emoji, and blanks such as the empty Braille pattern. If a name holds one and also touches a `#`, it's the character that's reported.
+- A name is printed as it's spelled on the line in question, which for a stencil that I have is its `have`. Accents above and below one letter may come in either order. The ohm sign and omega are different names, and so are a Korean syllable and its letters, though Unicode treats each pair as equal.
 - A file counts as earlier sheets if it matches them byte for byte up to the end of the heading `Setting plan`, whatever follows. So sheets that a browser or an editor has saved again may be spared.
 - If another run saves sheets to the same file meanwhile, those count as earlier sheets, so the last to finish wins.
 - `--sheets` judges a link by what it leads to, so `--sheets /dev/stdout > out.html` is refused too. A file that can't be read is left alone, with the reason and exit code 3. A design that can't be read is reported before either.

@@ -4,6 +4,7 @@ import ./drawer { Drawer }
 import ./figure { Figure, Surroundings }
 import ./geometry { Bounds, Line, Motion, Point, Pose }
 import ./motif { Motif }
+import ./names { NameKey }
 import ./outline { Outline }
 import ./picture { Mark, Span }
 import ./wall { Layer, Positive, Wall, max_coordinate }
@@ -137,8 +138,8 @@ data OpenLayer {
 
 type Parser {
   design: Design,
-  motifs: Map<Text, Motif> = Map(),
-  layers: Map<Text, Layer> = Map(),
+  motifs: Map<NameKey, Motif> = Map(),
+  layers: Map<NameKey, Layer> = Map(),
   blocks: List<Block> = [],
   open_layers: List<OpenLayer> = [],
   part_count: Int = 0,
@@ -202,7 +203,7 @@ fn Parser.open(edit self, take opening: Opening, line_number: Int) {
 
 fn Parser.open_layer(edit self, name: Str, line_number: Int) {
   next = Layer(@layers.size + 1)
-  layer = @layers.get_or_insert(name, next)
+  layer = @layers.get_or_insert(NameKey(name), next)
   @open_layers.push(OpenLayer {
     line_number,
     layer,
@@ -231,7 +232,7 @@ fn Parser.close(edit self, take block: Block) {
   match opening {
     :motif(name, size, is_one_way) => {
       if is_one_way { body = body.one_way(size) }
-      @motifs[name] = Motif { figure: body, size: size else @one_tile(), is_one_way }
+      @motifs[NameKey(name)] = Motif { figure: body, size: size else @one_tile(), is_one_way }
     }
     :repeat(repeats) => {
       for each in repeats { body = body.repeated(each.count, each.step) }
@@ -254,7 +255,7 @@ fn Parser.parse_motif(self, edit statement: Words) -> Opening {
   }
 
   name = statement.name("motif")
-  if @motifs.has(name) {
+  if @motifs.has(NameKey(name)) {
     fail statement.mistake("there's already a motif called \"{name}\"")
   }
 
@@ -280,7 +281,8 @@ fn Parser.named_motif(self, edit statement: Words) -> Motif {
 
 // A motif can only be used after its "end", so none can contain itself.
 fn Parser.motif_called(self, name: Str, statement: Words) -> Motif {
-  @motifs.get(name) else fail statement.mistake("no motif called \"{name}\" ends above this line")
+  @motifs.get(NameKey(name))
+    else fail statement.mistake("no motif called \"{name}\" ends above this line")
 }
 
 fn Parser.parse_have(edit self, edit statement: Words) {

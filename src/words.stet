@@ -62,7 +62,7 @@ pub fn Words.finish(self) {
 
 // The name of a motif or a layer, which is a word that starts with a letter.
 pub fn Words.name(edit self, what: Str) -> Text {
-  if @left.first() is some(word) and word.char_list().first_where(names.is_unseen) is some(unseen) {
+  if @left.first() is some(word) and word.chars.first_where(names.is_unseen) is some(unseen) {
     code = "U+{Int(unseen).hex(4).upper_ascii()}"
     fail @mistake("a name can't hold {code}, which is a space, a control character or invisible")
   }
