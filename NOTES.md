@@ -1,7 +1,7 @@
 # Notes
 
 ## Open questions about the spec
-- May a stencil from my drawer be laid face down to paint lettering? The ticket for `have` says "either side up", but rule 3 says that lettering is never painted face down. Rule 3 is kept, so if I only own the mirror image of a letter, I'm told to prick the letter. Plain tiles that match it, turned or flipped, then share that new stencil (rules 2 and 4), and mine isn't listed.
+None.
 
 ## Rules that must always hold
 1. When I place the stencils as planned, I get every line of my design, exactly, and no other line.
@@ -22,7 +22,7 @@
 ## Other rules
 - Stencils are numbered in reading order of their first tile, with those for one-way tiles first. A stencil to prick is drawn as that tile appears on the wall.
 - With layers, stencils for lettering come first, then they go by layer, then in reading order. A stencil to prick is drawn as the first outline in that order that needs it.
-- One of my own stencils takes the number of the one that it saves, and is drawn as I own it. If several would do, the first `have` wins, even if it has to go face down and a later one wouldn't.
+- One of my own stencils takes the number of the one that it saves, and is drawn as I own it. If several would do, and no lettering stencil matches, the first `have` wins, even if it has to go face down and a later one wouldn't.
 - If identical outlines on a tile are laid once and any of them has lettering, the one that's laid counts as lettering, in the earliest of their layers.
 - A layer is first mentioned where its first `layer` line stands in the text, even if that's in a motif that's placed later, or never.
 - A stencil is laid face up whenever that will do, with the smallest turn.

@@ -1044,6 +1044,40 @@ test "a have makes one stencil of all its layers, which suits --flat" with scena
   })
 }
 
+test "a stencil that I have is never face down for lettering, and plain tiles share the letter's"
+    with scenarios {
+  (haves, count, owned) = each(("have d", 1, ""), ("have d\nhave b", 0, " (have b)"))
+  input = """
+    tile 4
+    wall 3 by 1
+    motif b one-way
+      line 1,0 1,3 3,2
+    end
+    motif d
+      line 3,0 3,3 1,2
+    end
+    {haves}
+    place b
+    place d at 4,0
+    place d at 8,0
+    """
+  stdout = """
+    Wall of 3 by 1: 1 stencil ({count} to prick), 3 tiles to paint, 0 left blank
+    Outlines run from 0,0 at a tile's top left to 4,4.
+
+    Stencil 1{owned}: paint 3 tiles, 1 face up and 2 face down
+      1,0 to 1,3
+      1,3 to 3,2
+
+    Setting plan, facing the wall
+       1^  1f^  1f^
+
+    {report.key}
+
+    """
+  with_tool(() => { expect run_command("", input) == CommandResult { stdout } })
+}
+
 test "a have is refused inside a block, or if it leaves nothing on its tile" with scenarios {
   (input, blame) = each(
     (
