@@ -36,7 +36,7 @@ None.
 - These are refused as likely slips: an empty block, a line from a point to itself, a repeat whose copies coincide, and two motifs with one name.
 - A tab or a form feed ends a name, as a plain space does. Invisible characters include all of Unicode's format characters, joiners and variation selectors, even inside an emoji, and blanks such as the empty Braille pattern. If a name holds one and also touches a `#`, it's the character that's reported.
 - A name is printed as it's spelled on the line in question, which for a stencil that I have is its `have`. Accents above and below one letter may come in either order. The ohm sign and omega are different names, and so are a Korean syllable and its letters, though Unicode treats each pair as equal.
-- A file counts as earlier sheets if it matches them byte for byte up to the end of the heading `Setting plan`, whatever follows. So sheets that a browser or an editor has saved again may be spared.
+- A file counts as earlier sheets if it matches them byte for byte through the line with the heading `Setting plan`, whatever follows. So sheets that a browser or an editor has saved again may be spared.
 - If another run saves sheets to the same file meanwhile, those count as earlier sheets, so the last to finish wins.
 - `--sheets` judges a link by what it leads to, so `--sheets /dev/stdout > out.html` is refused too. A file that can't be read is left alone, with the reason and exit code 3. A design that can't be read is reported before either.
 - The warning that a sheet needs paper larger than A4 is only given once stencils have been saved, so a blank wall gets none. It's given for stencils that I have, too.

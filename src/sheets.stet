@@ -29,6 +29,7 @@ const opening: Html = """
     .wall \{ width: 100%; max-height: 80vh; \}
   </style></head><body>
   <h1>Setting plan</h1>
+
   """
 
 // This much of a file is enough for `is_sheets`.
@@ -90,8 +91,7 @@ pub fn layered_page(wall: Wall, plan: LayeredPlan, drawer: Drawer, tile_mm: Posi
 
 fn document(summary: Str, wall: Html, key: Str, kinds: [Html], stencils: [Html]) -> Html {
   """
-    {opening}
-    <p>{summary}.</p>
+    {opening}<p>{summary}.</p>
     {wall}
     <p>{key}</p>
     {kinds}{stencils}</body></html>

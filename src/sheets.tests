@@ -31,9 +31,9 @@ test "the wall's picture lays each stencil as planned" {
   expect text.contains("<text x='100' y='100' dx='0.2em' dy='1em'>1f&lt;</text>")
 }
 
-test "a page is sheets just if it's whole and unchanged up to the end of its first heading" {
+test "a page is sheets just if it's whole and unchanged through its first heading's line" {
   page = sample_page().into_bytes()
-  heading_end = (page.find_bytes("</h1>") else panic("no heading")) + "</h1>".size
+  heading_end = (page.find_bytes("</h1>\n") else panic("no heading")) + "</h1>\n".size
   for at in 0..page.size {
     var changed = copy page
     changed[at] ^= 1
