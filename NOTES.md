@@ -4,34 +4,26 @@
 None.
 
 ## Rules that must always hold
-1. When I place the stencils as planned, I get every line of my design, exactly, and no other line.
+1. When I place the stencils as planned, I get every line of my design, exactly, and no other line. Neither layers nor `have` ever change my picture, or which tiles I paint.
 2. Tiles with matching outlines share a stencil, however I wrote their lines: in any order, from either end, in pieces or twice over. With layers, that goes for each layer's outline on a tile.
-3. My lettering is never flipped, either by a mirror in the design or by a stencil laid face down. A mirror never shifts it within the frame that I gave it.
-4. I never prick a stencil that I could have done without. For the layers as I wrote them, no plan has fewer.
+3. My lettering is never flipped, either by a mirror in the design or by a stencil laid face down, even in a layer or through a stencil that I have. A mirror never shifts it within the frame that I gave it.
+4. I never prick a stencil that I could have done without, or when one that I have would do. For the layers as I wrote them, no plan that keeps rule 3 has fewer.
 5. The numbers of tiles to paint, and the counts of kinds and stencils, are just those that the plan uses. No two kinds are one turned.
 6. If my design has a mistake, I'm told on which line, and I get no plan.
 7. Saving the sheets never destroys a file of mine, other than earlier sheets, even if it appears or changes during the run. README.md gives the last instant that can't be covered.
 8. My design gives the same plan, or blames the same line, whether its lines end in LF, CR LF, a lone CR, U+2028 or U+2029.
-9. Layers never change my picture. When I paint the kinds as listed and set them as planned, I get exactly the lines that `--flat` gives, and no lettering is flipped.
-10. I'm never told to prick a stencil when one that I have would do. For lettering, it has to do face up.
-11. `have` never changes my picture, or the number of tiles to paint.
-12. A design with no `have` keeps the report and sheets that it had before there was `have`, as far as rule 14 allows.
-13. A name never silently hides the rest of its line.
-14. The rules for names may refuse a design, but one that's accepted keeps the report and sheets that it had before them, apart from names with combining accents.
+9. A name never silently hides the rest of its line.
 
 ## Other rules
 - Stencils are numbered in reading order of their first tile, with those for one-way tiles first. A stencil to prick is drawn as that tile appears on the wall.
 - With layers, stencils for lettering come first, then they go by layer, then in reading order. A stencil to prick is drawn as the first outline in that order that needs it.
-- One of my own stencils takes the number of the one that it saves, and is drawn as I own it. If several would do, and no lettering stencil matches, the first `have` wins, even if it has to go face down and a later one wouldn't.
+- If several of my own stencils would do, and no lettering stencil matches, the first `have` wins, even if it has to go face down and a later one wouldn't.
 - If identical outlines on a tile are laid once and any of them has lettering, the one that's laid counts as lettering, in the earliest of their layers.
 - A layer is first mentioned where its first `layer` line stands in the text, even if that's in a motif that's placed later, or never.
-- A stencil is laid face up whenever that will do, with the smallest turn.
-- One-way tiles that mirror each other, such as b and d, get a stencil each. A tile with no one-way motif may use a lettering stencil face down, even one from my drawer, if that's what its outline is.
+- A stencil is laid with the smallest turn that will do.
 - A symmetric letter still keeps its tile face up, so a T with an ornament beside it needs a second stencil for its mirror image.
-- A line along a joint goes on both tiles. One that only touches a tile at one point leaves nothing on it.
 - Inside a one-way motif, `mirror` and `flip` still reflect its own plain lines, since that's how it's drawn.
 - With `trim`, even a whole word that misses the wall is dropped silently.
-- With `trim`, a repeat may have far more copies than the wall needs. Those that are off the wall take no time.
 - A border with no `corner` leaves its corners empty.
 - These are refused as likely slips: an empty block, a line from a point to itself, a repeat whose copies coincide, and two motifs with one name.
 - A tab or a form feed ends a name, as a plain space does. Invisible characters include all of Unicode's format characters, joiners and variation selectors, even inside an emoji, and blanks such as the empty Braille pattern. If a name holds one and also touches a `#`, it's the character that's reported.
@@ -41,4 +33,6 @@ None.
 - `--sheets` judges a link by what it leads to, so `--sheets /dev/stdout > out.html` is refused too. A file that can't be read is left alone, with the reason and exit code 3. A design that can't be read is reported before either.
 - The warning that a sheet needs paper larger than A4 is only given once stencils have been saved, so a blank wall gets none. It's given for stencils that I have, too.
 - Only one mistake is reported. It's the first that's found on reading down the design, or if there's none, the first line that leaves the wall. That line is blamed on the outermost statement, other than a `layer`, that draws it. A `have` that leaves nothing on its tile is found on reading down. A missing `end` is only found at the bottom, and is blamed on the innermost block that's still open.
-- Numbers and coordinates stay within 1,000,000,000 of 0, so that the arithmetic is exact, and motifs nest up to about 1,500 deep. Layers don't count toward that depth. A wall that has too many tiles and is also too long is refused for its tiles. Only memory limits the number of lines: a million tiles, with twelve lines each, take about 1 GB, and a million kinds of ten stencils each take about 4 GB with `--sheets`. Running out ends the program with exit code 102.
+- Numbers and coordinates stay within 1,000,000,000 of 0, so that the arithmetic is exact. A wall that has too many tiles and is also too long is refused for its tiles.
+- Motifs nest up to about 1,500 deep, and one-way motifs up to about 1,000. Repeats and mirrors count toward that depth, but layers don't.
+- Only memory limits the number of lines: a million tiles, with twelve lines each, take about 1 GB, and a million kinds of ten stencils each take about 4 GB with `--sheets`. Running out ends the program with exit code 102.
