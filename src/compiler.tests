@@ -1,5 +1,6 @@
 // Compares whole reports and sheets with the model.
 import ./helpers { LineEnds, with_line_ends }
+import ./job { Job }
 import ./model { Drawn, Ends, Have, check_layered_report, check_report, check_sheets }
 import ./report
 import ./sheets
@@ -8,10 +9,7 @@ import ./sketch {
   without_layers,
 }
 
-fn report_for(text: Str) -> Text {
-  parsed = design.parse(text)
-  report.text(parsed.wall, compile(parsed), parsed.drawer)
-}
+fn report_for(text: Str) -> Text { report.text(Job.of(design.parse(text), is_flat: true)) }
 
 // Checks the design both with its layers and as --flat has it. Returns the report for --flat.
 fn check_outputs(
@@ -24,31 +22,19 @@ fn check_outputs(
   haves: [Have] = [],
 ) -> Text {
   parsed = design.parse(text)
-  made = compile(parsed)
-  printed = report.text(parsed.wall, made, parsed.drawer)
+  flat = Job.of(parsed, is_flat: true)
+  printed = report.text(flat)
   check_report(printed, lines, haves, side, columns, rows)
-  check_sheets(
-    sheets.page(parsed.wall, made, parsed.drawer, tile_mm).text(),
-    printed,
-    lines,
-    side,
-    tile_mm,
-  )
+  check_sheets(sheets.page(flat, tile_mm).text(), printed, lines, side, tile_mm)
   if parsed.has_layers {
     expect report_for(without_layers(text)) == printed
 
-    layers = compile_layers(parsed)
-    listed = report.layered_text(parsed.wall, layers, made.stencils, parsed.drawer)
+    in_layers = Job.of(parsed, is_flat: false)
+    listed = report.text(in_layers)
     check_layered_report(listed, text, lines, haves, side, columns, rows)
     flat_count = printed.cut_text(": ").1?.cut_text(", ").0 else panic("no summary")
     expect listed.lines()[1] == "Without layers it takes {flat_count}."
-    check_sheets(
-      sheets.layered_page(parsed.wall, layers, parsed.drawer, tile_mm).text(),
-      listed,
-      lines,
-      side,
-      tile_mm,
-    )
+    check_sheets(sheets.page(in_layers, tile_mm).text(), listed, lines, side, tile_mm)
   }
 
   printed

@@ -8,6 +8,7 @@ import io
 import system
 import ./compiler
 import ./design
+import ./job { Job }
 import ./report
 import ./sheets
 import ./wall { Positive }
@@ -89,31 +90,16 @@ fn run(options: Options) {
     if is_spared { fail Failure.cannot_start(only_sheets) }
   }
 
-  parsed = design.parse(text)
-  plan = compiler.compile(parsed)
-  layered = if parsed.has_layers and not options.flat {
-    compiler.compile_layers(parsed)
-  } else {
-    none
-  }
-
+  job = Job.of(design.parse(text), options.flat)
   if options.sheets is some(file) {
-    page = match layered {
-      some(layers) => sheets.layered_page(parsed.wall, layers, parsed.drawer, options.tile_mm)
-      none => sheets.page(parsed.wall, plan, parsed.drawer, options.tile_mm)
-    }
-
+    page = sheets.page(job, options.tile_mm)
     save_sheets(file.path(), page.text()) catch io.Error(e) { fail Failure.write_failed("{e}") }
-    if not plan.stencils.is_empty() and sheets.paper_warning(options.tile_mm) is some(warning) {
+    if not job.stencils().is_empty() and sheets.paper_warning(options.tile_mm) is some(warning) {
       Log.line("stencils: {system.unquoted_line(warning)}")
     }
   }
 
-  printed = match layered {
-    some(layers) => report.layered_text(parsed.wall, layers, plan.stencils, parsed.drawer)
-    none => report.text(parsed.wall, plan, parsed.drawer)
-  }
-
+  printed = report.text(job)
   io.with_stdout(print => print(printed)) catch e {
     fail Failure.write_failed("the output is incomplete: {e}")
   }

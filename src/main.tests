@@ -23,7 +23,7 @@ test "a design is read from a file or from standard input" with scenarios {
     Setting plan, facing the wall
        1^  1f^    .
 
-    {report.key}
+    {report.flat_key}
 
     """
   with_tool(() => {
@@ -49,7 +49,7 @@ test "a comment stops at a lone CR, U+2028 or U+2029" with scenarios {
     Setting plan, facing the wall
       1^  1>  2^
 
-    {report.key}
+    {report.flat_key}
 
     """
   with_tool(() => { expect run_command("", input) == CommandResult { stdout } })
@@ -495,7 +495,7 @@ test "--flat paints each tile through one stencil" with scenarios {
       1^  2^  3^
       4^  5^  6^
 
-    {report.key}
+    {report.flat_key}
 
     """
   with_tool(() => {
@@ -841,7 +841,7 @@ test "a stencil that I have is used, and keeps its page" with scenarios {
     Setting plan, facing the wall
        1^   2>  2f^   2v
 
-    {report.key}
+    {report.flat_key}
 
     """
   with_tool(() => {
@@ -891,7 +891,7 @@ test "the first have that will do is used, and the others aren't listed" with sc
     Setting plan, facing the wall
       1f^  1f>    .
 
-    {report.key}
+    {report.flat_key}
 
     """
   with_tool(() => { expect run_command("", input) == CommandResult { stdout } })
@@ -923,7 +923,7 @@ test "what sticks out of a stencil that I have is cut off" with scenarios {
        1^  1f<  2f^
        2<    .    .
 
-    {report.key}
+    {report.flat_key}
 
     """
   with_tool(() => { expect run_command("", input) == CommandResult { stdout } })
@@ -1035,7 +1035,7 @@ test "a have makes one stencil of all its layers, which suits --flat" with scena
     Setting plan, facing the wall
       1>  1^
 
-    {report.key}
+    {report.flat_key}
 
     """
   with_tool(() => {
@@ -1072,7 +1072,7 @@ test "a stencil that I have is never face down for lettering, and plain tiles sh
     Setting plan, facing the wall
        1^  1f^  1f^
 
-    {report.key}
+    {report.flat_key}
 
     """
   with_tool(() => { expect run_command("", input) == CommandResult { stdout } })
@@ -1139,7 +1139,7 @@ test "any other # starts a comment" with scenarios {
     Setting plan, facing the wall
       1^  1^   .
 
-    {report.key}
+    {report.flat_key}
 
     """
   with_tool(() => {

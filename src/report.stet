@@ -1,16 +1,15 @@
-// Writes a plan as text.
+// Writes a job as text. The sheets use the same words.
 import ./drawer { Drawer }
 import ./exact
+import ./job { Job }
 import ./kinds { Placing }
-import ./layered { LayeredPlan }
 import ./outline { Outline }
-import ./plan { Batch, Plan, Setting }
-import ./wall { Wall }
+import ./plan { Batch, Setting }
 
 // Where the stencil's top edge points, after each number of turns.
 const arrows: [Str; 4] = ["^", ">", "v", "<"]
 
-pub const key = """
+pub const flat_key = """
   Each tile shows its stencil's number, then f if it's painted with the stencil face down
   (turned over from left to right), then where the edge that was on top points: ^ > v or <.
   A dot is a blank tile.
@@ -22,30 +21,49 @@ pub const layered_key = """
   The plan shows each tile's kind, then where the tile's top edge points. A dot is a blank tile.
   """
 
-pub fn label(slot: Setting?) -> Text {
-  setting = slot else return "."
-  face = if setting.pose.is_flipped { "f" } else { "" }
-  "{setting.stencil + 1}{face}{arrows[setting.pose.turns]}"
+pub fn text(job: Job) -> Text {
+  var out = "{summary(job)}\n"
+  if job.method is :layered(_, flat) {
+    out.add("Without layers it takes {stencil_count(flat, job.drawer)}.\n")
+  }
+
+  add_stencils(edit out, job)
+  job.each_kind((kind, tile_count, settings) => {
+    if kind == 0 { out.add("\n") }
+    out.add("{kind_line(kind, tile_count, settings)}\n")
+  })
+
+  add_setting_plan(edit out, job)
+  out.add("\n{key(job)}\n")
+  out
 }
 
-pub fn layered_label(slot: Placing?) -> Text {
-  placing = slot else return "."
-  "{kind_name(placing.kind)}{arrows[placing.turns]}"
+fn add_stencils(edit out: Text, job: Job) {
+  (side, batches) = (job.wall.side, job.batches())
+  out.add("Outlines run from 0,0 at a tile's top left to {side},{side}.\n")
+  for at, stencil in job.stencils() {
+    out.add("\n{heading(job, at, job.drawer.name_of(stencil), batches[at])}\n")
+    for trace in exact.traces(stencil, side) {
+      out.add("  {trace.from.text()} to {trace.to.text()}\n")
+    }
+  }
 }
 
-// A to Z, then AA, AB and so on.
-fn kind_name(kind: Size) -> Text {
-  letter = Char(u8('A' + kind % 26))
-  if kind < 26 { "{letter}" } else { "{kind_name(kind / 26 - 1)}{letter}" }
+fn add_setting_plan(edit out: Text, job: Job) {
+  out.add("\nSetting plan, facing the wall\n")
+  labels = List.filled_by(job.wall.columns * job.wall.rows, at => label(job, at))
+  width = labels.map(each => each.size).max() else panic("a wall has at least one tile")
+  for row in labels.chunks(job.wall.columns) {
+    for each in row { out.add("  {each.pad_start(width)}") }
+    out.add("\n")
+  }
 }
 
-// There's a slot for each tile, which is none if the tile is blank.
-pub fn summary<T>(wall: Wall, stencils: [Outline], slots: [T?], drawer: Drawer) -> Text {
-  blank = slots.count(slot => slot is none)
-  painted = (slots.size - blank).with_noun("tile", "tiles")
-  needed = stencil_count(stencils, drawer)
-  size = "{wall.columns} by {wall.rows}"
-  "Wall of {size}: {needed}, {painted} to paint, {blank.with_commas()} left blank"
+pub fn summary(job: Job) -> Text {
+  (columns, rows, blank) = (job.wall.columns, job.wall.rows, job.blank_count())
+  painted = (columns * rows - blank).with_noun("tile", "tiles")
+  needed = stencil_count(job.stencils(), job.drawer)
+  "Wall of {columns} by {rows}: {needed}, {painted} to paint, {blank.with_commas()} left blank"
 }
 
 fn stencil_count(stencils: [Outline], drawer: Drawer) -> Text {
@@ -55,18 +73,15 @@ fn stencil_count(stencils: [Outline], drawer: Drawer) -> Text {
 }
 
 // `name` is none unless the stencil is in the drawer.
-fn title(stencil: Size, name: Text?) -> Text {
-  if name is some(own) { "Stencil {stencil + 1} (have {own})" } else { "Stencil {stencil + 1}" }
-}
+pub fn heading(job: Job, stencil: Size, name: Text?, batch: Batch) -> Text {
+  count = batch.face_up + batch.face_down
+  work = match job.method {
+    :flat(_) => "paint {count.with_noun("tile", "tiles")}"
+    :layered(_, _) => "lay {count.with_noun("time", "times")}"
+  }
 
-pub fn heading(stencil: Size, name: Text?, batch: Batch) -> Text {
-  tiles = (batch.face_up + batch.face_down).with_noun("tile", "tiles")
-  "{title(stencil, name)}: paint {tiles}{faces(batch)}"
-}
-
-pub fn layered_heading(stencil: Size, name: Text?, batch: Batch) -> Text {
-  times = (batch.face_up + batch.face_down).with_noun("time", "times")
-  "{title(stencil, name)}: lay {times}{faces(batch)}"
+  have = if name is some(own) { " (have {own})" } else { "" }
+  "Stencil {stencil + 1}{have}: {work}{faces(batch)}"
 }
 
 fn faces(batch: Batch) -> Text {
@@ -75,59 +90,35 @@ fn faces(batch: Batch) -> Text {
 }
 
 pub fn kind_line(kind: Size, tile_count: Int, settings: [Setting]) -> Text {
-  stencils = settings.map(setting => label(setting)).join(" + ")
+  stencils = settings.map(setting => setting_label(setting)).join(" + ")
   "Kind {kind_name(kind)}: paint {tile_count.with_noun("tile", "tiles")} through {stencils}"
 }
 
-pub fn text(wall: Wall, plan: Plan, drawer: Drawer) -> Text {
-  proved require plan.fits(wall.side)
-
-  var out = "{summary(wall, plan.stencils, plan.settings, drawer)}\n"
-  batches = plan.batches()
-  add_stencils(edit out, plan.stencils, wall.side, at => {
-    heading(at, drawer.name_of(plan.stencils[at]), batches[at])
-  })
-
-  add_setting_plan(edit out, plan.settings.map(slot => label(slot)), wall.columns)
-  out.add("\n{key}\n")
-  out
+// A to Z, then AA, AB and so on.
+fn kind_name(kind: Size) -> Text {
+  letter = Char(u8('A' + kind % 26))
+  if kind < 26 { "{letter}" } else { "{kind_name(kind / 26 - 1)}{letter}" }
 }
 
-// `flat` has the stencils that the design takes without its layers.
-pub fn layered_text(wall: Wall, plan: LayeredPlan, flat: [Outline], drawer: Drawer) -> Text {
-  proved require plan.fits(wall.side)
-
-  var out = "{summary(wall, plan.stencils, plan.placings, drawer)}\n"
-  out.add("Without layers it takes {stencil_count(flat, drawer)}.\n")
-  batches = plan.batches()
-  add_stencils(edit out, plan.stencils, wall.side, at => {
-    layered_heading(at, drawer.name_of(plan.stencils[at]), batches[at])
-  })
-
-  if not plan.kinds.is_empty() { out.add("\n") }
-  for kind, count in plan.tile_counts() { out.add("{kind_line(kind, count, plan.kinds[kind])}\n") }
-  add_setting_plan(edit out, plan.placings.map(slot => layered_label(slot)), wall.columns)
-  out.add("\n{layered_key}\n")
-  out
-}
-
-fn add_stencils(edit out: Text, stencils: [Outline], side: Int, heading_for: fn(Size) -> Text) {
-  proved require every stencil in stencils { stencil.fits(side) }
-
-  out.add("Outlines run from 0,0 at a tile's top left to {side},{side}.\n")
-  for at, stencil in stencils {
-    out.add("\n{heading_for(at)}\n")
-    for trace in exact.traces(stencil, side) {
-      out.add("  {trace.from.text()} to {trace.to.text()}\n")
-    }
+// What the setting plan shows for the tile at this position.
+pub fn label(job: Job, at: Int) -> Text {
+  match job.method {
+    :flat(plan) => setting_label(plan.settings[at] else return ".")
+    :layered(plan, _) => placing_label(plan.placings[at] else return ".")
   }
 }
 
-fn add_setting_plan(edit out: Text, labels: [Text], columns: Int) {
-  out.add("\nSetting plan, facing the wall\n")
-  width = labels.map(each => each.size).max() else panic("a wall has at least one tile")
-  for row in labels.chunks(columns) {
-    for each in row { out.add("  {each.pad_start(width)}") }
-    out.add("\n")
+fn setting_label(setting: Setting) -> Text {
+  face = if setting.pose.is_flipped { "f" } else { "" }
+  "{setting.stencil + 1}{face}{arrows[setting.pose.turns]}"
+}
+
+fn placing_label(placing: Placing) -> Text { "{kind_name(placing.kind)}{arrows[placing.turns]}" }
+
+// Says how to read the labels.
+pub fn key(job: Job) -> Str {
+  match job.method {
+    :flat(_) => flat_key
+    :layered(_, _) => layered_key
   }
 }

@@ -1,6 +1,8 @@
 import ./geometry { Pose }
 import ./helpers { line }
-import ./outline { Outline }
+import ./job { job_on }
+import ./plan { Plan }
+import ./wall { Wall }
 
 test "the report has the outlines, the numbers to paint and the setting plan" {
   plan = Plan {
@@ -13,7 +15,7 @@ test "the report has the outlines, the numbers to paint and the setting plan" {
     ],
   }
 
-  expect text(Wall { side: 4, columns: 2, rows: 2 }, plan, Drawer()) == """
+  expect text(job_on(Wall { side: 4, columns: 2, rows: 2 }, :flat(plan))) == """
     Wall of 2 by 2: 2 stencils, 3 tiles to paint, 1 left blank
     Outlines run from 0,0 at a tile's top left to 4,4.
 
@@ -28,7 +30,7 @@ test "the report has the outlines, the numbers to paint and the setting plan" {
        1^  1f<
         .   2>
 
-    {key}
+    {flat_key}
 
     """
 }

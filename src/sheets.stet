@@ -1,14 +1,13 @@
-// Draws a plan as a page to print: the wall, any kinds of tile, and each stencil at its true size.
+// Draws a job as a page to print: the wall, any kinds of tile, and each stencil at its true size.
 // All lengths in the drawings are millimetres.
 import markup
-import ./drawer { Drawer }
 import ./exact { Spot }
 import ./geometry { Motion, Point, Pose, Turns }
-import ./layered { LayeredPlan }
+import ./job { Job }
 import ./outline { Outline }
-import ./plan { Plan, Setting }
+import ./plan { Setting }
 import ./report
-import ./wall { Positive, Wall }
+import ./wall { Positive }
 
 // The paper around a stencil, which holds its number and marks its top.
 const margin = 12
@@ -48,72 +47,31 @@ pub fn paper_warning(tile_mm: Positive) -> Text? {
   "each sheet is {width} mm wide, so it needs paper larger than A4"
 }
 
-pub fn page(wall: Wall, plan: Plan, drawer: Drawer, tile_mm: Positive) -> Html {
-  proved require plan.fits(wall.side)
-
-  batches = plan.batches()
-  stencils = stencil_sheets(plan.stencils, drawer, wall.side, tile_mm, (at, name) => {
-    report.heading(at, name, batches[at])
-  })
-
-  picture = wall_picture(wall, tile_mm, (at, corner) => {
-    setting = try plan.settings[at]
-    (laid_stencil(setting, corner, tile_mm), report.label(setting))
-  })
-
-  summary = report.summary(wall, plan.stencils, plan.settings, drawer)
-  document(summary, picture, report.key, [], stencils)
-}
-
-pub fn layered_page(wall: Wall, plan: LayeredPlan, drawer: Drawer, tile_mm: Positive) -> Html {
-  proved require plan.fits(wall.side)
-
-  batches = plan.batches()
-  stencils = stencil_sheets(plan.stencils, drawer, wall.side, tile_mm, (at, name) => {
-    report.layered_heading(at, name, batches[at])
-  })
-
-  picture = wall_picture(wall, tile_mm, (at, corner) => {
-    placing = try plan.placings[at]
-    tile = finished_tile(plan.kinds[placing.kind], placing.turns, corner, tile_mm)
-    (tile, report.layered_label(placing))
-  })
-
+pub fn page(job: Job, tile_mm: Positive) -> Html {
+  stencils = stencil_sheets(job, tile_mm)
+  picture = wall_picture(job, tile_mm)
   var kinds = List<Html>()
-  for kind, count in plan.tile_counts() {
-    settings = plan.kinds[kind]
-    kinds.push(kind_picture(report.kind_line(kind, count, settings), settings, tile_mm))
-  }
+  job.each_kind((kind, tile_count, settings) => {
+    kinds.push(kind_picture(report.kind_line(kind, tile_count, settings), settings, tile_mm))
+  })
 
-  summary = report.summary(wall, plan.stencils, plan.placings, drawer)
-  document(summary, picture, report.layered_key, kinds, stencils)
-}
-
-fn document(summary: Str, wall: Html, key: Str, kinds: [Html], stencils: [Html]) -> Html {
   """
-    {opening}<p>{summary}.</p>
-    {wall}
-    <p>{key}</p>
+    {opening}<p>{report.summary(job)}.</p>
+    {picture}
+    <p>{report.key(job)}</p>
     {kinds}{stencils}</body></html>
 
     """
 }
 
-fn stencil_sheets(
-  stencils: [Outline],
-  drawer: Drawer,
-  side: Int,
-  tile_mm: Positive,
-  heading_for: fn(Size, Text?) -> Text,
-) -> List<Html> {
-  proved require every stencil in stencils { stencil.fits(side) }
-
+fn stencil_sheets(job: Job, tile_mm: Positive) -> List<Html> {
+  batches = job.batches()
   var sheets = List<Html>()
-  for at, stencil in stencils {
-    name = drawer.name_of(stencil)
+  for at, stencil in job.stencils() {
+    name = job.drawer.name_of(stencil)
     task = if name is none { "Prick the blue lines." } else { "You have this one." }
-    path = path_of(stencil, side, tile_mm)
-    sheets.push(stencil_sheet(at, heading_for(at, name), task, path, tile_mm))
+    path = path_of(stencil, job.wall.side, tile_mm)
+    sheets.push(stencil_sheet(at, report.heading(job, at, name, batches[at]), task, path, tile_mm))
   }
 
   sheets
@@ -153,16 +111,14 @@ fn stencil_sheet(stencil: Size, heading: Str, task: Str, path: Str, tile_mm: Pos
     """
 }
 
-// `painted` gives the outlines and the label of the tile at a position and a corner, unless it's
-// blank.
-fn wall_picture(wall: Wall, tile_mm: Int, painted: fn(Int, Point) -> (Html, Text)?) -> Html {
+fn wall_picture(job: Job, tile_mm: Int) -> Html {
+  wall = job.wall
   var grounds = List<Html>(), outlines = List<Html>(), labels = List<Html>()
   for at in 0..wall.columns * wall.rows {
     (x, y) = (at % wall.columns * tile_mm, at / wall.columns * tile_mm)
     grounds.push("<rect x='{x}' y='{y}' width='{tile_mm}' height='{tile_mm}'/>\n")
-    (tile, label) = painted(at, Point { x, y }) else continue
-    outlines.push(tile)
-    labels.push("<text x='{x}' y='{y}' dx='0.2em' dy='1em'>{label}</text>\n")
+    outlines.push(painted_tile(job, at, Point { x, y }, tile_mm) else continue)
+    labels.push("<text x='{x}' y='{y}' dx='0.2em' dy='1em'>{report.label(job, at)}</text>\n")
   }
 
   size = F64(tile_mm)
@@ -173,6 +129,17 @@ fn wall_picture(wall: Wall, tile_mm: Int, painted: fn(Int, Point) -> (Html, Text
     <g fill="#b3401e" stroke="#fbfaf4" stroke-width="{size / 25.0}" paint-order="stroke" font-size="{size / 5.0}">{labels}</g>
     </svg>
     """
+}
+
+// The outlines of the tile at this position, put at `corner`. A blank tile has none.
+fn painted_tile(job: Job, at: Int, corner: Point, tile_mm: Int) -> Html? {
+  match job.method {
+    :flat(plan) => laid_stencil(try plan.settings[at], corner, tile_mm)
+    :layered(plan, _) => {
+      placing = try plan.placings[at]
+      finished_tile(plan.kinds[placing.kind], placing.turns, corner, tile_mm)
+    }
+  }
 }
 
 fn kind_picture(caption: Str, settings: [Setting], tile_mm: Int) -> Html {

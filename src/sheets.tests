@@ -1,5 +1,9 @@
 import ./helpers { line }
+import ./job { job_on }
 import ./kinds { Placing }
+import ./layered { LayeredPlan }
+import ./plan { Plan }
+import ./wall { Wall }
 
 fn sample_page() -> Text {
   plan = Plan {
@@ -12,7 +16,7 @@ fn sample_page() -> Text {
     ],
   }
 
-  page(Wall { side: 4, columns: 2, rows: 2 }, plan, Drawer(), 100).text()
+  page(job_on(Wall { side: 4, columns: 2, rows: 2 }, :flat(plan)), 100).text()
 }
 
 test "a stencil is drawn clipped, at its true size" {
@@ -54,7 +58,7 @@ fn layered_sample() -> Text {
     placings: [Placing { kind: 0, turns: 0 }, none, Placing { kind: 0, turns: 1 }],
   }
 
-  layered_page(Wall { side: 4, columns: 3, rows: 1 }, plan, Drawer(), 100).text()
+  page(job_on(Wall { side: 4, columns: 3, rows: 1 }, :layered(plan, [])), 100).text()
 }
 
 test "a layered wall's picture turns all of a kind's stencils together" {
