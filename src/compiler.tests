@@ -2,6 +2,7 @@
 import ./helpers { LineEnds, with_line_ends }
 import ./job { Job }
 import ./model { Drawn, Ends, Have, check_layered_report, check_report, check_sheets }
+import ./parser
 import ./report
 import ./sheets
 import ./sketch {
@@ -9,7 +10,7 @@ import ./sketch {
   without_layers,
 }
 
-fn report_for(text: Str) -> Text { report.text(Job.of(design.parse(text), is_flat: true)) }
+fn report_for(text: Str) -> Text { report.text(Job.of(parser.parse(text), is_flat: true)) }
 
 // Checks the design both with its layers and as --flat has it. Returns the report for --flat.
 fn check_outputs(
@@ -21,7 +22,7 @@ fn check_outputs(
   tile_mm: Int = 130,
   haves: [Have] = [],
 ) -> Text {
-  parsed = design.parse(text)
+  parsed = parser.parse(text)
   flat = Job.of(parsed, is_flat: true)
   printed = report.text(flat)
   check_report(printed, lines, haves, side, columns, rows)

@@ -7,8 +7,8 @@ import file_changes { Snapshot }
 import io
 import system
 import ./compiler
-import ./design
 import ./job { Job }
+import ./parser
 import ./report
 import ./sheets
 import ./wall { Positive }
@@ -90,7 +90,7 @@ fn run(options: Options) {
     if is_spared { fail Failure.cannot_start(only_sheets) }
   }
 
-  job = Job.of(design.parse(text), options.flat)
+  job = Job.of(parser.parse(text), options.flat)
   if options.sheets is some(file) {
     page = sheets.page(job, options.tile_mm)
     save_sheets(file.path(), page.text()) catch io.Error(e) { fail Failure.write_failed("{e}") }
