@@ -10,29 +10,40 @@ import ./words { Mistake, Words }
 
 const max_tiles = 1_000_000
 
-// Some editors start a file with a byte-order mark.
-fn lines_of(text: Str) -> List<Str> { text.trim_prefix("\u{feff}").lines() }
-
-// Turns each line end that an editor shows into LF. CR LF has to go first, since it's just one.
-fn with_plain_line_ends(text: Str) -> Text {
-  text.replace("\r\n", "\n").replace("\r", "\n").replace("\u{2028}", "\n").replace("\u{2029}", "\n")
+// Drops the byte-order mark that some editors start a file with, and turns each line end that an
+// editor shows into LF. CR LF has to go first, since it's just one.
+fn plain_text(text: Str) -> Text {
+  text.trim_prefix("\u{feff}")
+    .replace("\r\n", "\n")
+    .replace("\r", "\n")
+    .replace("\u{2028}", "\n")
+    .replace("\u{2029}", "\n")
 }
 
 pub fn parse(text: Str) -> Design {
-  plain = with_plain_line_ends(text)
-  lines = lines_of(plain)
-  var statements = Deque<Words>()
-  for at, line in lines {
-    statement = Words(line, at + 1)
-    if not statement.is_at_end() { statements.push_back(statement) }
+  plain = plain_text(text)
+  lines = plain.lines()
+  ending = Words("", max(lines.size, 1))
+  var lines_read = 0
+  tile_statement = next_statement(lines, edit lines_read) else ending
+  wall_statement = next_statement(lines, edit lines_read) else ending
+  var parser = Parser { design: parse_heading(tile_statement, wall_statement) }
+  while next_statement(lines, edit lines_read) is some(statement) {
+    parser.parse_statement(statement)
   }
 
-  ending = Words("", max(lines.size, 1))
-  tile_statement = statements.pop_front() else ending
-  wall_statement = statements.pop_front() else ending
-  var parser = Parser { design: parse_heading(tile_statement, wall_statement) }
-  while statements.pop_front() is some(statement) { parser.parse_statement(statement) }
   parser.finish()
+}
+
+// Skips blank lines and comments.
+fn next_statement(lines: [Str], edit lines_read: Int) -> Words? {
+  while lines.get(lines_read) is some(line) {
+    lines_read += 1
+    statement = Words(line, lines_read)
+    if not statement.is_at_end() { return statement }
+  }
+
+  none
 }
 
 fn parse_heading(take first: Words, take second: Words) -> Design {
@@ -70,19 +81,19 @@ type Opening =
   | motif(name: Text, size: Point?, is_one_way: Bool)
   | repeat(List<Repeat>)
   | mirror(List<Motion>)
+  | layer(Layer)
 
 data Repeat { count: Positive, step: Point }
 
-// A block whose "end" hasn't been read yet.
-data Block { line_number: Int, opening: Opening, parts: List<Figure> = [] }
-
-// A layer whose "end" hasn't been read yet. It collects no parts, but passes each on to the block
-// around it, or to the wall. So a design has the same drawings, to blame or to skip, as without it.
-data OpenLayer {
+// A block whose "end" hasn't been read yet. A layer collects no parts, but passes each on to the
+// block around it, or to the wall. So a design has the same drawings, to blame or to skip, as
+// without it.
+data Block {
   line_number: Int,
-  layer: Layer,
-  blocks_outside: Size,
-  parts_before: Int,  // The parser's `part_count` when it was opened.
+  opening: Opening,
+  collector: Size?,  // The position of the open block that gets its parts, or none for the wall.
+  parts: List<Figure> = [],
+  is_empty: Bool = true,
 }
 
 type Parser {
@@ -90,8 +101,6 @@ type Parser {
   motifs: Map<NameKey, Motif> = Map(),
   layers: Map<NameKey, Layer> = Map(),
   blocks: List<Block> = [],
-  open_layers: List<OpenLayer> = [],
-  part_count: Int = 0,
 }
 
 fn Parser.parse_statement(edit self, take statement: Words) {
@@ -108,17 +117,12 @@ fn Parser.parse_statement(edit self, take statement: Words) {
   } else if statement.eat("mirror") {
     @open(parse_mirror(edit statement), statement.line_number)
   } else if statement.eat("layer") {
-    @open_layer(statement.name("layer"), statement.line_number)
+    @open(@parse_layer(edit statement), statement.line_number)
   } else if statement.eat("have") {
     @parse_have(edit statement)
   } else if statement.eat("end") {
-    if @innermost_layer() is some(open) {
-      if @part_count == open.parts_before { fail empty_block(open.line_number) }
-      _ = @open_layers.pop()
-    } else {
-      block = @blocks.pop() else fail statement.mistake("this \"end\" has nothing to end")
-      @close(block)
-    }
+    block = @blocks.pop() else fail statement.mistake("this \"end\" has nothing to end")
+    @close(block)
   } else {
     fail statement.expected("line, place, border, motif, repeat, mirror, layer, have or end")
   }
@@ -127,76 +131,71 @@ fn Parser.parse_statement(edit self, take statement: Words) {
 }
 
 fn Parser.finish(take self) -> Design {
-  if (@innermost_layer()?.line_number else @blocks.last()?.line_number) is some(line_number) {
-    fail Mistake { line_number, message: "this block has no \"end\"" }
+  if @blocks.last() is some(block) {
+    fail Mistake { line_number: block.line_number, message: "this block has no \"end\"" }
   }
 
   take @design
 }
 
-// Adds a figure to the innermost open block, or else to the wall.
+// The position of the innermost open block that isn't a layer.
+fn Parser.collector(self) -> Size? { (try @blocks.last()).collector }
+
+// Adds a figure to that block, or else to the wall.
 fn Parser.add(edit self, take part: Figure, line_number: Int) {
   if part.problem() is some(message) { fail Mistake { line_number, message } }
-  if @open_layers.last() is some(open) { part = part.layered(open.layer) }
-  @part_count += 1
   if edit @blocks.last() is some(block) {
-    block.parts.push(part)
-  } else {
-    @design.drawings.push(Drawing { line_number, figure: part })
+    block.is_empty = false
+    if block.opening is :layer(layer) { part = part.layered(layer) }
+  }
+
+  match @collector() {
+    some(at) => @blocks[at].parts.push(part)
+    none => @design.drawings.push(Drawing { line_number, figure: part })
   }
 }
 
 fn Parser.open(edit self, take opening: Opening, line_number: Int) {
-  @blocks.push(Block { line_number, opening })
-}
-
-fn Parser.open_layer(edit self, name: Str, line_number: Int) {
-  next = Layer(@layers.size + 1)
-  layer = @layers.get_or_insert(NameKey(name), next)
-  @open_layers.push(OpenLayer {
-    line_number,
-    layer,
-    blocks_outside: @blocks.size,
-    parts_before: @part_count,
-  })
-
-  @design.has_layers = true
-}
-
-// The layer that an "end" would close, unless it would close another block.
-fn Parser.innermost_layer(self) -> OpenLayer? {
-  open = try @open_layers.last()
-  if open.blocks_outside == @blocks.size { open } else { none }
-}
-
-fn empty_block(line_number: Int) -> Mistake {
-  Mistake { line_number, message: "this block draws nothing" }
+  collector: Size? = if opening is :layer(_) { @collector() } else { @blocks.size }
+  @blocks.push(Block { line_number, opening, collector })
 }
 
 fn Parser.close(edit self, take block: Block) {
-  Block { line_number, opening, parts } = take block
-  if parts.is_empty() { fail empty_block(line_number) }
+  Block { line_number, opening, parts, is_empty, .. } = take block
+  if is_empty {
+    fail Mistake { line_number, message: "this block draws nothing" }
+  }
 
-  var body = figure.group(parts)
   match opening {
     :motif(name, size, is_one_way) => {
+      var body = figure.group(parts)
       if is_one_way { body = body.one_way(size) }
       @motifs[NameKey(name)] = Motif { figure: body, size: size else @one_tile(), is_one_way }
     }
     :repeat(repeats) => {
+      var body = figure.group(parts)
       for each in repeats { body = body.repeated(each.count, each.step) }
       @add(body, line_number)
     }
     :mirror(reflections) => {
+      var body = figure.group(parts)
       for reflection in reflections { body = body.mirrored(reflection) }
       @add(body, line_number)
     }
+    :layer(_) => if edit @blocks.last() is some(outer) { outer.is_empty = false }
   }
 }
 
 fn Parser.one_tile(self) -> Point { Point { x: @design.wall.side, y: @design.wall.side } }
 
-fn Parser.is_in_block(self) -> Bool { not @blocks.is_empty() or not @open_layers.is_empty() }
+fn Parser.is_in_block(self) -> Bool { not @blocks.is_empty() }
+
+fn Parser.parse_layer(edit self, edit statement: Words) -> Opening {
+  name = statement.name("layer")
+  next = Layer(@layers.size + 1)
+  @design.has_layers = true
+  :layer(@layers.get_or_insert(NameKey(name), next))
+}
 
 fn Parser.parse_motif(self, edit statement: Words) -> Opening {
   if @is_in_block() {
@@ -268,7 +267,7 @@ fn Parser.parse_place(self, edit statement: Words) -> Figure {
 }
 
 fn Parser.parse_border(self, edit statement: Words) -> Figure {
-  if not @blocks.is_empty() {
+  if @collector() is not none {
     fail statement.mistake("a border goes around the wall, so it can't be inside a block")
   }
 

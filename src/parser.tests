@@ -273,6 +273,12 @@ test "mistakes in layers" {
   }
 }
 
+test "a block may hold nothing but a layer, and so may a layer" {
+  opening = each("motif m", "repeat 1", "mirror x 5", "layer a")
+  expect mistake_among("{opening}\nlayer b\n{dash}end\nend") == "none"
+  expect mistake_among("{opening}\nlayer b\nend\nend") == "4: this block draws nothing"
+}
+
 test "layers never make a design too deep" {
   // Without its layers, this is as deep as a design may be.
   nested = "layer a\nrepeat 1\n".repeat(1499)
