@@ -1,15 +1,15 @@
 // stencils [DESIGN] [--sheets FILE] [--tile-mm N] [--flat]
 //
-// Exits with 1 for a mistake in the design, with 2 for a wrong command line or a design that can't
-// be read, and with 3 if output was lost.
+// Exits with 1 for a mistake in the design, with 2 for a wrong command line, a design that can't be
+// read or a file that the sheets mustn't replace, and with 3 if output was lost.
 import cli
-import file_changes { Snapshot }
 import io
 import system
 import ./compiler
 import ./job { Job }
 import ./parser
 import ./report
+import ./saving { NotSheets }
 import ./sheets
 import ./wall { Positive }
 import ./words { Mistake }
@@ -26,74 +26,35 @@ data Options {
 Options is cli.Cli { design as "DESIGN", sheets as "--sheets FILE" }
 
 // Each case holds the message for the user.
-type Failure = cannot_start(Text) | write_failed(Text)
+type Failure = unreadable_design(Text) | write_failed(Text)
 
 fn read_design(file: cli.File?) -> Text {
-  bytes = io.reader_or_stdin(file?.path()).read_all() catch e { fail Failure.cannot_start("{e}") }
-  bytes.utf8() else fail Failure.cannot_start("the design has to be saved as UTF-8 text")
-}
-
-// Whether there's an ordinary file here that isn't earlier sheets.
-fn must_spare(path: Path) -> Bool {
-  if io.stat(path)?.kind != :file { return false }  // Reading a pipe would wait for input.
-  start = io.open(path).read_exact(0, sheets.opening_size) else return true
-  not sheets.is_sheets(start)
-}
-
-const only_sheets = "--sheets only replaces earlier sheets"
-
-// A file may appear or change at any time after `must_spare` looked. Both ways of saving an
-// ordinary file fail if that happens while the page is being written, and then it's looked at
-// again.
-fn save_sheets(path: Path, page: [u8]) {
-  // An ordinary file is only replaced if it still holds sheets.
-  claim before io.save(target, _) {
-    last io.stat(target) returned some(stat) and stat.kind != :file
+  bytes = io.reader_or_stdin(file?.path()).read_all() catch e {
+    fail Failure.unreadable_design("{e}")
   }
 
-  claim before Snapshot.replace_if_unchanged(found) {
-    if found.bytes is some(contents) { sheets.is_sheets(contents) }
-  }
-
-  claim never uses files except [files.read, io.save, io.save_new, Snapshot.replace_if_unchanged]
-
-  loop {
-    if io.stat(path) is some(stat) and stat.kind != :file { return io.save(path, page) }
-    if io.stat_no_follow(path) is none {
-      io.save_new(path, page) catch io.Error { reason: :exists, .. } { continue }
-      return
-    }
-
-    found = file_changes.snapshot(path)
-    if found.bytes is some(contents) and not sheets.is_sheets(contents) {
-      fail Failure.cannot_start(only_sheets)
-    }
-
-    found.replace_if_unchanged(path, page) catch io.Error { reason: :changed, .. } { continue }
-    return
-  }
+  bytes.utf8() else fail Failure.unreadable_design("the design has to be saved as UTF-8 text")
 }
 
 fn run(options: Options) {
   // A design with a mistake gives no plan, and leaves the old sheets alone.
   claim before io.with_stdout { compiler.compile returned _ }
-  claim before save_sheets { compiler.compile returned _ }
+  claim before saving.save { compiler.compile returned _ }
   claim never uses Stdout except [io.with_stdout]
 
-  // Only `save_sheets` changes a file, and not one that had to be spared at the start.
-  claim before save_sheets(path, _) { must_spare(path) returned false }
-  claim never uses files except [files.read, save_sheets]
+  // Only `saving.save` changes a file, and not one that had to be spared at the start.
+  claim before saving.save(path, _) { saving.check(path) returned _ }
+  claim never uses files except [files.read, saving.save]
 
   text = read_design(options.design)
   if options.sheets is some(file) {
-    is_spared = must_spare(file.path()) catch e { fail Failure.write_failed("{e}") }
-    if is_spared { fail Failure.cannot_start(only_sheets) }
+    saving.check(file.path()) catch io.Error(e) { fail Failure.write_failed("{e}") }
   }
 
   job = Job.of(parser.parse(text), options.flat)
   if options.sheets is some(file) {
     page = sheets.page(job, options.tile_mm)
-    save_sheets(file.path(), page.text()) catch io.Error(e) { fail Failure.write_failed("{e}") }
+    saving.save(file.path(), page.text()) catch io.Error(e) { fail Failure.write_failed("{e}") }
     if not job.stencils().is_empty() and sheets.paper_warning(options.tile_mm) is some(warning) {
       Log.line("stencils: {system.unquoted_line(warning)}")
     }
@@ -114,7 +75,8 @@ fn main() -> u8 {
   run(options) catch e {
     return match e {
       Mistake(mistake) => report_error(1, "line {mistake.line_number}: {mistake.message}")
-      Failure(:cannot_start(message)) => report_error(2, message)
+      Failure(:unreadable_design(message)) => report_error(2, message)
+      NotSheets(_) => report_error(2, "--sheets only replaces earlier sheets")
       Failure(:write_failed(message)) => report_error(3, message)
     }
   }
