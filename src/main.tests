@@ -12,6 +12,11 @@ fn with_tool(scene: fn()) {
   scenarios.run(main, autostart: false, files: [("roof.wall", roof)], scene)
 }
 
+// Runs the design with no options, and expects this report and nothing else.
+fn check_prints(input: Str, stdout: Str) {
+  with_tool(() => { expect run_command("", input) == CommandResult { stdout } })
+}
+
 test "a design is read from a file or from standard input" with scenarios {
   stdout = """
     Wall of 3 by 1: 1 stencil, 2 tiles to paint, 1 left blank
@@ -52,7 +57,7 @@ test "a comment stops at a lone CR, U+2028 or U+2029" with scenarios {
     {report.flat_key}
 
     """
-  with_tool(() => { expect run_command("", input) == CommandResult { stdout } })
+  check_prints(input, stdout)
 }
 
 test "a line that leaves the wall is refused, unless the wall is trimmed" with scenarios {
@@ -540,7 +545,7 @@ test "layers share stencils, and a tile's mirror image is another kind" with sce
     {report.layered_key}
 
     """
-  with_tool(() => { expect run_command("", input) == CommandResult { stdout } })
+  check_prints(input, stdout)
 }
 
 test "a one-way motif moves across its layers, and an ornament beside it may be face down"
@@ -594,7 +599,7 @@ test "a one-way motif moves across its layers, and an ornament beside it may be 
     {report.layered_key}
 
     """
-  with_tool(() => { expect run_command("", input) == CommandResult { stdout } })
+  check_prints(input, stdout)
 }
 
 test "a layer may hold a border, and layers go in order of first mention" with scenarios {
@@ -647,7 +652,7 @@ test "a layer may hold a border, and layers go in order of first mention" with s
     {report.layered_key}
 
     """
-  with_tool(() => { expect run_command("", input) == CommandResult { stdout } })
+  check_prints(input, stdout)
 }
 
 test "tiles with the same outlines are one kind, whichever layers they're in" with scenarios {
@@ -688,7 +693,7 @@ test "tiles with the same outlines are one kind, whichever layers they're in" wi
     {report.layered_key}
 
     """
-  with_tool(() => { expect run_command("", input) == CommandResult { stdout } })
+  check_prints(input, stdout)
 }
 
 test "the kinds after Z are AA and AB" with scenarios {
@@ -785,7 +790,7 @@ test "the kinds after Z are AA and AB" with scenarios {
     {report.layered_key}
 
     """
-  with_tool(() => { expect run_command("", input) == CommandResult { stdout } })
+  check_prints(input, stdout)
 }
 
 test "a layered design has the same mistake with --flat as without" with scenarios {
@@ -812,7 +817,7 @@ test "a layer in an unused motif changes the report, and a blank wall has no kin
     {report.layered_key}
 
     """
-  with_tool(() => { expect run_command("", input) == CommandResult { stdout } })
+  check_prints(input, stdout)
 }
 
 test "--flat saves the sheets that the design has without its layers" with scenarios {
@@ -894,7 +899,7 @@ test "the first have that will do is used, and the others aren't listed" with sc
     {report.flat_key}
 
     """
-  with_tool(() => { expect run_command("", input) == CommandResult { stdout } })
+  check_prints(input, stdout)
 }
 
 test "what sticks out of a stencil that I have is cut off" with scenarios {
@@ -926,7 +931,7 @@ test "what sticks out of a stencil that I have is cut off" with scenarios {
     {report.flat_key}
 
     """
-  with_tool(() => { expect run_command("", input) == CommandResult { stdout } })
+  check_prints(input, stdout)
 }
 
 test "layers use the stencils that I have" with scenarios {
@@ -986,7 +991,7 @@ test "layers use the stencils that I have" with scenarios {
     {report.layered_key}
 
     """
-  with_tool(() => { expect run_command("", input) == CommandResult { stdout } })
+  check_prints(input, stdout)
 }
 
 test "a have makes one stencil of all its layers, which suits --flat" with scenarios {
@@ -1075,7 +1080,7 @@ test "a stencil that I have is never face down for lettering, and plain tiles sh
     {report.flat_key}
 
     """
-  with_tool(() => { expect run_command("", input) == CommandResult { stdout } })
+  check_prints(input, stdout)
 }
 
 test "a have is refused inside a block, or if it leaves nothing on its tile" with scenarios {
@@ -1180,5 +1185,5 @@ test "a layer's name is the same whether or not its accents are composed" with s
     {report.layered_key}
 
     """
-  with_tool(() => { expect run_command("", input) == CommandResult { stdout } })
+  check_prints(input, stdout)
 }
