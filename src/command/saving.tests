@@ -1,0 +1,203 @@
+// Which files --sheets replaces, and which it spares.
+import sim
+import server/scenarios {
+  CommandResult, check_all_or_nothing, check_concurrent, read_file, read_file_bytes, remove_file,
+  run_command, write_file,
+}
+import /src/helpers { LineEnds, with_line_ends }
+import /src/main { with_tool }
+import ./samples { delft, earlier_sheets, hall, roof }
+
+const not_sheets = "stencils: --sheets only replaces earlier sheets\n"
+
+test "--sheets never overwrites the design" with scenarios {
+  with_tool(() => {
+    expect run_command("roof.wall --sheets ./roof.wall")
+      == CommandResult { exit_code: 2, stderr: not_sheets }
+    expect read_file("roof.wall") == roof
+  })
+}
+
+test "--sheets doesn't overwrite a design that's read from standard input" with scenarios {
+  with_tool(() => {
+    expect run_command("--sheets roof.wall", input: roof).exit_code == 2
+    expect read_file("roof.wall") == roof
+  })
+}
+
+test "--sheets doesn't overwrite a design whose lines end in a lone CR" with scenarios {
+  saved = "# my wall\rtile 4\rwall 1 by 1\rline 0,4 4,0\r"
+  with_tool(() => {
+    write_file("old.wall", saved)
+    expect run_command("roof.wall --sheets old.wall")
+      == CommandResult { exit_code: 2, stderr: not_sheets }
+    expect read_file("old.wall") == saved
+  })
+}
+
+test "--sheets doesn't overwrite a design whose first comment is cut in two" with scenarios {
+  saved = "# my{each("\r", "\u{2028}", "\u{2029}")}kitchen\n{roof}"
+  with_tool(() => {
+    write_file("old.wall", saved)
+    expect run_command("old.wall").stderr.starts_with("stencils: line 2:")
+    expect run_command("roof.wall --sheets old.wall").exit_code == 2
+    expect read_file("old.wall") == saved
+  })
+}
+
+test "--sheets spares a design with a slip, motifs alone, UTF-16 and another web page"
+    with scenarios {
+  shop = """
+    <!DOCTYPE html>
+    <html lang="en"><head><meta charset="utf-8"/><title>My shop</title></head><body>
+    <p>Tiles for sale.</p>
+    </body></html>
+
+    """
+  saved: List<u8> = each(
+    concat(["Tile 4\nwall 1 by 1\nline 1,1 2,2\n"]),
+    concat(["motif tulip\n  line 2,7 3,4 6,2\nend\n"]),
+    concat([[u8(0xff), 0xfe], roof.bytes.flat_map(byte => [byte, 0])]),
+    concat([shop]),
+  )
+  with_tool(() => {
+    write_file("mine", saved)
+    expect run_command("roof.wall --sheets mine")
+      == CommandResult { exit_code: 2, stderr: not_sheets }
+    expect read_file_bytes("mine") == saved
+  })
+}
+
+// The shell leaves an empty file for `--sheets out.html > out.html`.
+test "--sheets doesn't take an empty file for earlier sheets" with scenarios {
+  with_tool(() => {
+    write_file("out.html", "")
+    expect run_command("roof.wall --sheets out.html")
+      == CommandResult { exit_code: 2, stderr: not_sheets }
+    expect read_file("out.html") == ""
+  })
+}
+
+// What may come before a design's first statement.
+table Preamble | written: Str {
+  blank_line   | "\n"
+  windows_line | "\r\n"
+  indent       | " \t"
+  comment      | "# één, <html>\n"
+}
+
+test "no run changes a design, whichever one it reads and however it reads it" (
+  has_mark: Bool,
+  preambles: List<Preamble>,
+  is_finished: Bool,
+  ends: LineEnds,
+) with scenarios {
+  mark = if has_mark { "\u{feff}" } else { "" }
+  ending = if is_finished { "" } else { "motif tulip\n" }
+  preamble = preambles.map(each => each.written).join("")
+  saved = with_line_ends("{mark}{preamble}{roof}{ending}", ends)
+  with_tool(() => {
+    write_file("saved.wall", saved)
+    for (operand, input) in [("saved.wall", ""), ("roof.wall", ""), ("", saved), ("", roof)] {
+      outcome = run_command("--sheets saved.wall {operand}", input)
+      expect read_file("saved.wall") == saved
+      expect outcome.exit_code == 2 and outcome.stdout == ""
+    }
+  })
+}
+
+// What all sheets share, before they say anything about their wall.
+const shared_opening: Text = earlier_sheets.cut_text("<p>Wall of").0
+
+// The file follows the sheets for as many bytes as `shared`, and then goes its own way.
+test "no run changes a file that doesn't begin as sheets do" (shared: u16, rest: List<u8>)
+    with scenarios {
+  saved = concat([shared_opening.bytes[..shared % shared_opening.size], rest])
+  if saved.starts_with(shared_opening) { return }
+  with_tool(() => {
+    write_file("mine", saved)
+    for input in [roof, "{roof}circle"] {
+      outcome = run_command("--sheets mine", input)
+      expect read_file_bytes("mine") == saved
+      expect outcome == CommandResult { exit_code: 2, stderr: not_sheets }
+    }
+  })
+}
+
+test "sheets of any sort replace earlier sheets of any sort" with scenarios {
+  runs = [
+    ("", roof),
+    ("--tile-mm 200", delft),
+    ("--flat", delft),
+    ("", hall),
+    ("", "tile 4\nwall 1 by 1"),
+    ("", roof),
+  ]
+  with_tool(() => {
+    write_file("old.html", earlier_sheets)
+    for at, (options, input) in runs {
+      expect run_command("--sheets old.html {options}", input)
+        == run_command("--sheets new{at}.html {options}", input)
+      expect read_file("new{at}.html") is some(page) and read_file("old.html") == page
+    }
+  })
+}
+
+test "a design with a mistake leaves the old sheets alone" with scenarios {
+  with_tool(() => {
+    write_file("roof.html", earlier_sheets)
+    expect run_command("--sheets roof.html", input: "{roof}line 0,0 99,0").exit_code == 1
+    expect read_file("roof.html") == earlier_sheets
+  })
+}
+
+test "whatever fails, the sheets are the old ones or the new ones" with scenarios {
+  with_tool(() => {
+    write_file("roof.html", earlier_sheets)
+    check_all_or_nothing("roof.wall --sheets roof.html")
+  })
+}
+
+type Fate = spared | replaced | saved_afterwards
+
+// Saves a file as out.html just before one of a run's file operations, and says what became of it.
+fn save_during_run(operation: Int, had_sheets: Bool, saved: Str) -> Fate {
+  if had_sheets { write_file("out.html", earlier_sheets) } else { remove_file("out.html") }
+  (outcome, save) = sim.pause_at_file_operation(
+    operation,
+    1m,
+    () => run_command("roof.wall --sheets out.html"),
+    _ => write_file("out.html", saved),
+  )
+
+  if outcome.exit_code != 0 {
+    expect outcome == CommandResult { exit_code: 2, stderr: not_sheets }
+    expect read_file("out.html") == saved
+    return :spared
+  }
+
+  expect outcome == run_command("roof.wall --sheets fresh.html")
+  if save is none or read_file("out.html") == saved { return :saved_afterwards }
+  expect read_file("out.html") == read_file("fresh.html")
+  :replaced
+}
+
+test "a file that's saved at any step of a run is spared, but for the last instant" with scenarios {
+  (had_sheets, saved) =
+    (each(false, true), each(roof, "", earlier_sheets.replace("Stencils", "Old wall")))
+  with_tool(() => {
+    fates = List.filled_by(40, at => save_during_run(at + 1, had_sheets, saved))
+    expect fates.last() == :saved_afterwards  // So no operation was left out.
+
+    // The library takes five steps to rename the finished sheets over a file that it has checked.
+    expect fates.count(fate => fate == :replaced) <= if had_sheets { 5 } else { 0 }
+  })
+}
+
+test "two runs may save the same sheets at once" with scenarios {
+  had_sheets = each(false, true)
+  with_tool(() => {
+    if had_sheets { write_file("out.html", earlier_sheets) }
+    check_concurrent("roof.wall --sheets out.html", "roof.wall --sheets out.html --tile-mm 150")
+  })
+}
