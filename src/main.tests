@@ -55,6 +55,13 @@ test "a comment stops at a lone CR, U+2028 or U+2029" with scenarios {
   check_prints(input, stdout)
 }
 
+test "a comment that's cut in two by a lone CR, U+2028 or U+2029 is a mistake" with scenarios {
+  with_tool(() => {
+    write_file("old.wall", "# my{each("\r", "\u{2028}", "\u{2029}")}kitchen\n{roof}")
+    expect run_command("old.wall").stderr.starts_with("stencils: line 2:")
+  })
+}
+
 test "a line that leaves the wall is refused, unless the wall is trimmed" with scenarios {
   stderr = "stencils: line 3: this draws from 1,1 to 5,1, but the wall only reaches from 0,0 to "
     + "4,4. To cut off what sticks out, add \"trim\" to the wall's line\n"

@@ -10,100 +10,55 @@ import ./samples { delft, earlier_sheets, hall, roof }
 
 const not_sheets = "stencils: --sheets only replaces earlier sheets\n"
 
-test "--sheets never overwrites the design" with scenarios {
-  with_tool(() => {
-    expect run_command("roof.wall --sheets ./roof.wall")
-      == CommandResult { exit_code: 2, stderr: not_sheets }
-    expect read_file("roof.wall") == roof
-  })
-}
-
-test "--sheets doesn't overwrite a design that's read from standard input" with scenarios {
-  with_tool(() => {
-    expect run_command("--sheets roof.wall", input: roof).exit_code == 2
-    expect read_file("roof.wall") == roof
-  })
-}
-
-test "--sheets doesn't overwrite a design whose lines end in a lone CR" with scenarios {
-  saved = "# my wall\rtile 4\rwall 1 by 1\rline 0,4 4,0\r"
-  with_tool(() => {
-    write_file("old.wall", saved)
-    expect run_command("roof.wall --sheets old.wall")
-      == CommandResult { exit_code: 2, stderr: not_sheets }
-    expect read_file("old.wall") == saved
-  })
-}
-
-test "--sheets doesn't overwrite a design whose first comment is cut in two" with scenarios {
-  saved = "# my{each("\r", "\u{2028}", "\u{2029}")}kitchen\n{roof}"
-  with_tool(() => {
-    write_file("old.wall", saved)
-    expect run_command("old.wall").stderr.starts_with("stencils: line 2:")
-    expect run_command("roof.wall --sheets old.wall").exit_code == 2
-    expect read_file("old.wall") == saved
-  })
-}
-
-test "--sheets spares a design with a slip, motifs alone, UTF-16 and another web page"
-    with scenarios {
-  shop = """
-    <!DOCTYPE html>
-    <html lang="en"><head><meta charset="utf-8"/><title>My shop</title></head><body>
-    <p>Tiles for sale.</p>
-    </body></html>
-
-    """
-  saved: List<u8> = each(
-    concat(["Tile 4\nwall 1 by 1\nline 1,1 2,2\n"]),
-    concat(["motif tulip\n  line 2,7 3,4 6,2\nend\n"]),
-    concat([[u8(0xff), 0xfe], roof.bytes.flat_map(byte => [byte, 0])]),
-    concat([shop]),
-  )
+// No run may change a file with these contents, whichever design it reads and however it reads it.
+fn check_spared(saved: [u8]) {
+  var runs: List<(Text, Text)> = [("roof.wall", ""), ("", roof), ("", "{roof}circle")]
+  if saved.utf8() is some(text) { runs.extend([("./mine", ""), ("", text)]) }
   with_tool(() => {
     write_file("mine", saved)
-    expect run_command("roof.wall --sheets mine")
-      == CommandResult { exit_code: 2, stderr: not_sheets }
-    expect read_file_bytes("mine") == saved
+    for (operand, input) in runs {
+      outcome = run_command("--sheets mine {operand}", input)
+      expect read_file_bytes("mine") == saved
+      expect outcome == CommandResult { exit_code: 2, stderr: not_sheets }
+    }
   })
+}
+
+const shop = """
+  <!DOCTYPE html>
+  <html lang="en"><head><meta charset="utf-8"/><title>My shop</title></head><body>
+  <p>Tiles for sale.</p>
+  </body></html>
+
+  """
+
+test "--sheets spares a design, whether or not it has a slip, and another web page" with scenarios {
+  check_spared(
+    each(
+      roof,
+      "\u{feff}\n\r\n \t# één, <html>\n{roof}motif tulip\n",
+      "# my wall\rtile 4\rwall 1 by 1\rline 0,4 4,0\r",
+      "# my\rkitchen\n{roof}",
+      "# my\u{2028}kitchen\n{roof}",
+      "# my\u{2029}kitchen\n{roof}",
+      "Tile 4\nwall 1 by 1\nline 1,1 2,2\n",
+      "motif tulip\n  line 2,7 3,4 6,2\nend\n",
+      shop,
+    )
+  )
+}
+
+test "--sheets spares a design that's saved as UTF-16" with scenarios {
+  check_spared(concat([[u8(0xff), 0xfe], roof.bytes.flat_map(byte => [byte, 0])]))
 }
 
 // The shell leaves an empty file for `--sheets out.html > out.html`.
-test "--sheets doesn't take an empty file for earlier sheets" with scenarios {
-  with_tool(() => {
-    write_file("out.html", "")
-    expect run_command("roof.wall --sheets out.html")
-      == CommandResult { exit_code: 2, stderr: not_sheets }
-    expect read_file("out.html") == ""
-  })
-}
+test "--sheets doesn't take an empty file for earlier sheets" with scenarios { check_spared([]) }
 
-// What may come before a design's first statement.
-table Preamble | written: Str {
-  blank_line   | "\n"
-  windows_line | "\r\n"
-  indent       | " \t"
-  comment      | "# één, <html>\n"
-}
-
-test "no run changes a design, whichever one it reads and however it reads it" (
-  has_mark: Bool,
-  preambles: List<Preamble>,
-  is_finished: Bool,
-  ends: LineEnds,
-) with scenarios {
-  mark = if has_mark { "\u{feff}" } else { "" }
-  ending = if is_finished { "" } else { "motif tulip\n" }
-  preamble = preambles.map(each => each.written).join("")
-  saved = with_line_ends("{mark}{preamble}{roof}{ending}", ends)
-  with_tool(() => {
-    write_file("saved.wall", saved)
-    for (operand, input) in [("saved.wall", ""), ("roof.wall", ""), ("", saved), ("", roof)] {
-      outcome = run_command("--sheets saved.wall {operand}", input)
-      expect read_file("saved.wall") == saved
-      expect outcome.exit_code == 2 and outcome.stdout == ""
-    }
-  })
+test "--sheets spares any jumble of a design's lines" (picks: List<u8>, ends: LineEnds)
+    with scenarios {
+  scraps = [roof, "\u{feff}", "\n", "\r\n", " \t", "# één, <html>\n", "motif tulip\n"]
+  check_spared(with_line_ends(picks.map(pick => scraps[pick % scraps.size]).join(""), ends))
 }
 
 // What all sheets share, before they say anything about their wall.
@@ -113,15 +68,7 @@ const shared_opening: Text = earlier_sheets.cut_text("<p>Wall of").0
 test "no run changes a file that doesn't begin as sheets do" (shared: u16, rest: List<u8>)
     with scenarios {
   saved = concat([shared_opening.bytes[..shared % shared_opening.size], rest])
-  if saved.starts_with(shared_opening) { return }
-  with_tool(() => {
-    write_file("mine", saved)
-    for input in [roof, "{roof}circle"] {
-      outcome = run_command("--sheets mine", input)
-      expect read_file_bytes("mine") == saved
-      expect outcome == CommandResult { exit_code: 2, stderr: not_sheets }
-    }
-  })
+  if not saved.starts_with(shared_opening) { check_spared(saved) }
 }
 
 test "sheets of any sort replace earlier sheets of any sort" with scenarios {
