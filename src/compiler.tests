@@ -12,6 +12,14 @@ import ./sketch {
 
 fn report_for(text: Str) -> Text { report.text(Job.of(parser.parse(text), is_flat: true)) }
 
+fn report_or_mistake(text: Str) -> Text {
+  report_for(text) catch mistake { "line {mistake.line_number}: {mistake.message}" }
+}
+
+fn check_blame(text: Str, line_number: Int) {
+  expect report_or_mistake(text).starts_with("line {line_number}: ")
+}
+
 // Checks the design both with its layers and as --flat has it. Returns the report for --flat.
 fn check_outputs(
   text: Str,
@@ -80,16 +88,10 @@ fn check_sketch(drawing: Sketch, columns: Int, rows: Int) {
     return
   }
 
-  mistake = mistake_in(untrimmed)
-  expect mistake.line_number == line_number
+  refusal = report_or_mistake(untrimmed)
   expect strays.any(((x1, y1, x2, y2)) => {
-    mistake.message.starts_with("this draws from {x1},{y1} to {x2},{y2}, but")
+    refusal.starts_with("line {line_number}: this draws from {x1},{y1} to {x2},{y2}, but")
   })
-}
-
-fn mistake_in(text: Str) -> Mistake {
-  _ = report_for(text) catch mistake { return mistake }
-  panic("this design wasn't refused:\n{text}")
 }
 
 type Steps = List<Step> where it.size <= 7
@@ -121,14 +123,10 @@ test "a slip anywhere in a design is blamed on its own line" (steps: Steps, at: 
   var lines = text.lines().flat_map(line => [line, "", "# a note"])
   position = at % (lines.size + 1)
   lines.insert(position, each(Slip.all).statement)
-  expect mistake_in(lines.join("\n")).line_number == position + 1
+  check_blame(lines.join("\n"), position + 1)
 }
 
 type FewSteps = List<Step> where it.size <= 3
-
-fn report_or_mistake(text: Str) -> Text {
-  report_for(text) catch mistake { "line {mistake.line_number}: {mistake.message}" }
-}
 
 test "a design gives the same plan, or blames the same line, whatever ends its lines" (
   steps: FewSteps,
@@ -264,7 +262,7 @@ test "any border agrees with the model" (
     check_sketch(drawing, columns, rows)
   } else {
     text = drawing.text(columns, rows, true)
-    expect mistake_in(text).line_number == text.count("\n")
+    check_blame(text, text.count("\n"))
   }
 }
 
@@ -287,7 +285,7 @@ test "a border of mirrored lettering agrees with the model, on every small wall"
     check_sketch(drawing, columns, rows)
   } else {
     text = drawing.text(columns, rows, false)
-    expect mistake_in(text).line_number == text.count("\n")
+    check_blame(text, text.count("\n"))
   }
 }
 
@@ -485,8 +483,8 @@ test "the longest step is clipped exactly" {
 test "a line that leaves the wall is blamed on the outermost statement that isn't a layer" {
   heading = "tile 4\nwall 2 by 1\nlayer rail\nline 0,2 8,2\n"
   posts = "layer posts\nline 1,1 1,3\nend\n"
-  expect mistake_in("{heading}repeat 3\n{posts}end\nend").line_number == 5
-  expect mistake_in("{heading}layer posts\nline 1,1 1,5\nend\nend").line_number == 6
+  check_blame("{heading}repeat 3\n{posts}end\nend", 5)
+  check_blame("{heading}layer posts\nline 1,1 1,5\nend\nend", 6)
 }
 
 // One of a few shapes, in some pose on a tile, in a layer or in none.

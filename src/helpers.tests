@@ -1,14 +1,27 @@
 // Short ways to write values in tests.
 import ./coat { Coat }
 import ./drawer { Drawer }
-import ./geometry { Line, Point }
+import ./geometry { Line, Point, Pose, Turns }
 import ./outline { Outline }
+import ./plan { Setting }
 import ./wall { Layer, Tile }
 
 pub fn point(x: Int, y: Int) -> Point { Point { x, y } }
 
 pub fn line(x1: Int, y1: Int, x2: Int, y2: Int) -> Line {
   Line { from: point(x1, y1), to: point(x2, y2) }
+}
+
+// A flag on a pole, which no turn makes into its mirror image. Its tile is `flag_side` units
+// square.
+pub fn flag(pose: Pose = geometry.upright) -> Outline {
+  Outline.of([line(1, 1, 1, 5), line(1, 1, 3, 2)]).posed(pose, flag_side)
+}
+
+pub const flag_side = 6
+
+pub fn lay(stencil: Size, turns: Turns, is_flipped: Bool = false) -> Setting {
+  Setting { stencil, pose: Pose { turns, is_flipped } }
 }
 
 pub fn coat_of(layer: Layer, lines: [Line], is_one_way: Bool = false) -> Coat {

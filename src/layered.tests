@@ -1,23 +1,13 @@
-import ./geometry { Pose, Turns }
-import ./helpers { coat_of, drawer_of, line }
+import ./helpers { coat_of, drawer_of, flag, flag_side, lay, line }
 
-const side = 6
+const side = flag_side
 
-// A flag on a pole, which no turn makes into its mirror image.
-fn flag(layer: Layer, pose: Pose, is_one_way: Bool = false) -> Coat {
-  coat_of(
-    layer,
-    Outline.of([line(1, 1, 1, 5), line(1, 1, 3, 2)]).posed(pose, side).lines(),
-    is_one_way,
-  )
+fn flag_in(layer: Layer, pose: Pose, is_one_way: Bool = false) -> Coat {
+  coat_of(layer, flag(pose).lines(), is_one_way)
 }
 
 fn dash(layer: Layer, length: Int, is_one_way: Bool = false) -> Coat {
   coat_of(layer, [line(0, 1, length, 1)], is_one_way)
-}
-
-fn lay(stencil: Size, turns: Turns, is_flipped: Bool = false) -> Setting {
-  Setting { stencil, pose: Pose { turns, is_flipped } }
 }
 
 const mirrored = Pose { is_flipped: true }
@@ -33,15 +23,15 @@ test "stencils for lettering come first, then they go by layer, then in reading 
 }
 
 test "lettering is laid face up, but another outline on its tile may be face down" {
-  made = make_plan([[flag(0, mirrored), flag(1, Pose {}, true)]], side)
+  made = make_plan([[flag_in(0, mirrored), flag_in(1, Pose {}, true)]], side)
   expect made.kinds == [[lay(0, 0, true), lay(0, 0)]]
 }
 
 test "a kind is laid face up if a later tile of it has lettering" {
   stacks: List<List<Coat>> = [
-    [flag(0, Pose {}, true)],
-    [flag(0, mirrored)],
-    [flag(1, Pose { ..mirrored, turns: 1 }, true)],
+    [flag_in(0, Pose {}, true)],
+    [flag_in(0, mirrored)],
+    [flag_in(1, Pose { ..mirrored, turns: 1 }, true)],
   ]
   made = make_plan(stacks, side)
   expect made.kinds == [[lay(0, 0)], [lay(1, 3)]]
@@ -49,15 +39,15 @@ test "a kind is laid face up if a later tile of it has lettering" {
 }
 
 test "a stencil that's laid twice on a tile counts twice" {
-  pair: List<Coat> = [flag(0, Pose {}), flag(1, Pose { turns: 1 })]
-  made = make_plan([pair, [], [flag(0, mirrored)], pair], side)
+  pair: List<Coat> = [flag_in(0, Pose {}), flag_in(1, Pose { turns: 1 })]
+  made = make_plan([pair, [], [flag_in(0, mirrored)], pair], side)
   expect made.tile_counts() == [2, 1]
   expect made.batches() == [Batch { face_up: 4, face_down: 1 }]
 }
 
 test "a kind only lays one of mine face down if none of its tiles has lettering" {
   is_one_way = each(false, true)
-  stacks: List<List<Coat>> = [[flag(0, Pose {})], [flag(1, Pose { turns: 1 }, is_one_way)]]
-  made = make_plan(stacks, side, drawer_of([flag(0, mirrored).tile.outline]))
+  stacks: List<List<Coat>> = [[flag_in(0, Pose {})], [flag_in(1, Pose { turns: 1 }, is_one_way)]]
+  made = make_plan(stacks, side, drawer_of([flag(mirrored)]))
   expect made.kinds == [[if is_one_way { lay(0, 3) } else { lay(0, 0, true) }]]
 }
