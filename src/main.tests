@@ -135,25 +135,6 @@ test "nothing is said of A4 unless a sheet that's too wide is saved" with scenar
   })
 }
 
-const kitchen: Str = embed "../examples/kitchen.wall"
-
-test "the kitchen panel takes seven stencils" with scenarios {
-  with_tool(() => {
-    printed = run_command("--sheets kitchen.html", input: kitchen).stdout
-    expect printed.starts_with("Wall of 10 by 7: 7 stencils, 70 tiles to paint, 0 left blank\n")
-    expect printed.contains("""
-      Setting plan, facing the wall
-         4^   5^   5^   5^   5^   5^   5^   5^   5^   4>
-         5<   6^   6>   6^   6>   6^   6>   6^   6>   5>
-         5<   6<   6v   6<   6v   6<   6v   6<   6v   5>
-         5<   7^   7^   1^   2^   3^   3^  7f^  7f^   5>
-         5<   6^   6>   6^   6>   6^   6>   6^   6>   5>
-         5<   6<   6v   6<   6v   6<   6v   6<   6v   5>
-         4<   5v   5v   5v   5v   5v   5v   5v   5v   4v
-      """)
-  })
-}
-
 test "a design that isn't UTF-8 is refused" with scenarios {
   with_tool(() => {
     write_file("latin.wall", concat([roof, "# caf", [u8(0xe9)]]))

@@ -272,3 +272,82 @@ test "a have is refused inside a block, or if it leaves nothing on its tile" wit
     expect refused.exit_code == 1 and refused.stdout == "" and refused.stderr.contains(blame)
   })
 }
+
+test "a letter that I have is used in layers, and --flat replaces those sheets" with scenarios {
+  input = """
+    tile 4
+    wall 3 by 1
+    motif b one-way
+      line 1,0 1,3 3,2
+    end
+    motif d one-way
+      line 3,0 3,3 1,2
+    end
+    have d
+    place b
+    place d at 4,0
+    place b at 8,0
+    layer rule
+      line 0,4 8,4
+    end
+
+    """
+  in_layers = """
+    Wall of 3 by 1: 3 stencils (2 to prick), 3 tiles to paint, 0 left blank
+    Without layers it takes 3 stencils (3 to prick).
+    Outlines run from 0,0 at a tile's top left to 4,4.
+
+    Stencil 1: lay 2 times
+      1,0 to 1,3
+      1,3 to 3,2
+
+    Stencil 2 (have d): lay 1 time
+      1,2 to 3,3
+      3,0 to 3,3
+
+    Stencil 3: lay 2 times
+      0,4 to 4,4
+
+    Kind A: paint 1 tile through 1^ + 3^
+    Kind B: paint 1 tile through 2^ + 3^
+    Kind C: paint 1 tile through 1^
+
+    Setting plan, facing the wall
+      A^  B^  C^
+
+    {report.layered_key}
+
+    """
+  flat = """
+    Wall of 3 by 1: 3 stencils (3 to prick), 3 tiles to paint, 0 left blank
+    Outlines run from 0,0 at a tile's top left to 4,4.
+
+    Stencil 1: paint 1 tile
+      0,4 to 4,4
+      1,0 to 1,3
+      1,3 to 3,2
+
+    Stencil 2: paint 1 tile
+      0,4 to 4,4
+      1,2 to 3,3
+      3,0 to 3,3
+
+    Stencil 3: paint 1 tile
+      1,0 to 1,3
+      1,3 to 3,2
+
+    Setting plan, facing the wall
+      1^  2^  3^
+
+    {report.flat_key}
+
+    """
+  stderr = "stencils: each sheet is 224 mm wide, so it needs paper larger than A4\n"
+  with_tool(() => {
+    expect run_command("--sheets wall.html --tile-mm 200", input)
+      == CommandResult { stdout: in_layers, stderr }
+    expect read_file("wall.html") is some(first) and first.count("Kind ") == 3
+    expect run_command("--flat --sheets wall.html", input) == CommandResult { stdout: flat }
+    expect read_file("wall.html") is some(second) and second.count("Kind ") == 0
+  })
+}

@@ -442,3 +442,41 @@ test "--flat saves the sheets that the design has without its layers" with scena
     expect read_file("flat.html") is some(page) and read_file("bare.html") == page
   })
 }
+
+test "of the blocks and layers with no end, the innermost is blamed" with scenarios {
+  input = """
+    tile 4
+    wall 2 by 1
+    layer rail
+      repeat 2
+        mirror y 2
+          line 0,1 4,1
+        end
+        layer posts
+          line 1,1 1,3
+
+    """
+  stderr = "stencils: line 8: this block has no \"end\"\n"
+  with_tool(() => {
+    expect run_command("", input) == CommandResult { exit_code: 1, stderr }
+  })
+}
+
+test "an empty layer is refused, even in a block that draws something" with scenarios {
+  input = """
+    tile 4
+    wall 2 by 1
+    layer rail
+      repeat 2
+        line 0,1 4,1
+        layer posts
+        end
+      end
+    end
+
+    """
+  stderr = "stencils: line 6: this block draws nothing\n"
+  with_tool(() => {
+    expect run_command("", input) == CommandResult { exit_code: 1, stderr }
+  })
+}

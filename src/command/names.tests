@@ -91,3 +91,36 @@ test "a layer's name is the same whether or not its accents are composed" with s
     """
   check_prints(input, stdout)
 }
+
+test "a name may start with a visible character outside ASCII that isn't a letter" with scenarios {
+  input = """
+    \u{feff}tile 4
+    wall 3 by 2
+    motif ½
+      line 4,1 4,3
+    end
+    place ½
+    line 9,0 10,0
+    line 11,0 10,0 9,0
+    line 5,7 8,4
+
+    """
+  stdout = """
+    Wall of 3 by 2: 2 stencils, 4 tiles to paint, 2 left blank
+    Outlines run from 0,0 at a tile's top left to 4,4.
+
+    Stencil 1: paint 3 tiles
+      4,1 to 4,3
+
+    Stencil 2: paint 1 tile
+      1,3 to 4,0
+
+    Setting plan, facing the wall
+      1^  1v  1<
+       .  2^   .
+
+    {report.flat_key}
+
+    """
+  check_prints(input, stdout)
+}

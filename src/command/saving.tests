@@ -71,6 +71,15 @@ test "no run changes a file that doesn't begin as sheets do" (shared: u16, rest:
   if not saved.starts_with(shared_opening) { check_spared(saved) }
 }
 
+test "a design that can't be read is reported before a file that has to be spared" with scenarios {
+  stderr = "stencils: \"missing.wall\": no such file or folder\n"
+  with_tool(() => {
+    write_file("mine.txt", "Glaze recipe\n")
+    expect run_command("missing.wall --sheets mine.txt") == CommandResult { exit_code: 2, stderr }
+    expect read_file("mine.txt") == "Glaze recipe\n"
+  })
+}
+
 test "sheets of any sort replace earlier sheets of any sort" with scenarios {
   runs = [
     ("", roof),
