@@ -1,9 +1,10 @@
 // Sorts what's on one tile by layer.
 part proofs/coat
 
+import ./layer { Layer }
 import ./outline { Outline }
 import ./picture { Span }
-import ./wall { Layer, Piece, Tile }
+import ./wall { Piece, Tile }
 
 // What's painted on a tile through one stencil. `tile` is how it would look with this coat alone.
 pub data Coat { layer: Layer, tile: Tile }

@@ -6,11 +6,12 @@ import ./design { Design, Drawing }
 import ./figure { Limit, Surroundings }
 import ./geometry { Line }
 import ./kinds
+import ./layer { Layer }
 import ./layered { LayeredPlan }
 import ./outline { Outline }
 import ./picture { Mark, Span }
 import ./plan { Plan }
-import ./wall { Cutter, Layer, Piece, Tile, Wall }
+import ./wall { Cutter, Piece, Tile, Wall }
 import ./words { Mistake }
 
 // Whether following the plan gives each tile what the design has there, and nothing else.

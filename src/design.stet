@@ -2,9 +2,10 @@
 // these spec functions.
 import ./drawer { Drawer }
 import ./figure { Figure, Surroundings }
+import ./layer { Layer }
 import ./outline { Outline }
 import ./picture { Mark, Span }
-import ./wall { Layer, Wall }
+import ./wall { Wall }
 
 // Something that's drawn on the wall, and the line of the design where it starts.
 pub data Drawing { line_number: Int, figure: Figure }

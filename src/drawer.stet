@@ -1,8 +1,9 @@
 // The stencils that the painter already owns.
 import ./geometry { Pose }
+import ./numbers { Positive }
 import ./outline { Outline }
 import ./plan { can_paint, serves }
-import ./wall { Positive, Tile }
+import ./wall { Tile }
 
 // `position` is its place among the design's "have" statements, leaving out those that repeat one.
 data Have { position: Size, name: Text }

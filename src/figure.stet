@@ -3,8 +3,11 @@ part proofs/figure
 
 import ./extent { Extent }
 import ./geometry { Bounds, Line, Motion, Point, Pose, Turns }
+import ./layer { Layer, unnamed_layer }
+import ./numbers { Positive, max_coordinate }
 import ./picture { Dot, Mark, Move, Span }
-import ./wall { Cutter, Layer, Positive, Wall, max_coordinate, unnamed_layer }
+import ./repeats
+import ./wall { Cutter, Wall }
 
 // Expanding a figure recurses once for each level, so this protects the stack.
 const max_levels = 3000
@@ -338,7 +341,7 @@ fn copies_to_draw(
   bounds = part.extent.moved(context.motion, context.turns).drawn
   way = context.motion.pose.apply(step)
   proof copies_stay_in_bounds(part, step, context.around(), bounds.span(), way.dot())
-  limit.wall.copies_touching(bounds, way, count)
+  repeats.copies_touching(limit.wall, bounds, way, count)
 }
 
 // Moves a frame to the same place as `motion` does, but only by turning and sliding it.

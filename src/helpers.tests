@@ -2,9 +2,10 @@
 import ./coat { Coat }
 import ./drawer { Drawer }
 import ./geometry { Line, Point, Pose, Turns }
+import ./layer { Layer }
 import ./outline { Outline }
 import ./plan { Setting }
-import ./wall { Layer, Tile }
+import ./wall { Tile }
 
 pub fn point(x: Int, y: Int) -> Point { Point { x, y } }
 

@@ -3,8 +3,8 @@ part proofs/kinds
 
 import ./coat { Coat }
 import ./geometry { Pose, Turns }
+import ./numbers { Positive }
 import ./outline { Outline }
-import ./wall { Positive }
 
 // A tile is its kind's first tile, turned clockwise. `kind` is a position in the list of kinds.
 pub data Placing { kind: Size, turns: Turns }

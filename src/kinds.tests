@@ -1,7 +1,8 @@
 import ./helpers { coat_of, line }
+import ./layer { Layer }
 
 // A tick near one corner, which no turn makes into its mirror image.
-fn tick(layer: wall.Layer, turns: Turns, is_flipped: Bool = false) -> Coat {
+fn tick(layer: Layer, turns: Turns, is_flipped: Bool = false) -> Coat {
   coat_of(layer, Outline.of([line(0, 1, 2, 1)]).posed(Pose { turns, is_flipped }, 6).lines())
 }
 

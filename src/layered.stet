@@ -5,10 +5,12 @@ import ./coat { Coat }
 import ./drawer { Drawer }
 import ./geometry { Pose, Turns }
 import ./kinds { Kinds, Placing }
+import ./layer { Layer }
+import ./numbers { Positive }
 import ./outline { Outline }
 import ./picture { Span }
 import ./plan { Batch, Plan, Setting, can_paint, paints, serves }
-import ./wall { Layer, Positive, Tile }
+import ./wall { Tile }
 
 pub data LayeredPlan {
   stencils: List<Outline>,

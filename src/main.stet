@@ -7,11 +7,11 @@ import io
 import system
 import ./compiler
 import ./job { Job }
+import ./numbers { Positive }
 import ./parser
 import ./report
 import ./saving { NotSheets }
 import ./sheets
-import ./wall { Positive }
 import ./words { Mistake }
 
 // Expands a wall design into tiles, and prints the stencils to prick, the number of tiles to paint

@@ -1,9 +1,10 @@
 // A figure that has been given a name, so that it can be placed.
 import ./figure { Figure, Limit, Surroundings }
 import ./geometry { Point, Pose }
+import ./numbers { Positive }
 import ./outline { Outline }
 import ./picture { Mark, Span }
-import ./wall { Cutter, Positive, Wall }
+import ./wall { Cutter, Wall }
 
 // `size` is the frame that the motif is turned and flipped in. Its lines may reach beyond it.
 pub data Motif { figure: Figure, size: Point, is_one_way: Bool }

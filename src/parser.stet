@@ -3,9 +3,11 @@ import ./border
 import ./design { Design, Drawing }
 import ./figure { Figure }
 import ./geometry { Bounds, Line, Motion, Point, Pose }
+import ./layer { Layer }
 import ./motif { Motif }
 import ./names { NameKey }
-import ./wall { Layer, Positive, Wall, max_coordinate }
+import ./numbers { Positive, max_coordinate }
+import ./wall { Wall }
 import ./words { Mistake, Words }
 
 const max_tiles = 1_000_000

@@ -7,7 +7,7 @@
 part proofs/picture
 
 import ./geometry { Pose }
-import ./wall { Layer }
+import ./layer { Layer }
 
 // A grid point, or the move from one to another.
 pub spec data Dot { x: Int, y: Int }

@@ -3,9 +3,10 @@ part proofs/plan
 
 import ./drawer { Drawer }
 import ./geometry { Pose, Turns }
+import ./numbers { Positive }
 import ./outline { Outline }
 import ./picture
-import ./wall { Positive, Tile }
+import ./wall { Tile }
 
 // `stencil` is a position in the plan's list of stencils.
 pub data Setting { stencil: Size, pose: Pose }

@@ -4,10 +4,10 @@ import markup
 import ./exact { Spot }
 import ./geometry { Motion, Point, Pose, Turns }
 import ./job { Job }
+import ./numbers { Positive }
 import ./outline { Outline }
 import ./plan { Setting }
 import ./report
-import ./wall { Positive }
 
 // The paper around a stencil, which holds its number and marks its top.
 const margin = 12

@@ -1,19 +1,11 @@
-// Cuts the lines of a wall into the outlines of its tiles.
+// The wall, and how its lines are cut into the outlines of its tiles.
 part proofs/wall
 
-import ./geometry { Bounds, Line, Point }
+import ./geometry { Line, Point }
+import ./layer { Layer, unnamed_layer }
+import ./numbers { Positive }
 import ./outline { Outline }
 import ./picture { Dot, Mark, Share, Span, is_in_band, is_inside, stretch }
-
-// No coordinate is farther from 0 than this, so that the exact arithmetic fits in an Int.
-pub const max_coordinate = 1_000_000_000
-
-pub type Positive = Int where 1 <= it <= max_coordinate
-
-// Layers are numbered in the order in which they're painted.
-pub type Layer = u32
-
-pub const unnamed_layer: Layer = 0
 
 // Each tile is `side` grid units square.
 pub data Wall { side: Positive, columns: Positive, rows: Positive }
@@ -41,37 +33,6 @@ pub spec fn Wall.is_clear_of(self, line: Span) -> Bool {
     or max(line.from.y, line.to.y) < 0
     or min(line.from.x, line.to.x) > @columns * @side
     or min(line.from.y, line.to.y) > @rows * @side
-}
-
-// Of `count` copies of a rectangle, each a step further on, returns the first that touches the wall
-// and the one after the last.
-pub fn Wall.copies_touching(self, bounds: Bounds, step: Point, count: Positive) -> (Int, Int) {
-  proved require bounds.is_ordered()
-  claim result.0 >= 0, result.1 <= count
-  claim every at in 0..count {
-    (result.0 <= at < result.1)
-      != @is_clear_of(bounds.span().shifted(Dot { x: step.x * at, y: step.y * at }))
-  }
-
-  (first_x, end_x) = copies_in_band(bounds.low.x, bounds.high.x, step.x, count, @size().x)
-  (first_y, end_y) = copies_in_band(bounds.low.y, bounds.high.y, step.y, count, @size().y)
-  (max(first_x, first_y), min(end_x, end_y))
-}
-
-// The same along one axis, for copies of low..=high that touch 0..=length.
-fn copies_in_band(low: Int, high: Int, stride: Int, count: Positive, length: Int) -> (Int, Int) {
-  claim result.0 >= 0, result.1 <= count
-  claim every at in 0..count {
-    (result.0 <= at < result.1) == (high + stride * at >= 0 and low + stride * at <= length)
-  }
-
-  if stride == 0 {
-    return if high >= 0 and low <= length { (0, count) } else { (0, 0) }
-  }
-
-  // How far a copy has to go to reach the band, and how far it can go before it's past it.
-  (near, far) = if stride > 0 { (-high, length - low) } else { (low - length, high) }
-  (max(near.ceil_div(stride.abs()), 0), min(far.floor_div(stride.abs()) + 1, count))
 }
 
 // A tile is one-way if any part of a one-way motif is on it.

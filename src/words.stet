@@ -1,7 +1,7 @@
 // Reads the words and numbers on one line of a design.
 import ./geometry { Point }
 import ./names
-import ./wall { Positive, max_coordinate }
+import ./numbers { Positive, max_coordinate }
 
 // Something wrong with a design, in the painter's terms.
 pub data Mistake { line_number: Int, message: Text }
