@@ -132,7 +132,7 @@ pub spec fn are_printable(stacks: [List<Coat>], side: Int) -> Bool {
 }
 
 // `stacks` has the coats of each tile, in reading order.
-pub fn make_plan(stacks: [List<Coat>], side: Positive, drawer: Drawer = Drawer()) -> LayeredPlan {
+pub fn make_plan(stacks: [List<Coat>], side: Positive, drawer: Drawer) -> LayeredPlan {
   claim result.is_right_for(stacks, side)
   claim result.has_no_spare_kind(stacks, side)
   claim kinds.share_kinds(result.placings, stacks, side)

@@ -234,7 +234,7 @@ fn Rack.add(edit self, added: Outline) {
   }
 }
 
-pub fn make_plan(tiles: [Tile], side: Positive, drawer: Drawer = Drawer()) -> Plan {
+pub fn make_plan(tiles: [Tile], side: Positive, drawer: Drawer) -> Plan {
   claim result.is_right_for(tiles, side)
   claim has_no_spare(result.stencils, tiles, drawer, side)
   claim are_all_used(result.stencils, result.settings, drawer)

@@ -5,19 +5,20 @@ const side = flag_side
 fn mirrored_flag() -> Outline { flag(Pose { is_flipped: true }) }
 
 test "a tile shares a stencil with itself in any pose" (pose: Pose) {
-  plan = make_plan([Tile { outline: flag() }, Tile { outline: flag(pose) }], side)
+  plan = make_plan([Tile { outline: flag() }, Tile { outline: flag(pose) }], side, Drawer())
   expect plan == Plan { stencils: [flag()], settings: [lay(0, 0), Setting { stencil: 0, pose }] }
 }
 
 test "a blank tile needs no stencil" {
-  expect make_plan([Tile { outline: Outline.of([]) }], side)
+  expect make_plan([Tile { outline: Outline.of([]) }], side, Drawer())
     == Plan { stencils: [], settings: [none] }
 }
 
 test "a stencil is turned rather than flipped, and turned as little as it can be" {
   falling = Tile { outline: Outline.of([line(0, 0, 6, 6)]) }
   rising = Tile { outline: Outline.of([line(0, 6, 6, 0)]), is_one_way: each(false, true) }
-  expect make_plan([rising, falling, rising], side).settings == [lay(0, 0), lay(0, 1), lay(0, 0)]
+  expect make_plan([rising, falling, rising], side, Drawer()).settings
+    == [lay(0, 0), lay(0, 1), lay(0, 0)]
 }
 
 test "one-way tiles that mirror each other get a stencil each" {
@@ -26,7 +27,7 @@ test "one-way tiles that mirror each other get a stencil each" {
     is_one_way: true,
   })
 
-  expect make_plan(tiles, side).settings == [lay(0, 0), lay(1, 0), lay(0, 2)]
+  expect make_plan(tiles, side, Drawer()).settings == [lay(0, 0), lay(1, 0), lay(0, 2)]
 }
 
 test "a one-way tile decides which face is up, even if it comes last" {
@@ -35,7 +36,7 @@ test "a one-way tile decides which face is up, even if it comes last" {
     Tile { outline: flag() },
     Tile { outline: flag(), is_one_way: true },
   ]
-  plan = make_plan(tiles, side)
+  plan = make_plan(tiles, side, Drawer())
   expect plan == Plan { stencils: [flag()], settings: [lay(0, 0, true), lay(0, 0), lay(0, 0)] }
   expect plan.batches() == [Batch { face_up: 2, face_down: 1 }]
 }

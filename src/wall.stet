@@ -2,7 +2,7 @@
 part proofs/wall
 
 import ./geometry { Line, Point }
-import ./layer { Layer, unnamed_layer }
+import ./layer { Layer }
 import ./numbers { Positive }
 import ./outline { Outline }
 import ./picture { Dot, Mark, Share, Span, is_in_band, is_inside, stretch }
@@ -116,7 +116,7 @@ pub fn Cutter.new(wall: Wall) -> Cutter {
 }
 
 // A line along a joint goes on the tiles at both sides. Any part that's off the wall is left out.
-pub fn Cutter.cut(edit self, line: Line, is_one_way: Bool, layer: Layer = unnamed_layer) {
+pub fn Cutter.cut(edit self, line: Line, is_one_way: Bool, layer: Layer) {
   spec mark = Mark { line: line.span(), is_one_way, layer }
   claim @marks == old @marks + [mark], @wall == old @wall
 

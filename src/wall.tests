@@ -1,9 +1,10 @@
 import ./helpers { line }
+import ./layer { unnamed_layer }
 
 // Cuts lines on a wall of two by two tiles, each 4 units square.
 fn cut_up(lines: [Line]) -> List<List<Line>> {
   var cutter = Cutter.new(Wall { side: 4, columns: 2, rows: 2 })
-  for each in lines { cutter.cut(each, false) }
+  for each in lines { cutter.cut(each, false, unnamed_layer) }
   cutter.tiles().map(tile => tile.outline.lines())
 }
 
@@ -35,14 +36,14 @@ test "what's off the wall is left out" {
 
 test "only the tiles that a one-way line is on are one-way" {
   var cutter = Cutter.new(Wall { side: 4, columns: 3, rows: 1 })
-  cutter.cut(line(2, 1, 8, 1), true)
-  cutter.cut(line(0, 2, 12, 2), false)
+  cutter.cut(line(2, 1, 8, 1), true, unnamed_layer)
+  cutter.cut(line(0, 2, 12, 2), false, unnamed_layer)
   expect cutter.tiles().map(tile => tile.is_one_way) == [true, true, false]
 }
 
 test "a piece keeps its line's layer" {
   var cutter = Cutter.new(Wall { side: 4, columns: 2, rows: 1 })
   cutter.cut(line(2, 1, 8, 1), true, 5)
-  cutter.cut(line(0, 2, 3, 2), false)
+  cutter.cut(line(0, 2, 3, 2), false, unnamed_layer)
   expect cutter.into_pieces().map(pieces => pieces.map(piece => Int(piece.layer))) == [[5, 0], [5]]
 }
