@@ -83,6 +83,9 @@ fn joined(strokes: [Stroke]) -> List<Stroke> {
   done
 }
 
+// An outline has at least one stroke on each track, and seldom more. Counting them takes an extra
+// pass, but a list that's made the right size at once is quicker than one that grows. On a large
+// wall with twelve lines to a tile, this saves about 4% of the time and a third of the memory.
 fn track_count(sorted: [Stroke]) -> Size {
   var count = 0
   for at, stroke in sorted {

@@ -60,7 +60,8 @@ pub fn Words.finish(self) {
   if not @is_at_end() { fail @expected("the end of the line") }
 }
 
-// The name of a motif or a layer, which is a word that starts with a letter.
+// The name of a motif or a layer. It's a word that starts with an ASCII letter, or with any visible
+// character outside ASCII, such as é or ½.
 pub fn Words.name(edit self, what: Str) -> Text {
   if @left.first() is some(word) and word.chars.first_where(names.is_unseen) is some(unseen) {
     code = "U+{Int(unseen).hex(4).upper_ascii()}"

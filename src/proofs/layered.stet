@@ -59,6 +59,8 @@ proof fn lays_each_coat(
 spec fn setting_among(stencils: [Outline], tile: Tile, side: Int) -> Setting? {
   opaque
 
+  // A proof's lists can be of any length, but the position in a Setting has to fit in a Size. This
+  // is the most that a real list can hold, so it leaves out no real stencils.
   require stencils.size <= 1 << 48
   claim if result is some(setting) {
     paints(stencils, setting, tile.outline, side)
