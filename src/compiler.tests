@@ -541,7 +541,7 @@ test "a drawer of stencils that are nearly alike is used as the model uses it" (
 }
 
 fn check_dabs(patterns: [Dabs; 3], variations: [Variation], keepsakes: [Keepsake]) {
-  var text = "tile 4\nwall 6 by 1\nmotif unused\nlayer l2\nline 0,0 1,1\nend # layer\nend\n"
+  var text = "tile 4\nwall 6 by 1\nmotif unused\nlayer l2\nline 0,0 1,1\nend\nend\n"
   var lines = List<Drawn>()
   for column, variation in variations {
     for dab in patterns[variation.pattern - 1] {
@@ -560,7 +560,7 @@ fn check_dabs(patterns: [Dabs; 3], variations: [Variation], keepsakes: [Keepsake
         if drawn.layer == "" {
           "place {name}\n"
         } else {
-          "layer {drawn.layer}\nplace {name}\nend # layer\n"
+          "layer {drawn.layer}\nplace {name}\nend\n"
         }
       )
       lines.push(drawn)

@@ -172,7 +172,7 @@ pub fn Sketch.apply(edit self, step: Step) {
       }
 
       @statements.insert(0, Statement { text: "layer l{number}\n", pieces: [] })
-      @statements.push(Statement { text: "end # layer\n", pieces: [] })
+      @statements.push(Statement { text: "end\n", pieces: [] })
     }
     :have => {
       lines = @lines()
@@ -237,8 +237,19 @@ pub fn Sketch.lines(self) -> List<Drawn> {
 
 // Removes each "layer" line and its "end" from a sketch's text.
 pub fn without_layers(text: Str) -> Text {
-  text.lines().filter(line => not line.contains("layer")).join("\n")
+  var kept = List<Str>(), open_blocks = List<Str>()
+  for line in text.lines() {
+    word = line.cut(' ').0
+    if word is "motif" | "repeat" | "mirror" | "layer" { open_blocks.push(word) }
+    block = if word == "end" { open_blocks.pop() else panic("no block is open") } else { word }
+    if block != "layer" { kept.push(line) }
+  }
+
+  kept.join("\n")
 }
+
+expect without_layers("layer a\nrepeat 2\nlayer b\nplace layer\nend\nend\nend")
+  == "repeat 2\nplace layer\nend"
 
 // The first statement that draws off the wall, by its line number, and the lines that stick out.
 pub fn Sketch.first_stray(self, columns: Int, rows: Int) -> (Int, List<Ends>)? {
