@@ -7,7 +7,7 @@ None.
 1. When I place the stencils as planned, I get every line of my design, exactly, and no other line. Neither layers nor `have` ever change my picture, or which tiles I paint.
 2. Tiles with matching outlines share a stencil, however I wrote their lines: in any order, from either end, in pieces or twice over. With layers, that goes for each layer's outline on a tile.
 3. My lettering is never flipped, either by a mirror in the design or by a stencil laid face down, even in a layer or through a stencil that I have. A mirror never shifts it within the frame that I gave it.
-4. I never prick a stencil that I could have done without, or when one that I have would do. For the layers as I wrote them, no plan that keeps rule 3 has fewer.
+4. I never prick a stencil that I could have done without, or when one that I have would do. For lettering, it has to do face up. For the layers as I wrote them, no plan that keeps rule 3 has fewer.
 5. The numbers of tiles to paint, and the counts of kinds and stencils, are just those that the plan uses. No two kinds are one turned.
 6. If my design has a mistake, I'm told on which line, and I get no plan.
 7. Saving the sheets never destroys a file of mine, other than earlier sheets, even if it appears or changes during the run. README.md gives the last instant that can't be covered.
